@@ -1,0 +1,91 @@
+// Cuts the number line wherever a span starts or stops, so that nothing changes within a piece.
+
+import ./grid { Span }
+
+// `holders` has the index of each span that covers the stretch.
+internal data Stretch { span: Span, holders: List<Int> }
+
+// Returns the stretches from the lowest position that any span has to the highest, in order.
+internal fn cut(spans: [Span]) -> List<Stretch> {
+  claim every stretch in result {
+    not stretch.span.is_empty()
+      and is_edge(spans, stretch.span.start)
+      and is_edge(spans, stretch.span.stop)
+  }
+
+  claim every stretch in result {
+    every position: i128 {
+      if stretch.span.has(position) { are_holders(stretch.holders, spans, position) }
+    }
+  }
+
+  claim every position: i128 {
+    if is_enclosed(spans, position) {
+      any stretch in result { stretch.span.has(position) }
+    }
+  }
+
+  edges = sorted_edges(spans)
+  var stretches = List<Stretch>()
+  for at in 1..edges.size {
+    invariant every position: i128 {
+      if edges.size > 0 and edges[0] <= position < edges[at - 1] {
+        any stretch in stretches { stretch.span.has(position) }
+      }
+    }
+
+    span = Span { start: edges[at - 1], stop: edges[at] }
+    if not span.is_empty() {
+      stretches.push(Stretch { span, holders: holders_at(spans, span.start) })
+    }
+  }
+
+  stretches
+}
+
+fn sorted_edges(spans: [Span]) -> List<i128> {
+  claim result.is_sorted()
+  claim every edge in result { is_edge(spans, edge) }
+  claim every span in spans {
+    span.is_empty() or (result.has(span.start) and result.has(span.stop))
+  }
+
+  var edges = List<i128>()
+  for span in spans {
+    if not span.is_empty() { edges.extend([span.start, span.stop]) }
+  }
+
+  edges.sort()
+  edges
+}
+
+fn holders_at(spans: [Span], position: i128) -> List<Int> {
+  claim are_holders(result, spans, position)
+
+  var holders = List<Int>()
+  for at, span in spans {
+    if span.has(position) { holders.push(at) }
+  }
+
+  holders
+}
+
+internal spec fn are_holders(holders: [Int], spans: [Span], position: i128) -> Bool {
+  (every at in holders { 0 <= at < spans.size and spans[at].has(position) })
+    and (every at, span in spans {
+      if span.has(position) { holders.has(at) }
+    })
+    and every at in 1..holders.size { holders[at - 1] < holders[at] }
+}
+
+internal spec fn is_edge(spans: [Span], position: i128) -> Bool {
+  any span in spans {
+    not span.is_empty() and (position == span.start or position == span.stop)
+  }
+}
+
+// Whether some span has a position at or below this one, and some span has one at or above it.
+internal spec fn is_enclosed(spans: [Span], position: i128) -> Bool {
+  (any span in spans { not span.is_empty() and span.start <= position })
+    and any span in spans { not span.is_empty() and position < span.stop }
+}
