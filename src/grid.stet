@@ -49,6 +49,7 @@ internal fn last_position(step: Step) -> i128 { max_units / step.units }
 internal fn value_at(position: i128, step: Step) -> Number {
   proved require -last_position(step) <= position <= last_position(step)
 
+  claim never panics
   claim is_on_step(result, step) and position_of(result, step) == position
   claim every value: Number {
     if is_on_step(value, step) {
@@ -57,6 +58,10 @@ internal fn value_at(position: i128, step: Step) -> Number {
     }
   }
 
+  prove last_position(step) * step.units <= max_units
+  prove -last_position(step) * step.units
+    <= position * step.units
+    <= last_position(step) * step.units
   Number { units: position * step.units }
 }
 

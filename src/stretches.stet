@@ -13,21 +13,17 @@ internal fn cut(spans: [Span]) -> List<Stretch> {
       and is_edge(spans, stretch.span.stop)
   }
 
-  claim every stretch in result {
-    every position: i128 {
-      if stretch.span.has(position) { are_holders(stretch.holders, spans, position) }
-    }
-  }
-
-  claim every position: i128 {
-    if is_enclosed(spans, position) {
-      any stretch in result { stretch.span.has(position) }
-    }
-  }
+  claim is_cut_of(result, spans)
 
   edges = sorted_edges(spans)
   var stretches = List<Stretch>()
   for at in 1..edges.size {
+    invariant every stretch in stretches {
+      every position: i128 {
+        if stretch.span.has(position) { are_holders(stretch.holders, spans, position) }
+      }
+    }
+
     invariant every position: i128 {
       if edges.size > 0 and edges[0] <= position < edges[at - 1] {
         any stretch in stretches { stretch.span.has(position) }
@@ -36,6 +32,12 @@ internal fn cut(spans: [Span]) -> List<Stretch> {
 
     span = Span { start: edges[at - 1], stop: edges[at] }
     if not span.is_empty() {
+      prove every other in spans {
+        every position: i128 {
+          if span.has(position) { other.has(position) == other.has(span.start) }
+        }
+      }
+
       stretches.push(Stretch { span, holders: holders_at(spans, span.start) })
     }
   }
@@ -68,6 +70,16 @@ fn holders_at(spans: [Span], position: i128) -> List<Int> {
   }
 
   holders
+}
+
+// Each stretch names the holders of all its positions, and the stretches leave nothing out.
+internal spec fn is_cut_of(stretches: [Stretch], spans: [Span]) -> Bool {
+  every position: i128 {
+    is_enclosed(spans, position) == stretches.any(stretch => stretch.span.has(position))
+      and every stretch in stretches {
+        if stretch.span.has(position) { are_holders(stretch.holders, spans, position) }
+      }
+  }
 }
 
 internal spec fn are_holders(holders: [Int], spans: [Span], position: i128) -> Bool {

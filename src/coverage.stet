@@ -1,0 +1,155 @@
+// Finds the gaps and overlaps of a set of bands, and which of them hold a value.
+
+part proofs/coverage
+
+import ./band { Band }
+import ./grid { Span, Step, is_on_step, is_within_grid, last_position, position_of, value_at }
+import ./number { Number }
+import ./stretches { Stretch }
+
+// A run of values between two bands that no band holds. `first` and `last` are both in it.
+pub data Gap { first: Number, last: Number }
+
+// A run of values that all of `bands` hold. `first` and `last` are both in it, and each is none if
+// the run goes on forever that way.
+pub data Overlap { first: Number?, last: Number?, bands: List<Int> }
+
+pub data Coverage { gaps: List<Gap>, overlaps: List<Overlap> }
+
+pub fn Gap.holds(self, value: Number) -> Bool { @first <= value <= @last }
+
+pub fn Overlap.holds(self, value: Number) -> Bool {
+  (@first else value) <= value <= (@last else value)
+}
+
+pub fn survey(bands: [Band], step: Step) -> Coverage {
+  claim are_the_gaps(result.gaps, bands, step)
+  claim are_the_overlaps(result.overlaps, bands, step)
+
+  spans = bands.map(band => grid.span_of(band, step))
+  pieces = stretches.cut(spans)
+  gaps = gaps_among(pieces, step)
+  overlaps = overlaps_among(pieces, step)
+
+  proof gaps_are_exact(gaps, pieces, spans, bands, step)
+  proof overlaps_are_exact(overlaps, pieces, spans, bands, step)
+  Coverage { gaps, overlaps }
+}
+
+fn gaps_among(pieces: [Stretch], step: Step) -> List<Gap> {
+  proved require every piece in pieces {
+    not piece.span.is_empty() and is_within_grid(piece.span, step)
+  }
+
+  claim gaps_match(result, pieces, step)
+
+  pieces.filter(piece => piece.holders.is_empty()).map(piece => gap_over(piece.span, step))
+}
+
+fn overlaps_among(pieces: [Stretch], step: Step) -> List<Overlap> {
+  proved require every piece in pieces {
+    not piece.span.is_empty() and is_within_grid(piece.span, step)
+  }
+
+  claim overlaps_match(result, pieces, step)
+
+  pieces.filter(piece => piece.holders.size > 1).map(piece => overlap_over(piece, step))
+}
+
+fn gap_over(span: Span, step: Step) -> Gap {
+  proved require not span.is_empty() and is_within_grid(span, step)
+
+  claim every value: Number {
+    if is_on_step(value, step) { result.holds(value) == span.has(position_of(value, step)) }
+  }
+
+  Gap { first: value_at(span.start, step), last: value_at(span.stop - 1, step) }
+}
+
+fn overlap_over(stretch: Stretch, step: Step) -> Overlap {
+  proved require not stretch.span.is_empty() and is_within_grid(stretch.span, step)
+
+  claim result.bands == stretch.holders
+  claim every value: Number {
+    if is_on_step(value, step) {
+      result.holds(value) == stretch.span.has(position_of(value, step))
+    }
+  }
+
+  Span { start, stop } = stretch.span
+  Overlap {
+    first: if start > -last_position(step) { value_at(start, step) } else { none },
+    last: if stop <= last_position(step) { value_at(stop - 1, step) } else { none },
+    bands: stretch.holders,
+  }
+}
+
+// Returns the index of each band that holds no multiple of the step.
+pub fn find_empty(bands: [Band], step: Step) -> List<Int> {
+  var empty = List<Int>()
+  for at, band in bands {
+    if grid.span_of(band, step).is_empty() { empty.push(at) }
+  }
+
+  empty
+}
+
+// Returns the index of each band that holds the value.
+pub fn find_holders(bands: [Band], value: Number) -> List<Int> {
+  claim are_the_holders(result, bands, value)
+
+  var holders = List<Int>()
+  for at, band in bands {
+    if band.holds(value) { holders.push(at) }
+  }
+
+  holders
+}
+
+// The list has every band that holds the value and no other, in order and without repeats.
+pub spec fn are_the_holders(holders: [Int], bands: [Band], value: Number) -> Bool {
+  (every at in holders { 0 <= at < bands.size and bands[at].holds(value) })
+    and (every at, band in bands {
+      if band.holds(value) { holders.has(at) }
+    })
+    and every at in 1..holders.size { holders[at - 1] < holders[at] }
+}
+
+// A value that the step allows is in a listed gap exactly when it falls between the bands.
+pub spec fn are_the_gaps(gaps: [Gap], bands: [Band], step: Step) -> Bool {
+  every value: Number {
+    if is_on_step(value, step) {
+      gaps.any(gap => gap.holds(value)) == falls_between(bands, step, value)
+    }
+  }
+}
+
+// No band holds the value, though the bands hold an allowed value on each side of it.
+pub spec fn falls_between(bands: [Band], step: Step, value: Number) -> Bool {
+  not is_held(bands, step, value)
+    and (any lower: Number { lower < value and is_held(bands, step, lower) })
+    and any higher: Number { value < higher and is_held(bands, step, higher) }
+}
+
+pub spec fn is_held(bands: [Band], step: Step, value: Number) -> Bool {
+  is_on_step(value, step) and any band in bands { band.holds(value) }
+}
+
+// A value that the step allows is in a listed overlap exactly when two bands hold it, and that
+// overlap names all the bands that do.
+pub spec fn are_the_overlaps(overlaps: [Overlap], bands: [Band], step: Step) -> Bool {
+  every value: Number {
+    if is_on_step(value, step) {
+      overlaps.any(overlap => overlap.holds(value)) == is_held_twice(bands, value)
+        and every overlap in overlaps {
+          if overlap.holds(value) { are_the_holders(overlap.bands, bands, value) }
+        }
+    }
+  }
+}
+
+pub spec fn is_held_twice(bands: [Band], value: Number) -> Bool {
+  any second in 0..bands.size {
+    any first in 0..second { bands[first].holds(value) and bands[second].holds(value) }
+  }
+}

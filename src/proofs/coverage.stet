@@ -1,0 +1,150 @@
+// Carries what's proved about positions and stretches over to values and bands.
+
+part of coverage
+
+spec fn spans_match(spans: [Span], bands: [Band], step: Step) -> Bool {
+  spans.size == bands.size and every at, span in spans {
+    is_within_grid(span, step) and every value: Number {
+      if is_on_step(value, step) { bands[at].holds(value) == span.has(position_of(value, step)) }
+    }
+  }
+}
+
+spec fn gaps_match(gaps: [Gap], pieces: [Stretch], step: Step) -> Bool {
+  every value: Number {
+    if is_on_step(value, step) {
+      gaps.any(gap => gap.holds(value)) == any piece in pieces {
+        piece.holders.is_empty() and piece.span.has(position_of(value, step))
+      }
+    }
+  }
+}
+
+spec fn overlaps_match(overlaps: [Overlap], pieces: [Stretch], step: Step) -> Bool {
+  (every overlap in overlaps {
+    any piece in pieces { piece.holders.size > 1 and stands_for(overlap, piece, step) }
+  })
+    and every piece in pieces {
+      if piece.holders.size > 1 {
+        any overlap in overlaps { stands_for(overlap, piece, step) }
+      }
+    }
+}
+
+spec fn stands_for(overlap: Overlap, piece: Stretch, step: Step) -> Bool {
+  overlap.bands == piece.holders and every value: Number {
+    if is_on_step(value, step) {
+      overlap.holds(value) == piece.span.has(position_of(value, step))
+    }
+  }
+}
+
+proof fn gaps_are_exact(gaps: [Gap], pieces: [Stretch], spans: [Span], bands: [Band], step: Step) {
+  require spans_match(spans, bands, step), stretches.is_cut_of(pieces, spans)
+  require gaps_match(gaps, pieces, step)
+
+  claim are_the_gaps(gaps, bands, step)
+
+  prove every value: Number {
+    if is_on_step(value, step) {
+      gaps.any(gap => gap.holds(value)) == falls_between(bands, step, value)
+    }
+  } by {
+    position = position_of(value, step)
+    prove is_held(bands, step, value) == any span in spans { span.has(position) }
+    prove gaps.any(gap => gap.holds(value))
+      == (stretches.is_enclosed(spans, position) and not any span in spans { span.has(position) })
+    enclosed_is_between(spans, bands, step, value)
+  }
+}
+
+proof fn enclosed_is_between(spans: [Span], bands: [Band], step: Step, value: Number) {
+  require spans_match(spans, bands, step), is_on_step(value, step)
+
+  claim if not is_held(bands, step, value) {
+    stretches.is_enclosed(spans, position_of(value, step)) == falls_between(bands, step, value)
+  }
+
+  position = position_of(value, step)
+  if spans.first_where(span => not span.is_empty() and span.start <= position) is some(below) {
+    lower = value_at(below.start, step)
+    prove is_held(bands, step, lower)
+    held_value_is_witness(bands, step, value, lower)
+  }
+
+  if spans.first_where(span => not span.is_empty() and position < span.stop) is some(above) {
+    higher = value_at(above.stop - 1, step)
+    prove is_held(bands, step, higher)
+    held_value_is_witness(bands, step, value, higher)
+  }
+}
+
+proof fn held_value_is_witness(bands: [Band], step: Step, value: Number, held: Number) {
+  require is_held(bands, step, held)
+
+  claim if held < value {
+    any lower: Number { lower < value and is_held(bands, step, lower) }
+  }
+
+  claim if value < held {
+    any higher: Number { value < higher and is_held(bands, step, higher) }
+  }
+}
+
+proof fn overlaps_are_exact(
+  overlaps: [Overlap],
+  pieces: [Stretch],
+  spans: [Span],
+  bands: [Band],
+  step: Step,
+) {
+  require spans_match(spans, bands, step), stretches.is_cut_of(pieces, spans)
+  require overlaps_match(overlaps, pieces, step)
+
+  claim are_the_overlaps(overlaps, bands, step)
+
+  prove every value: Number {
+    if is_on_step(value, step) {
+      every piece in pieces {
+        if piece.span.has(position_of(value, step)) {
+          are_the_holders(piece.holders, bands, value)
+            and (piece.holders.size > 1) == is_held_twice(bands, value)
+        }
+      }
+    }
+  } by {
+    prove every piece in pieces {
+      if piece.span.has(position_of(value, step)) {
+        are_the_holders(piece.holders, bands, value)
+          and (piece.holders.size > 1) == is_held_twice(bands, value)
+      }
+    } by {
+      prove stretches.are_holders(piece.holders, spans, position_of(value, step))
+      prove every at, span in spans { bands[at].holds(value) == span.has(position_of(value, step)) }
+      two_holders(piece.holders, bands, value)
+    }
+  }
+
+  prove every value: Number {
+    if is_on_step(value, step) and is_held_twice(bands, value) {
+      overlaps.any(overlap => overlap.holds(value))
+    }
+  } by {
+    prove stretches.is_enclosed(spans, position_of(value, step))
+    prove any piece in pieces {
+      piece.holders.size > 1 and piece.span.has(position_of(value, step))
+    }
+  }
+}
+
+pub proof fn two_holders(holders: [Int], bands: [Band], value: Number) {
+  require are_the_holders(holders, bands, value)
+
+  claim (holders.size > 1) == is_held_twice(bands, value)
+
+  if holders.size > 1 {
+    prove holders[0] < holders[1]
+      and bands[holders[0]].holds(value)
+      and bands[holders[1]].holds(value)
+  }
+}
