@@ -1,0 +1,65 @@
+// Reads numbers as people write them, such as 1,250.50 or 1.250,50.
+
+import ./number { Number }
+import ./problem { Problem }
+
+pub table DecimalMark | symbol: Str {
+  point               | "."
+  comma               | ","
+}
+
+const digits = ascii_set("0123456789")
+const separators = ascii_set(".,' ")
+
+// Returns the numeral that the text starts with, if there is one. It takes every separator that's
+// between digits, so that a misplaced one is refused and doesn't split a number in two.
+internal fn leading(text: Str, mark: DecimalMark) -> Str? {
+  if not is_digit_at(text.trim_prefix(mark.symbol), 0) { return none }
+
+  var size = 0
+  while size < text.size and is_in_numeral(text, size) { size += 1 }
+  text.first_bytes(size + exponent_size(text.bytes[size..]))
+}
+
+fn is_in_numeral(text: [u8], at: Size) -> Bool {
+  require at < text.size
+
+  text[at].is_digit() or (separators.has(text[at]) and is_digit_at(text, at + 1))
+}
+
+// Without exponents, "1e-3" would be a range from 1 to 3.
+fn exponent_size(text: [u8]) -> Size {
+  match text {
+    ['e' | 'E', '0'..='9', ..] => text.skip(1, digits)
+    ['e' | 'E', '+' | '-', '0'..='9', ..] => text.skip(2, digits)
+    else => 0
+  }
+}
+
+fn is_digit_at(text: [u8], at: Int) -> Bool { text.get(at) is some('0'..='9') }
+
+internal fn value_of(numeral: Str, mark: DecimalMark) -> Number fails Problem {
+  (whole, fraction) = numeral.cut_text(mark.symbol)
+  groups = whole.split_in(separators)
+  is_mixed = Set.of(whole.bytes.filter(byte => separators.has(byte))).size > 1
+  if is_mixed or not is_well_grouped(groups) { fail :bad_number(numeral) }
+
+  plain = groups.join("") + (fraction.map(places => ".{places}") else "")
+  Number.parse(plain) catch error {
+    match error {
+      :not_a_number => fail :bad_number(numeral)
+      :too_many_digits => fail :too_many_digits
+    }
+  }
+}
+
+// Groups are in threes, or in twos and then a three as in India. Anything else, such as "1,5" or
+// "0,500", was likely written with the other decimal mark, and would be read far too large.
+fn is_well_grouped(groups: [Str]) -> Bool {
+  if groups.size < 2 { return true }
+  middle = groups[1..groups.size - 1]
+  1 <= groups[0].size <= 3
+    and not groups[0].starts_with("0")
+    and groups[groups.size - 1].size == 3
+    and (middle.all(group => group.size == 3) or middle.all(group => group.size == 2))
+}

@@ -1,0 +1,14 @@
+// Why a label is refused.
+
+pub type Problem = unexpected(Text) | incomplete | bad_number(Text) | too_many_digits
+
+pub Problem is Shown {
+  fn text(self) -> Text {
+    match self {
+      :unexpected(part) => "\"{part}\" isn't understood there"
+      :incomplete => "a number is missing"
+      :bad_number(digits) => "the separators in {digits} don't fit the decimal mark"
+      :too_many_digits => "a number can have at most 20 digits before the point and 18 after it"
+    }
+  }
+}

@@ -1,0 +1,115 @@
+// Splits a label into numbers, words, currencies and symbols.
+
+import unicode
+import ./number { Number }
+import ./numerals { DecimalMark }
+import ./problem { Problem }
+
+pub type Kind = number(Number) | word | currency | symbol
+
+// `key` is the same for every spelling of a token. An attached token has no space before it.
+pub data Token { kind: Kind, text: Text, key: Text, is_attached: Bool }
+
+const small_numbers: List<Text> = [
+  "zero", "one", "two", "three", "four", "five", "six", "seven", "eight", "nine", "ten", "eleven",
+  "twelve",
+]
+
+const currency_codes =
+  "aed aud brl cad chf cny czk dkk eur gbp hkd huf idr ils inr jpy kč kes kr krw mxn "
+    + "myr ngn nok nzd php pln rm rmb ron rp rs sek sgd thb usd zar zł"
+
+const dollars: List<Text> = [
+  "US$", "A$", "AU$", "C$", "CA$", "HK$", "MX$", "NT$", "NZ$", "R$", "S$",
+]
+
+const long_symbols: List<Text> = ["<=", ">=", "=<", "=>", "...", ".."]
+
+pub fn split(label: Str, mark: DecimalMark) -> List<Token> fails Problem {
+  plain = simplify(label)
+  var tokens = List<Token>(), rest = plain.trim(), is_attached = false
+  while not rest.is_empty() {
+    (kind, text) = leading_token(rest, mark)
+    tokens.push(Token { kind, text, key: key_of(text), is_attached })
+
+    after = skip_punctuation(rest.trim_prefix(text), text)
+    next = after.trim_start()
+    if next.size >= rest.size { panic("a token is never empty") }
+    is_attached = next.size + text.size == rest.size
+    rest = next
+  }
+
+  tokens
+}
+
+// Unicode's own compatibility form isn't used, since it turns 10³ into 103.
+pub fn simplify(label: Str) -> Text {
+  var plain = ""
+  for char in label.chars {
+    if not unicode.is_default_ignorable(char) { plain.push_char(plain_char(char)) }
+  }
+
+  plain
+}
+
+fn plain_char(char: Char) -> Char {
+  match (char, unicode.category(char)) {
+    ('！'..='～', _) => Char(u8(Int(char) - Int('！') + Int('!')))
+    ('〜' | '…', _) => '~'
+    ('’', _) => '\''
+    ('−', _) | (_, :dash_punctuation) => '-'
+    (_, :space_separator) => ' '
+    else => char
+  }
+}
+
+fn leading_token(text: Str, mark: DecimalMark) -> (Kind, Text) {
+  if numerals.leading(text, mark) is some(numeral) {
+    return (:number(numerals.value_of(numeral, mark)), numeral)
+  }
+
+  if dollars.first_where(sign => text.starts_with(sign)) is some(sign) { return (:currency, sign) }
+  if long_symbols.first_where(sign => text.starts_with(sign)) is some(sign) {
+    return (:symbol, sign)
+  }
+
+  (word, _) = unicode.split_prefix_where(text, is_in_word)
+  if not word.is_empty() { return (kind_of_word(unicode.lower(word)), word) }
+
+  sign = text.first_chars(1)
+  is_currency = sign.char_list().all(char => unicode.category(char) == :currency_symbol)
+  (if is_currency { :currency } else { :symbol }, sign)
+}
+
+fn is_in_word(char: Char) -> Bool {
+  unicode.is_letter(char)
+    or unicode.category(char) is :nonspacing_mark | :spacing_mark
+    or char is '%' | '‰' | '°' | '℃' | '℉'
+}
+
+fn kind_of_word(key: Str) -> Kind {
+  if small_numbers.find(key) is some(value) { return :number(Number(value)) }
+  if key == "none" { return :number(Number(0)) }
+  if currency_codes.words().has(key) { :currency } else { :word }
+}
+
+// Skips the period of "max." or "Rs.500", and the hyphen of "year-olds".
+fn skip_punctuation(rest: Str, previous: Str) -> Str {
+  from rest
+
+  if not starts_with_letter(previous) or rest.starts_with("..") { return rest }
+  if rest.strip_prefix("-") is some(after) and starts_with_letter(after) { return after }
+  rest.trim_prefix(".")
+}
+
+fn starts_with_letter(text: Str) -> Bool { text.first_chars(1).char_list().any(unicode.is_letter) }
+
+fn key_of(text: Str) -> Text {
+  match text {
+    "≤" | "≦" | "⩽" | "=<" => "<="
+    "≥" | "≧" | "⩾" | "=>" => ">="
+    ".." | "..." => "~"
+    "&" => "and"
+    else => unicode.lower(text)
+  }
+}
