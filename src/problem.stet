@@ -1,6 +1,11 @@
 // Why a label is refused.
 
-pub type Problem = unexpected(Text) | incomplete | bad_number(Text) | too_many_digits
+pub type Problem =
+  | unexpected(Text)
+  | incomplete
+  | bad_number(Text)
+  | too_many_digits
+  | conflicting_bounds
 
 pub Problem is Shown {
   fn text(self) -> Text {
@@ -9,6 +14,7 @@ pub Problem is Shown {
       :incomplete => "a number is missing"
       :bad_number(digits) => "the separators in {digits} don't fit the decimal mark"
       :too_many_digits => "a number can have at most 20 digits before the point and 18 after it"
+      :conflicting_bounds => "it bounds the same end in two ways"
     }
   }
 }

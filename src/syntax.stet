@@ -1,0 +1,209 @@
+// Parses one label into the bounds that it writes. Multipliers and units are left as words, since
+// their meaning can depend on the other labels.
+
+import ./endpoints { Wording }
+import ./number { Number }
+import ./numerals { DecimalMark }
+import ./problem { Problem }
+import ./tokens { Token }
+import ./vocabulary { Comparison, Edge, Phrase }
+
+// A number, with the currency before it and the words after it.
+pub data Amount { number: Number, currency: Token?, words: List<Token> }
+
+pub data Limit { amount: Amount, wording: Wording }
+
+// A single value, such as "3", is both limits.
+pub data Label { low: Limit?, high: Limit? }
+
+pub fn parse(text: Str, mark: DecimalMark) -> Label fails Problem {
+  var parser = Parser { tokens: tokens.split(text, mark) }
+  label = parser.label()
+  parser.finish()
+  label
+}
+
+// An amount with the comparison that's written beside it, as in "under 18" or "65+".
+data Clause { amount: Amount, comparison: Comparison?, has_suffix: Bool = false }
+
+type Parser { tokens: List<Token>, at: Size = 0 } where at <= tokens.size
+
+fn Parser.label(edit self) -> Label {
+  _ = @skip_any(vocabulary.fillers)
+  is_between = @skip("between")
+  first = @clause()
+  if @next() is none and not is_between { return one_sided(first) }
+
+  // "5+ to 10" often means "over 5", and "5 and 10" may be a list, so neither is a range.
+  is_range = (is_between and @skip("and"))
+    or (not first.has_suffix and @skip_any(vocabulary.range_connectors))
+  if not is_range { _ = @skip_any(vocabulary.conjunctions) }
+
+  refusal = @refusal()
+  second = @clause()
+  if not is_range and second.comparison is none { fail refusal }
+  two_sided(first, second)
+}
+
+fn Parser.clause(edit self) -> Clause {
+  prefix = @prefix()
+  var amount = @amount()
+  suffix = @suffix() else return Clause { amount, comparison: prefix }
+
+  // "From 65 onward" says one thing twice, but "over 65 or more" says two.
+  if prefix is some(said) and (said.edge != suffix.edge or said.wording == :excluded) {
+    fail Problem.conflicting_bounds
+  }
+
+  amount.words.append(@unit_words())
+  Clause { amount, comparison: suffix, has_suffix: true }
+}
+
+fn Parser.prefix(edit self) -> Comparison? {
+  refusal = @refusal()
+  is_negated = @skip("not") or @skip("no")
+  comparison = @phrase(vocabulary.prefixes)
+
+  // The hyphen of "under-18" isn't a minus sign.
+  if comparison is not none and @is_joined_to_word() { _ = @skip("-") }
+  if not is_negated { return comparison }
+  if comparison is some(said) and said.wording.is_stated { negated(said) } else { fail refusal }
+}
+
+fn Parser.suffix(edit self) -> Comparison? {
+  start = @at
+  comparison = @phrase(vocabulary.suffixes)
+  if not @starts_amount() { return comparison }
+
+  // In "10 and under 20", the words belong to the next number.
+  @at = start
+  none
+}
+
+fn Parser.amount(edit self) -> Amount {
+  _ = @skip_any(vocabulary.fillers)
+  has_outer_minus = not @is_joined_to_word() and @skip_sign()
+  currency = if @next() is some(token) and token.kind == :currency { some(token) } else { none }
+  if currency is not none { @at += 1 }
+  is_negative = has_outer_minus or (currency is not none and @skip_sign())
+
+  some(:number(magnitude)) = @next()?.kind else fail @refusal()
+  @at += 1
+  number = if is_negative { Number { units: -magnitude.units } } else { magnitude }
+  Amount { number, currency, words: @unit_words() }
+}
+
+fn Parser.starts_amount(self) -> Bool {
+  first = @tokens[@at..].first_where(token => token.kind != :currency and token.key != "-")
+  first?.kind is some(:number(_))
+}
+
+fn Parser.unit_words(edit self) -> List<Token> {
+  // The second hyphen of "18-24-year-olds" only joins the unit to its number.
+  if @tokens.get(@at + 1) is some(token) and token.is_attached and is_plain_word(token) {
+    _ = @skip("-")
+  }
+
+  var words = List<Token>()
+  while @next() is some(token) {
+    if @skip_any(vocabulary.fillers) { continue }
+    if not continues_unit(words, token) { break }
+    words.push(token)
+    @at += 1
+  }
+
+  words
+}
+
+// A unit has a number only as a divisor, as in "per 1,000" or "kg/m2", so "5 ft 6" is refused.
+fn continues_unit(words: [Token], token: Token) -> Bool {
+  match token.kind {
+    :word => is_plain_word(token)
+    :currency => true
+    :symbol => token.key == "/" or (token.key is "²" | "³" and not words.is_empty())
+    :number(_) =>
+      words.last_items(2).map(word => word.key) is ["per"] | [_, "per" | "/"] | ["/", "m"]
+  }
+}
+
+fn is_plain_word(token: Token) -> Bool {
+  token.kind == :word and not vocabulary.is_reserved(token.key)
+}
+
+// Reads the longest of the phrases that comes next.
+fn Parser.phrase(edit self, phrases: [Phrase]) -> Comparison? {
+  found = phrases.filter(phrase => @is_at(phrase.words))
+  longest = try found.max_by(phrase => phrase.words.size)
+  @at += longest.words.size
+  longest.comparison
+}
+
+fn Parser.skip_any(edit self, phrases: [List<Text>]) -> Bool {
+  size = phrases.filter(words => @is_at(words)).map(words => words.size).max() else return false
+  @at += size
+  true
+}
+
+fn Parser.skip(edit self, key: Str) -> Bool {
+  is_next = @next() is some(token) and token.key == key
+  if is_next { @at += 1 }
+  is_next
+}
+
+// Returns true for a minus.
+fn Parser.skip_sign(edit self) -> Bool { not @skip("+") and @skip("-") }
+
+fn Parser.is_at(self, words: [Text]) -> Bool {
+  words.size <= @tokens.size - @at
+    and every offset, word in words { @tokens[@at + offset].key == word }
+}
+
+fn Parser.is_joined_to_word(self) -> Bool {
+  @next()?.is_attached == true and @tokens.get(@at - 1)?.kind == :word
+}
+
+fn Parser.next(self) -> Token? { @tokens.get(@at) }
+
+fn Parser.finish(self) {
+  if @next() is not none { fail @refusal() }
+}
+
+fn Parser.refusal(self) -> Problem {
+  if @next() is some(token) { :unexpected(token.text) } else { :incomplete }
+}
+
+fn one_sided(clause: Clause) -> Label {
+  limit = Limit { amount: clause.amount, wording: clause.comparison?.wording else :included }
+  match clause.comparison?.edge {
+    none => Label { low: limit, high: limit }
+    some(:low) => Label { low: limit, high: none }
+    some(:high) => Label { low: none, high: limit }
+  }
+}
+
+fn two_sided(first: Clause, second: Clause) -> Label {
+  match (first.comparison?.edge, second.comparison?.edge) {
+    (none | some(:low), none | some(:high)) => Label {
+      low: range_end(first),
+      high: range_end(second),
+    }
+    (some(:high), some(:low)) => Label { low: range_end(second), high: range_end(first) }
+    else => fail Problem.conflicting_bounds
+  }
+}
+
+// In "from 10 up to 20", the words only join the numbers, and say no more than "10–20" does.
+fn range_end(clause: Clause) -> Limit {
+  wording = clause.comparison?.wording else :bare
+  Limit { amount: clause.amount, wording: if wording.is_stated { wording } else { :bare } }
+}
+
+// "Not under 18" is "at least 18".
+fn negated(comparison: Comparison) -> Comparison {
+  wording: Wording = if comparison.wording == :included { :excluded } else { :included }
+  Comparison { edge: opposite(comparison.edge), wording }
+}
+
+fn opposite(edge: Edge) -> Edge {
+  if edge == :low { :high } else { :low }
+}

@@ -1,0 +1,76 @@
+// A stated end has its bracket, a bare one has none, and an implied one has a tilde.
+fn sketch(text: Str) -> Text {
+  label = parse(text, :point)
+  low = label.low.map(limit => ["(", "", "~", "["][Int(limit.wording)] + spelled(limit.amount))
+  high = label.high.map(limit => spelled(limit.amount) + [")", "", "~", "]"][Int(limit.wording)])
+  "{low else ""}..{high else ""}"
+}
+
+fn spelled(amount: Amount) -> Text {
+  words = amount.words.map(word => " {word.text}").join("")
+  "{amount.currency?.text else ""}{amount.number}{words}"
+}
+
+test "a label with one bound" {
+  expect sketch(each("under 18", "<18", "Less than 18", "under-18", "under age 18")) == "..18)"
+  expect sketch(each("≤ 18", "at most 18", "18 or younger", "no more than 18", "18 max")) == "..18]"
+  expect sketch(each("over 65", "> 65", "in excess of 65", "aged over 65")) == "(65.."
+  expect sketch(each("65+", "65-plus", "65 & up", "not under 65", "from 65 onward")) == "[65.."
+  expect sketch("greater than or equal to 65") == "[65.."
+  expect sketch("up to 5") == "..5~" and sketch("from 5") == "~5.."
+}
+
+test "a range that states neither end" {
+  text =
+    each("18–24", "18 -24", "18-to-24", "Ages 18 to 24", "between 18 and 24", "from 18 up to 24")
+  expect sketch(text) == "18..24"
+}
+
+test "a range that leaves out its upper end" {
+  text = each("25 to <40", "25-<40", "25 and under 40", "25 to but not including 40")
+  expect sketch(text) == "25..40)"
+}
+
+test sketch {
+  "3"                                 => "[3..3]"
+  "None"                              => "[0..0]"
+  "18 through 24"                     => "18..24]"
+  "over 10 up to 20"                  => "(10..20"
+  "under 20, but at least 10"         => "[10..20)"
+  "10 or more but less than 20"       => "[10..20)"
+  "min 10, max 20"                    => "[10..20]"
+  "Over $11,000 but not over $44,725" => "($11000..$44725]"
+  "-10--5"                            => "-10..-5"
+  "-5 to +5"                          => "-5..5"
+  "below -$5"                         => "..$-5)"
+  "10–20 min"                         => "10..20 min"
+  "$10–20k a year"                    => "$10..20 k a year"
+  "3 or more times"                   => "[3 times.."
+  "65 years of age and over"          => "[65 years.."
+  "18-24-year-olds"                   => "18..24 year"
+  "5–9 per 1,000"                     => "5..9 per 1,000"
+  "<18.5 kg/m2"                       => "..18.5 kg / m 2)"
+}
+
+test "a label that could mean something else is refused" {
+  expect sketch(each("", "under", "65-", "65<", "between 5")) fails :incomplete
+  expect sketch(each("50–100+", "over 65+", "under 5 to 10", "10 > 5")) fails :conflicting_bounds
+  expect sketch("about 20") fails :unexpected("about")
+}
+
+test "no part of a label is skipped" {
+  text = each(
+    "5 or so",
+    "5 and 10",
+    "5+ to 10",
+    "1-2-3",
+    "5 ft 6",
+    "1/2",
+    "9:00–10:00",
+    "not 5",
+    "not up to 5",
+    "10³",
+    "-9 to-5",
+  )
+  expect sketch(text) fails :unexpected(_)
+}

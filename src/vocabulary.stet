@@ -1,0 +1,79 @@
+// The English words and the symbols that make a number into a bound.
+
+import ./endpoints { Wording }
+
+pub type Edge = low | high
+
+pub data Comparison { edge: Edge, wording: Wording }
+
+internal data Phrase { words: List<Text>, comparison: Comparison }
+
+const smaller = "less, fewer, lower, younger, smaller, shorter, lighter, earlier"
+const larger = "more, greater, higher, older, larger, bigger, longer, taller, heavier, later"
+
+// Phrases that come before their number.
+internal const prefixes: List<Phrase> = phrases(
+  :high,
+  :excluded,
+  "<, under, below, before, up to but not including, up to but excluding",
+)
+  + phrases(:high, :excluded, "but not including, but excluding")
+  + phrases(:high, :included, "<=, at most, at or below, at or under, max, maximum, maximum of")
+  + phrases(:high, :included, "up to and including, and including, through, thru")
+  + phrases(:high, :implied, "up to, upto, until, within")
+  + comparatives(:high, :excluded, "_ than", smaller)
+  + comparatives(:high, :included, "_ than or equal to, equal to or _ than", smaller)
+  + phrases(:low, :excluded, ">, over, above, after, beyond, exceeding, in excess of")
+  + phrases(:low, :included, ">=, at least, at or above, at or over, min, minimum, minimum of")
+  + phrases(:low, :included, "from and including")
+  + phrases(:low, :implied, "from")
+  + comparatives(:low, :excluded, "_ than", larger)
+  + comparatives(:low, :included, "_ than or equal to, equal to or _ than", larger)
+
+// Phrases that follow their number. "min" isn't one, since there it means minutes.
+internal const suffixes: List<Phrase> = phrases(
+  :high,
+  :included,
+  "max, maximum, at most, or before",
+)
+  + comparatives(:high, :included, "or _, and _", smaller + ", under, below")
+  + phrases(:low, :included, "+, plus, - plus, onward, onwards, upward, upwards, minimum, at least")
+  + comparatives(:low, :included, "or _, and _", larger + ", over, above, after, beyond")
+  + comparatives(:low, :included, "or _, and _", "up, upward, upwards")
+
+// Phrases that change nothing, as in "aged 65" and "65 years old".
+internal const fillers: List<List<Text>> = word_lists("age, ages, aged, of age, old, olds")
+
+// What joins the ends of a range, and what joins two bounds that could each stand alone.
+internal const range_connectors: List<List<Text>> = word_lists("-, ~, to, - to -")
+
+internal const conjunctions: List<List<Text>> = [
+  ["and"],
+  ["but"],
+  [","],
+  [",", "and"],
+  [",", "but"],
+]
+
+const grammar_words: Set<Text> = Set.of(
+  (prefixes + suffixes).flat_map(phrase => phrase.words)
+    + ["no", "between", "inclusive", "exclusive", "incl", "excl", "except"]
+)
+
+// A word of the grammar is never taken for a unit, since the bound that it states would be lost.
+internal fn is_reserved(word: Str) -> Bool {
+  grammar_words.has(word) and word is not "min" | "in" | "of"
+}
+
+fn word_lists(list: Str) -> List<List<Text>> {
+  list.split(',').map(phrase => phrase.words().map(word => "{word}"))
+}
+
+fn phrases(edge: Edge, wording: Wording, list: Str) -> List<Phrase> {
+  word_lists(list).map(words => Phrase { words, comparison: Comparison { edge, wording } })
+}
+
+// Puts each adjective in the place of the patterns' underscores.
+fn comparatives(edge: Edge, wording: Wording, patterns: Str, adjectives: Str) -> List<Phrase> {
+  adjectives.split(',').list().flat_map(word => phrases(edge, wording, patterns.replace("_", word)))
+}
