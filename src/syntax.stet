@@ -17,14 +17,62 @@ pub data Limit { amount: Amount, wording: Wording }
 pub data Label { low: Limit?, high: Limit? }
 
 pub fn parse(text: Str, mark: DecimalMark) -> Label fails Problem {
-  var parser = Parser { tokens: tokens.split(text, mark) }
+  simplified = tokens.simplify(text)
+  plain = simplified.trim()
+  if plain.get(0) is some('[' | '(' | ']') { return interval(plain, mark) }
+
+  var parser = Parser { tokens: tokens.split(plain, mark) }
   label = parser.label()
   parser.finish()
   label
 }
 
+// Reads "[10, 20)", or "]10; 20]" as the French write it. It's cut in two before its numbers are
+// read, since "(100,200]" would otherwise have just one.
+fn interval(text: Str, mark: DecimalMark) -> Label fails Problem {
+  opening = text.first_bytes(1)
+  body = text.trim_prefix(opening)
+  (inside, after) = body.cut_in(closing_brackets)
+  var tail = Parser { tokens: tokens.split(after else fail :unexpected(opening), mark) }
+  unit = tail.unit_words()
+  tail.finish()
+
+  separator = if inside.has(';') { ";" } else if inside.contains(", ") { ", " } else { "," }
+  [low, high] = inside.split_text(separator) else fail :unexpected(opening)
+
+  is_closed = body.get(inside.size) == ']'
+  Label {
+    low: if is_infinity(low, "-") { none } else { interval_end(low, unit, opening == "[", mark) },
+    high: if is_infinity(high, "") or is_infinity(high, "+") {
+      none
+    } else {
+      interval_end(high, unit, is_closed, mark)
+    },
+  }
+}
+
+const closing_brackets = ascii_set(")][")
+
+fn is_infinity(text: Str, sign: Str) -> Bool {
+  text.trim().lower_ascii().strip_prefix(sign) is some("∞" | "inf" | "infinity")
+}
+
+fn interval_end(text: Str, unit: [Token], is_included: Bool, mark: DecimalMark) -> Limit {
+  var parser = Parser { tokens: tokens.split(text, mark) }
+  var amount = parser.amount()
+  parser.finish()
+  amount.words.extend(unit)
+  Limit { amount, wording: if is_included { :included } else { :excluded } }
+}
+
 // An amount with the comparison that's written beside it, as in "under 18" or "65+".
-data Clause { amount: Amount, comparison: Comparison?, has_suffix: Bool = false }
+// `remark` is an "inclusive" or "exclusive" after it.
+data Clause {
+  amount: Amount,
+  comparison: Comparison?,
+  has_suffix: Bool = false,
+  remark: Wording? = none,
+}
 
 type Parser { tokens: List<Token>, at: Size = 0 } where at <= tokens.size
 
@@ -46,9 +94,14 @@ fn Parser.label(edit self) -> Label {
 }
 
 fn Parser.clause(edit self) -> Clause {
+  @skip_variable()
   prefix = @prefix()
   var amount = @amount()
-  suffix = @suffix() else return Clause { amount, comparison: prefix }
+  if prefix is none and @comparison_to_variable() is some(comparison) {
+    return Clause { amount, comparison, has_suffix: true }
+  }
+
+  suffix = @suffix() else return Clause { amount, comparison: prefix, remark: @remark() }
 
   // "From 65 onward" says one thing twice, but "over 65 or more" says two.
   if prefix is some(said) and (said.edge != suffix.edge or said.wording == :excluded) {
@@ -57,6 +110,29 @@ fn Parser.clause(edit self) -> Clause {
 
   amount.words.append(@unit_words())
   Clause { amount, comparison: suffix, has_suffix: true }
+}
+
+// Skips the "BMI" of "BMI < 25".
+fn Parser.skip_variable(edit self) {
+  size = @tokens[@at..].find_where(token => not is_plain_word(token)) else return
+  if is_inequality(@tokens[@at + size]) { @at += size }
+}
+
+// Reads the "≤ x" of "18 ≤ x", where the symbol faces the other way from that of "≤ 18".
+fn Parser.comparison_to_variable(edit self) -> Comparison? {
+  [symbol, name, ..] = @tokens[@at..] else return none
+  if not is_inequality(symbol) or not is_plain_word(name) { return none }
+
+  written = @phrase(vocabulary.prefixes) else panic("every inequality is a prefix")
+  while @next() is some(token) and is_plain_word(token) { @at += 1 }
+  Comparison { ..written, edge: opposite(written.edge) }
+}
+
+fn is_inequality(token: Token) -> Bool { token.key is "<" | "<=" | ">" | ">=" }
+
+fn Parser.remark(edit self) -> Wording? {
+  if @skip_any(vocabulary.inclusive_marks) { return :included }
+  if @skip_any(vocabulary.exclusive_marks) { :excluded } else { none }
 }
 
 fn Parser.prefix(edit self) -> Comparison? {
@@ -173,7 +249,9 @@ fn Parser.refusal(self) -> Problem {
 }
 
 fn one_sided(clause: Clause) -> Label {
-  limit = Limit { amount: clause.amount, wording: clause.comparison?.wording else :included }
+  wording = stated_wording(clause)
+    else if clause.comparison is none { Wording.included } else { Wording.implied }
+  limit = Limit { amount: clause.amount, wording }
   match clause.comparison?.edge {
     none => Label { low: limit, high: limit }
     some(:low) => Label { low: limit, high: none }
@@ -181,21 +259,27 @@ fn one_sided(clause: Clause) -> Label {
   }
 }
 
+// In "from 10 up to 20", the words only join the numbers, and say no more than "10–20" does. A
+// remark at the end, as in "10–20 inclusive", covers both numbers.
 fn two_sided(first: Clause, second: Clause) -> Label {
+  left = Limit {
+    amount: first.amount,
+    wording: stated_wording(first) else second.remark else :bare,
+  }
+
+  right = Limit { amount: second.amount, wording: stated_wording(second) else :bare }
   match (first.comparison?.edge, second.comparison?.edge) {
-    (none | some(:low), none | some(:high)) => Label {
-      low: range_end(first),
-      high: range_end(second),
-    }
-    (some(:high), some(:low)) => Label { low: range_end(second), high: range_end(first) }
+    (none | some(:low), none | some(:high)) => Label { low: left, high: right }
+    (some(:high), some(:low)) => Label { low: right, high: left }
     else => fail Problem.conflicting_bounds
   }
 }
 
-// In "from 10 up to 20", the words only join the numbers, and say no more than "10–20" does.
-fn range_end(clause: Clause) -> Limit {
-  wording = clause.comparison?.wording else :bare
-  Limit { amount: clause.amount, wording: if wording.is_stated { wording } else { :bare } }
+fn stated_wording(clause: Clause) -> Wording? {
+  said = clause.comparison else return clause.remark
+  if not said.wording.is_stated { return clause.remark }
+  if clause.remark is some(remark) and remark != said.wording { fail Problem.conflicting_bounds }
+  said.wording
 }
 
 // "Not under 18" is "at least 18".

@@ -74,3 +74,26 @@ test "no part of a label is skipped" {
   )
   expect sketch(text) fails :unexpected(_)
 }
+
+test "an inequality may name its variable, on either side" {
+  expect sketch(each("18 ≤ age < 25", "25 > x >= 18", "BMI >= 18 and BMI < 25")) == "[18..25)"
+  expect sketch(each("18 < x", "body mass > 18")) == "(18.."
+}
+
+test "a remark states the ends that say nothing themselves" {
+  expect sketch("10–20 inclusive") == "[10..20]"
+  expect sketch("between 10 and 20 (exclusive)") == "(10..20)"
+  expect sketch("10 (incl.) to 20 (excl.)") == "[10..20)"
+  expect sketch("over 10 to 20 inclusive") == "(10..20]"
+  expect sketch("up to 20 inclusive") == "..20]"
+  expect sketch("under 20 inclusive") fails :conflicting_bounds
+}
+
+test "interval notation states both ends" {
+  expect sketch(each("(100,200]", "]100; 200]", " (1e+02, 200] ")) == "(100..200]"
+  expect sketch("[1,000, 2,000) kg") == "[1000 kg..2000 kg)"
+  expect sketch("(-Inf, -5]") == "..-5]" and sketch("[5, +∞)") == "[5.."
+  expect sketch(
+    each("[1, 2", "[1,000,2,000]", "(18–24)", "(inf, 5)", "[1, 2) 500")
+  ) fails :unexpected(_)
+}

@@ -55,6 +55,9 @@ internal const conjunctions: List<List<Text>> = [
   [",", "but"],
 ]
 
+internal const inclusive_marks: List<List<Text>> = word_lists("inclusive, ( inclusive ), ( incl )")
+internal const exclusive_marks: List<List<Text>> = word_lists("exclusive, ( exclusive ), ( excl )")
+
 const grammar_words: Set<Text> = Set.of(
   (prefixes + suffixes).flat_map(phrase => phrase.words)
     + ["no", "between", "inclusive", "exclusive", "incl", "excl", "except"]
