@@ -16,6 +16,8 @@ pub data Limit { amount: Amount, wording: Wording }
 // A single value, such as "3", is both limits.
 pub data Label { low: Limit?, high: Limit? }
 
+pub fn Label.amounts(self) -> List<Amount> { [@low, @high].filter_map(limit => limit?.amount) }
+
 pub fn parse(text: Str, mark: DecimalMark) -> Label fails Problem {
   simplified = tokens.simplify(text)
   plain = simplified.trim()

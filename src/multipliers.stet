@@ -1,0 +1,184 @@
+// Applies multipliers such as k and million, and spreads one across a range, as in "10–20k".
+
+import ./grid { Step }
+import ./inference { Choice }
+import ./number { Number }
+import ./problem { Problem }
+import ./syntax { Amount, Label }
+import ./tokens { Token }
+
+// What a letter after a number stands for, as m may be million or meters.
+pub type Letters = inferred | multipliers | units
+
+// A word is always a multiplier, and a letter is one unless the caller says otherwise. A doubtful
+// letter is as often a unit, so it takes a hint from the labels.
+type Spelling = word | letter | doubtful_letter
+
+data Multiplier { zeros: Size, spelling: Spelling }
+
+fn multiplier_of(token: Token) -> Multiplier? {
+  if token.text == "M" { return Multiplier { zeros: 6, spelling: :letter } }
+  (zeros, spelling): (Size, Spelling) = match token.key {
+    "hundred" => (2, :word)
+    "thousand" | "thousands" => (3, :word)
+    "k" => (3, :letter)
+    "lakh" | "lakhs" | "lac" | "lacs" => (5, :word)
+    "million" | "millions" | "mn" | "mln" | "mio" => (6, :word)
+    "m" | "mm" => (6, :doubtful_letter)
+    "crore" | "crores" => (7, :word)
+    "billion" | "billions" | "bn" | "bln" => (9, :word)
+    "b" => (9, :doubtful_letter)
+    "trillion" | "trillions" | "tn" => (12, :word)
+    "t" => (12, :doubtful_letter)
+    else => return none
+  }
+
+  Multiplier { zeros, spelling }
+}
+
+// What the whole set of labels says about multipliers.
+pub type Scales {
+  step: Step,
+  accepted: List<Spelling>,
+  zeros_in_use: List<Size> = [0],
+  upper_ends: List<Number> = [],
+  lists_letters: Bool,
+}
+
+pub fn Scales.new(labels: [Label], step: Step, letters: Letters) -> Scales {
+  amounts = labels.flat_map(label => label.amounts())
+  accepted: List<Spelling> = match letters {
+    :units => [:word]
+    :inferred if not hints_at_multipliers(amounts) => [:word, :letter]
+    :inferred | :multipliers => [:word, :letter, :doubtful_letter]
+  }
+
+  var scales = Scales { step, accepted, lists_letters: letters == :inferred }
+  for amount in amounts { scales.zeros_in_use.push_unique(scales.zeros(amount)) }
+  scales.upper_ends = labels.filter_map(label => scales.upper_end(label))
+  scales
+}
+
+// Money and other multipliers suggest that m is million, unless it follows one, as in "5k m".
+fn hints_at_multipliers(amounts: [Amount]) -> Bool {
+  is_money = amounts.any(
+    amount => amount.currency is not none or amount.words.any(word => word.kind == :currency)
+  )
+  scaled = amounts.filter(amount => spelling_at(amount, 0) is some(:word | :letter))
+  (is_money or not scaled.is_empty())
+    and scaled.all(amount => spelling_at(amount, 1) != :doubtful_letter)
+}
+
+fn spelling_at(amount: Amount, at: Int) -> Spelling? {
+  multiplier_of(try amount.words.get(at))?.spelling
+}
+
+// Multiplies out the label's numbers, so that the words that are left are its unit.
+pub fn Scales.apply(self, edit label: Label) -> List<Choice> fails Problem {
+  low_value = @lower_end(label)
+  high_value = @upper_end(label)
+  has_multiplier = label.amounts().any(amount => @zeros(amount) > 0)
+
+  var choices = List<Choice>()
+  if edit label.low is some(low) {
+    @rewrite(edit low.amount, low_value, has_multiplier, edit choices)
+  }
+
+  if edit label.high is some(high) {
+    @rewrite(edit high.amount, high_value, has_multiplier, edit choices)
+  }
+
+  choices
+}
+
+fn Scales.rewrite(
+  self,
+  edit amount: Amount,
+  scaled: Number?,
+  has_multiplier: Bool,
+  edit choices: List<Choice>,
+) {
+  value = scaled else fail Problem.too_many_digits
+  is_multiplied = @zeros(amount) > 0
+  if @lists_letters
+      and amount.words.first() is some(letter)
+      and spelling_at(amount, 0) == :doubtful_letter {
+    choices.push_unique(
+      if is_multiplied { :letter_as_multiplier(letter.text) } else { :letter_as_unit(letter.text) }
+    )
+  }
+
+  if has_multiplier and not is_multiplied and value != Number(0) {
+    choices.push(:scale(amount.number, value))
+  }
+
+  if is_multiplied { amount.words.remove(0) }
+  amount.number = value
+
+  // A multiplier that's left over, as in "2 hundred thousand", would pass for a unit.
+  if amount.words.first_where(word => word.kind != :currency) is some(word)
+      and @accept(word)?.spelling is some(:word | :letter) {
+    fail Problem.unexpected(word.text)
+  }
+}
+
+fn Scales.accept(self, token: Token) -> Multiplier? {
+  multiplier = try multiplier_of(token)
+  if @accepted.has(multiplier.spelling) { multiplier } else { none }
+}
+
+// Returns the zeros that the amount's own multiplier adds.
+fn Scales.zeros(self, amount: Amount) -> Size {
+  claim if result > 0 { not amount.words.is_empty() }
+
+  word = amount.words.first() else return 0
+  @accept(word)?.zeros else 0
+}
+
+// This and the two below return none if there's no such number, or it's too large.
+fn Scales.own_value(self, amount: Amount) -> Number? { amount.number.times_ten_to(@zeros(amount)) }
+
+// A multiplier spreads forward only to put a range in order, as in "10k–20" but not "10k–19,999".
+fn Scales.upper_end(self, label: Label) -> Number? {
+  high = (try label.high).amount
+  own = try @own_value(high)
+  if label.low is some(low)
+      and @zeros(high) == 0
+      and @own_value(low.amount) is some(start)
+      and high.number.times_ten_to(@zeros(low.amount)) is some(spread)
+      and own < start < spread {
+    return spread
+  }
+
+  own
+}
+
+// A multiplier spreads backward unless the band below shows otherwise, or the range would be out of
+// order, as "500–1k" would.
+fn Scales.lower_end(self, label: Label) -> Number? {
+  low = (try label.low).amount
+  shared_zeros = label.high.map(high => @zeros(high.amount)) else 0
+  if @zeros(low) > 0 or shared_zeros == 0 { return @own_value(low) }
+
+  end = try @upper_end(label)
+  if @reading_that_meets_neighbor(low.number, end) is some(start) { return start }
+  if low.number.times_ten_to(shared_zeros) is some(spread) and spread < end {
+    spread
+  } else {
+    low.number
+  }
+}
+
+// Finds the multiplier with which a range starts where the band below it ends, or just after. So
+// after "250–500k", both "500–1M" and "501–1M" start in the thousands.
+fn Scales.reading_that_meets_neighbor(self, written: Number, end: Number) -> Number? {
+  previous = try @upper_ends.filter(other => other < end).max()
+  readings = @zeros_in_use.filter_map(zeros => {
+    start = try written.times_ten_to(zeros)
+    slack = max(@step.units, (try Number(1).times_ten_to(zeros)).units)
+    distance = try start.units.checked_sub(previous.units)
+    if start < end and 0 <= distance <= slack { some(start) } else { none }
+  })
+
+  readings.min()
+}
