@@ -6,6 +6,7 @@ pub type Problem =
   | bad_number(Text)
   | too_many_digits
   | conflicting_bounds
+  | mixed_units(Text, Text)
 
 pub Problem is Shown {
   fn text(self) -> Text {
@@ -15,6 +16,7 @@ pub Problem is Shown {
       :bad_number(digits) => "the separators in {digits} don't fit the decimal mark"
       :too_many_digits => "a number can have at most 20 digits before the point and 18 after it"
       :conflicting_bounds => "it bounds the same end in two ways"
+      :mixed_units(one, other) => "\"{one}\" and \"{other}\" are different units"
     }
   }
 }

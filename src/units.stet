@@ -1,0 +1,89 @@
+// Finds the one unit that a set of labels shares. Units are compared, and never converted.
+
+import ./problem { Problem }
+import ./syntax { Amount, Label }
+import ./tokens { Token }
+
+// `keys` has a standard spelling of each word, with the currency first. It's empty for no unit.
+// A familiar unit has only currencies and words that are known to be units.
+pub data Unit { text: Text = "", keys: List<Text> = [], is_familiar: Bool = true }
+
+// Returns the unit of a label whose multipliers have been applied.
+pub fn of_label(label: Label) -> Unit fails Problem {
+  match label.amounts() {
+    [only] => of_amount(only)
+    [low, high] => of_range(low, high)
+    else => Unit {}
+  }
+}
+
+// In "$10–20 a day", the currency reaches forward, and the words reach back.
+fn of_range(low: Amount, high: Amount) -> Unit {
+  has_own_currency = high.currency is not none
+    or high.words.any(word => word.kind == :currency and not names_a_dollar(word.key))
+  currency = if has_own_currency { high.currency } else { low.currency }
+  of_amount(low).merge(of_amount(Amount { ..high, currency }))
+}
+
+pub fn of_amount(amount: Amount) -> Unit {
+  var words = amount.words.sorted_by(word => word.kind != :currency)
+  if amount.currency is some(currency) { words.insert(0, currency) }
+
+  var unit = Unit {
+    is_familiar: words.all(word => word.kind == :currency or synonym(word.key) is not none),
+  }
+
+  for at, word in words {
+    if at > 0 and not word.is_attached { unit.text.push(' ') }
+    unit.text.add(word.text)
+    is_per = word.key is "/" | "a" | "an" and at + 1 < words.size
+    unit.keys.push(if is_per { "per" } else { standard_spelling(word) })
+  }
+
+  unit
+}
+
+// Returns the fuller of two units that agree.
+pub fn Unit.merge(self, other: Unit) -> Unit fails Problem {
+  if @covers(other) { return self }
+  if other.covers(self) { other } else { fail :mixed_units(@text, other.text) }
+}
+
+// "$ per hour" and "$ CAD" cover "$". "$ mil" doesn't, since an unknown word may change the size of
+// the number.
+fn Unit.covers(self, other: Unit) -> Bool {
+  if other.keys.is_empty() { return true }
+  if @keys.first_items(other.keys.size) != other.keys { return false }
+  extra = @keys.get(other.keys.size) else return true
+  extra == "per" or (other.keys is ["$"] and names_a_dollar(extra))
+}
+
+fn names_a_dollar(key: Str) -> Bool { key is "usd" | "cad" | "aud" | "nzd" | "hkd" | "sgd" | "mxn" }
+
+fn standard_spelling(word: Token) -> Text {
+  if synonym(word.key) is some(standard) { return standard }
+
+  // Case is ignored, except where it tells MW from mW, or MB from Mb.
+  if word.text.size <= 3 and word.text.bytes is ['M', 'A'..='Z', ..] { return word.text }
+  if word.key.size > 2 { word.key.trim_suffix("s") } else { word.key }
+}
+
+fn synonym(key: Str) -> Text? {
+  match key {
+    "y" | "yr" | "yrs" | "year" | "years" => "year"
+    "mo" | "mos" | "month" | "months" => "month"
+    "wk" | "wks" | "week" | "weeks" => "week"
+    "day" | "days" => "day"
+    "h" | "hr" | "hrs" | "hour" | "hours" => "hour"
+    "min" | "mins" | "minute" | "minutes" => "minute"
+    "sec" | "secs" | "second" | "seconds" => "second"
+    "mi" | "mile" | "miles" => "mile"
+    "ft" | "foot" | "feet" => "foot"
+    "in" | "inch" | "inches" => "inch"
+    "%" | "percent" | "pct" => "%"
+    "child" | "children" => "child"
+    "person" | "persons" | "people" => "person"
+    "time" | "times" => "time"
+    else => none
+  }
+}

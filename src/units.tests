@@ -1,0 +1,32 @@
+fn common(texts: [Str]) -> Text {
+  var unit = Unit {}
+  for text in texts { unit = unit.merge(of_label(syntax.parse(text, :point))) }
+  unit.text
+}
+
+test common {
+  ["1–2"]                                     => ""
+  ["1–2 kg", "2+"]                            => "kg"
+  ["10%–20"]                                  => "%"
+  ["under 1 year", "1–2 Years", "3+ yrs old"] => "year"
+  ["1 child", "2–3 children"]                 => "child"
+  ["1 lb", "2–3 lbs"]                         => "lb"
+  ["under €10", "10–20 €"]                    => "€"
+  ["under $10", "$10–20 a day", "$20+/day"]   => "$ a day"
+  ["under $10", "$10–20 CAD", "$20–$30 CAD"]  => "$ CAD"
+  ["1 hour to under 2 hours per week"]        => "hours per week"
+  ["<18.5 kg/m²"]                             => "kg/m²"
+}
+
+test "different units in one label are refused" {
+  expect common(["500 g–1 kg"]) fails :mixed_units("g", "kg")
+  expect common([each("50p–£1", "$1–2€", "$1–€2", "EUR 1–2 USD", "5 ms–1 m")]) fails :mixed_units(
+    _, _,
+  )
+}
+
+test "different units in two labels are refused" {
+  expect common(["under 6 months", "1–2 years"]) fails :mixed_units("months", "years")
+  expect common(["under $500", "$1–5 mil"]) fails :mixed_units("$", "$ mil")
+  expect common(["under 5 mW", "5+ MW"]) fails :mixed_units("mW", "MW")
+}
