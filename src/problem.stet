@@ -6,7 +6,9 @@ pub type Problem =
   | bad_number(Text)
   | too_many_digits
   | conflicting_bounds
+  | holds_nothing
   | mixed_units(Text, Text)
+  | doubtful_unit(Text)
 
 pub Problem is Shown {
   fn text(self) -> Text {
@@ -16,7 +18,15 @@ pub Problem is Shown {
       :bad_number(digits) => "the separators in {digits} don't fit the decimal mark"
       :too_many_digits => "a number can have at most 20 digits before the point and 18 after it"
       :conflicting_bounds => "it bounds the same end in two ways"
+      :holds_nothing => "no number is within both of its bounds"
       :mixed_units(one, other) => "\"{one}\" and \"{other}\" are different units"
+      :doubtful_unit(words) => "no other label shows that \"{words}\" is a unit"
     }
   }
+}
+
+pub data LabelError { index: Int, label: Text, problem: Problem }
+
+pub LabelError is Shown {
+  fn text(self) -> Text { "can't read the label \"{@label}\": {@problem}" }
 }
