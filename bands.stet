@@ -1,12 +1,129 @@
-// Reads labels such as "under 18", "18–24", "25 to <40" and "65+" as one set of bands.
+// Reads labels such as "under 18", "18–24", "25 to <40" and "65+" as one set of bands. It settles
+// the endpoints that they share, finds their gaps and overlaps, and classifies exact numbers.
+//
+//     ages = Bands.read(["under 18", "18–64", "65+"], step: Number(1))
+//     expect ages.classify(Number(18)) == :band(1)
+//
+// A band is always named by the index of its label.
 
 pub module
 
 must only panic explicitly
 
+import ./src/band
+import ./src/coverage
+import ./src/endpoints
+import ./src/grid { is_on_step }
+import ./src/inference
+import ./src/multipliers
 import ./src/number
-
-pub type Units = number.Units
+import ./src/numerals
+import ./src/problem
+import ./src/reading
 
 pub type Number = number.Number
 pub type NumberError = number.NumberError
+pub type Units = number.Units
+pub type Step = grid.Step
+
+pub type Band = band.Band
+pub type Bound = band.Bound
+pub type Reason = band.Reason
+pub type Gap = coverage.Gap
+pub type Overlap = coverage.Overlap
+pub type Inference = inference.Inference
+pub type Choice = inference.Choice
+
+pub type LabelError = problem.LabelError
+pub type Problem = problem.Problem
+
+pub type Side = endpoints.Side
+pub type DecimalMark = numerals.DecimalMark
+pub type Letters = multipliers.Letters
+
+pub data Options {
+  // The band that gets a shared endpoint when nothing in the labels decides.
+  tie_break: Side = :higher,
+  decimal_mark: DecimalMark = :point,
+  // Whether k, m, b and t after a number are multipliers or units.
+  letters: Letters = :inferred,
+}
+
+// Where a value falls.
+pub type Placement =
+  | band(Int)
+  | overlap(List<Int>)  // in all of these bands
+  | gap                 // between two bands
+  | outside             // below every band, or above every band
+  | off_step            // not a multiple of the step
+
+pub type Bands {
+  pub readonly labels: List<Text>,
+  pub readonly bands: List<Band>,
+  pub readonly step: Step,
+  // The unit that the labels share, such as "kg" or "$ per hour".
+  pub readonly unit: Text?,
+  pub readonly inferences: List<Inference>,
+  // The gaps and the overlaps are each in ascending order.
+  pub readonly gaps: List<Gap>,
+  pub readonly overlaps: List<Overlap>,
+  // The bands that hold no multiple of the step.
+  pub readonly empty_bands: List<Int>,
+}
+  claim @bands.size == @labels.size
+  claim inference.lists_inferred_bounds(@inferences, @bands)
+  claim coverage.are_the_gaps(@gaps, @bands, @step)
+  claim coverage.are_the_overlaps(@overlaps, @bands, @step)
+
+// Reads labels, which may be in any order. The values to be classified are multiples of `step`.
+pub fn Bands.read(labels: [Text], step: Step, options: Options = Options {}) -> Bands
+    fails LabelError {
+  claim if succeeds { result.labels == labels and result.step == step }
+
+  written = reading.read_all(labels, step, options.decimal_mark, options.letters)
+  bands = endpoints.settle(written.ranges, options.tie_break)
+  found = coverage.survey(bands, step)
+  Bands {
+    labels,
+    bands,
+    step,
+    unit: if written.unit.is_empty() { none } else { written.unit },
+    inferences: inference.list_all(bands, written.choices),
+    gaps: found.gaps,
+    overlaps: found.overlaps,
+    empty_bands: coverage.find_empty(bands, step),
+  }
+}
+
+// A value that's off the step gets no band, since the lists of gaps and overlaps say nothing of it.
+pub fn Bands.classify(self, value: Number) -> Placement {
+  claim (result == :off_step) == (value.units.floor_mod(@step.units) != 0)
+
+  // A value is given to a band only if no other band holds it.
+  claim if result is :band(owner) {
+    0 <= owner < @bands.size and every at, each in @bands { each.holds(value) == (at == owner) }
+  }
+
+  claim if result is :overlap(owners) {
+    owners.size > 1 and coverage.are_the_holders(owners, @bands, value)
+  }
+
+  claim if result is :gap | :outside {
+    not @bands.any(each => each.holds(value))
+      and (result == :gap) == coverage.falls_between(@bands, @step, value)
+  }
+
+  if not is_on_step(value, @step) { return :off_step }
+
+  holders = coverage.find_holders(@bands, value)
+  match holders.size {
+    0 => if @gaps.any(gap => gap.holds(value)) { :gap } else { :outside }
+    1 => :band(holders[0])
+    else => :overlap(holders)
+  }
+}
+
+// Whether every band holds something, and they follow each other with no gap or overlap.
+pub fn Bands.is_seamless(self) -> Bool {
+  @gaps.is_empty() and @overlaps.is_empty() and @empty_bands.is_empty()
+}

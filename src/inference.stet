@@ -1,6 +1,6 @@
 // The choices that are made on a label's behalf.
 
-import ./band { Bound }
+import ./band { Band, Bound }
 import ./number { Number }
 
 pub type Choice =
@@ -26,5 +26,40 @@ pub Choice is Shown {
       :unit(name) => "takes {name} as the unit of all its numbers"
       :reversed => "is read from its second number up to its first"
     }
+  }
+}
+
+// A choice that was made for one band, which is named by the index of its label.
+pub data Inference { band: Int, choice: Choice }
+
+// Lists what was inferred for each band in turn: first in reading its label, and then at its ends.
+pub fn list_all(bands: [Band], choices: [List<Choice>]) -> List<Inference> {
+  require choices.size == bands.size
+
+  claim lists_inferred_bounds(result, bands)
+
+  var inferences = List<Inference>()
+  for at, band in bands {
+    for choice in choices[at] { inferences.push(Inference { band: at, choice }) }
+    if band.low is some(low) and low.reason != :stated {
+      inferences.push(Inference { band: at, choice: :low(low) })
+    }
+
+    if band.high is some(high) and high.reason != :stated {
+      inferences.push(Inference { band: at, choice: :high(high) })
+    }
+  }
+
+  inferences
+}
+
+pub spec fn lists_inferred_bounds(inferences: [Inference], bands: [Band]) -> Bool {
+  every at, band in bands {
+    (if band.low is some(low) and low.reason != :stated {
+      inferences.has(Inference { band: at, choice: :low(low) })
+    })
+      and if band.high is some(high) and high.reason != :stated {
+        inferences.has(Inference { band: at, choice: :high(high) })
+      }
   }
 }
