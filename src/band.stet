@@ -16,14 +16,15 @@ pub data Bound { value: Number, is_included: Bool, reason: Reason }
 // A band with no bound on one side goes on forever that way.
 pub data Band { low: Bound?, high: Bound? }
 
+// This looks at one band alone. To learn of an overlap, classify the value.
 pub fn Band.holds(self, value: Number) -> Bool { @starts_by(value) and @lasts_to(value) }
 
-internal fn Band.starts_by(self, value: Number) -> Bool {
+fn Band.starts_by(self, value: Number) -> Bool {
   low = @low else return true
   if low.is_included { low.value <= value } else { low.value < value }
 }
 
-internal fn Band.lasts_to(self, value: Number) -> Bool {
+fn Band.lasts_to(self, value: Number) -> Bool {
   high = @high else return true
   if high.is_included { value <= high.value } else { value < high.value }
 }
