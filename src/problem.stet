@@ -7,6 +7,7 @@ pub type Problem =
   | too_many_digits
   | conflicting_bounds
   | holds_nothing
+  | shortened_number
   | mixed_units(Text, Text)
   | doubtful_unit(Text)
 
@@ -19,6 +20,7 @@ pub Problem is Shown {
       :too_many_digits => "a number can have at most 20 digits before the point and 18 after it"
       :conflicting_bounds => "it bounds the same end in two ways"
       :holds_nothing => "no number is within both of its bounds"
+      :shortened_number => "its second number may be short for a longer one"
       :mixed_units(one, other) => "\"{one}\" and \"{other}\" are different units"
       :doubtful_unit(words) => "no other label shows that \"{words}\" is a unit"
     }

@@ -8,6 +8,7 @@ import ./numerals { DecimalMark }
 import ./problem { LabelError, Problem }
 import ./syntax { Label, Limit }
 import ./units { Unit }
+import ./number { Number }
 
 // `choices` has a list for each range, of what was inferred in reading it.
 pub data Reading { ranges: List<Range>, choices: List<List<Choice>>, unit: Text }
@@ -71,8 +72,14 @@ fn in_order(range: Range, edit choices: List<Choice>) -> Range fails Problem {
   }
 
   if low.wording.is_stated or high.wording.is_stated { fail :holds_nothing }
+  if may_be_shortened(low.value, high.value) { fail :shortened_number }
   choices.push(:reversed)
   Range { low: high, high: low }
+}
+
+// "2010–15" is far more likely to be a span of years than to run from 15 up to 2010.
+fn may_be_shortened(first: Number, second: Number) -> Bool {
+  first.to_int() is some(1001..=9999) and second.to_int() is some(0..=99)
 }
 
 // Words that follow one lone number, and that no other label has, may be a bound in a phrase that

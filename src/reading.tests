@@ -1,5 +1,3 @@
-import ./number { Number }
-
 fn read_plainly(texts: [Text]) -> Reading { read_all(texts, Number(1), :point, :inferred) }
 
 test "a unit is spread to each number that lacks it, and that's listed" {
@@ -45,4 +43,8 @@ test complaint {
   "5 to <5"  => `can't read the label "5 to <5": no number is within both of its bounds`
   "5 g–6 kg" => `can't read the label "5 g–6 kg": "g" and "kg" are different units`
   "5 ff."    => `can't read the label "5 ff.": no other label shows that "ff" is a unit`
+}
+
+test "a shortened year isn't taken for a range that's written downward" {
+  expect complaint(each("2010–15", "1999–00")).ends_with("may be short for a longer one")
 }

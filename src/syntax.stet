@@ -86,7 +86,7 @@ fn Parser.label(edit self) -> Label {
 
   // "5+ to 10" often means "over 5", and "5 and 10" may be a list, so neither is a range.
   is_range = (is_between and @skip("and"))
-    or (not first.has_suffix and @skip_any(vocabulary.range_connectors))
+    or (not first.has_suffix and not @starts_prefix() and @skip_any(vocabulary.range_connectors))
   if not is_range { _ = @skip_any(vocabulary.conjunctions) }
 
   refusal = @refusal()
@@ -142,18 +142,20 @@ fn Parser.prefix(edit self) -> Comparison? {
   is_negated = @skip("not") or @skip("no")
   comparison = @phrase(vocabulary.prefixes)
 
-  // The hyphen of "under-18" isn't a minus sign.
-  if comparison is not none and @is_joined_to_word() { _ = @skip("-") }
+  // The hyphen of "under-18" isn't a minus sign. That of "below-5" may be, so it's refused.
+  if @is_joined_to_word() and @tokens.get(@at - 1)?.key is some("under" | "over") { _ = @skip("-") }
   if not is_negated { return comparison }
   if comparison is some(said) and said.wording.is_stated { negated(said) } else { fail refusal }
 }
 
+fn Parser.starts_prefix(self) -> Bool { vocabulary.prefixes.any(phrase => @is_at(phrase.words)) }
+
 fn Parser.suffix(edit self) -> Comparison? {
   start = @at
   comparison = @phrase(vocabulary.suffixes)
-  if not @starts_amount() { return comparison }
+  if not @starts_amount() and @next()?.key is not some("than" | "to") { return comparison }
 
-  // In "10 and under 20", the words belong to the next number.
+  // In "10 and under 20" or "10 and up to 20", the words belong to the next number.
   @at = start
   none
 }

@@ -71,6 +71,9 @@ test "no part of a label is skipped" {
     "not up to 5",
     "10³",
     "-9 to-5",
+    "below-5",
+    "5+ but excluding 10",
+    "never < 5",
   )
   expect sketch(text) fails :unexpected(_)
 }
@@ -96,4 +99,19 @@ test "interval notation states both ends" {
   expect sketch(
     each("[1, 2", "[1,000,2,000]", "(18–24)", "(inf, 5)", "[1, 2) 500")
   ) fails :unexpected(_)
+}
+
+expect sketch("more than 5 and less than 10") == "(5..10)"
+expect sketch("over 5 and up to 10") == "(5..10"
+
+test "two stated bounds mean the same together as apart, whatever their phrases" {
+  stated = vocabulary.prefixes.filter(phrase => phrase.comparison.wording.is_stated)
+  joint = each(" and ", " but ", ", ")
+  for low in stated.filter(phrase => phrase.comparison.edge == :low) {
+    for high in stated.filter(phrase => phrase.comparison.edge == :high) {
+      label = parse("{low.words.join(" ")} 5{joint}{high.words.join(" ")} 10", :point)
+      expect label.low?.wording == low.comparison.wording
+      expect label.high?.wording == high.comparison.wording
+    }
+  }
 }

@@ -17,9 +17,9 @@ internal const prefixes: List<Phrase> = phrases(
   :excluded,
   "<, under, below, before, up to but not including, up to but excluding",
 )
-  + phrases(:high, :excluded, "but not including, but excluding")
+  + phrases(:high, :excluded, "to but not including, to but excluding")
   + phrases(:high, :included, "<=, at most, at or below, at or under, max, maximum, maximum of")
-  + phrases(:high, :included, "up to and including, and including, through, thru")
+  + phrases(:high, :included, "up to and including, to and including, through, thru")
   + phrases(:high, :implied, "up to, upto, until, within")
   + comparatives(:high, :excluded, "_ than", smaller)
   + comparatives(:high, :included, "_ than or equal to, equal to or _ than", smaller)
@@ -60,7 +60,7 @@ internal const exclusive_marks: List<List<Text>> = word_lists("exclusive, ( excl
 
 const grammar_words: Set<Text> = Set.of(
   (prefixes + suffixes).flat_map(phrase => phrase.words)
-    + ["no", "between", "inclusive", "exclusive", "incl", "excl", "except"]
+    + ["no", "never", "between", "inclusive", "exclusive", "incl", "excl", "except"]
 )
 
 // A word of the grammar is never taken for a unit, since the bound that it states would be lost.
