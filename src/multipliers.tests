@@ -13,16 +13,18 @@ fn numbers(texts: [Str], letters: Letters = :inferred) -> Text {
 fn alone(text: Str) -> Text { numbers([text]) }
 
 test alone {
-  "10–20k"            => "10000 20000"
-  "10K–20"            => "10000 20000"
-  "10k–19,999"        => "10000 19999"
-  "500–1k"            => "500 1000"
-  "1–1k"              => "1 1000"
-  "750k–1.5M"         => "750000 1500000"
-  "-10 to -5k"        => "-10000 -5000"
-  "1 to <2.5 million" => "1000000 2500000"
-  "₹5–10 lakh"        => "500000 1000000"
-  "1+ bn"             => "1000000000"
+  "1 crore–2 trillion" => "10000000 2000000000000"
+  "$5B–$1T"            => "5000000000 1000000000000"
+  "10–20k"             => "10000 20000"
+  "10K–20"             => "10000 20000"
+  "10k–19,999"         => "10000 19999"
+  "500–1k"             => "500 1000"
+  "1–1k"               => "1 1000"
+  "750k–1.5M"          => "750000 1500000"
+  "-10 to -5k"         => "-10000 -5000"
+  "1 to <2.5 million"  => "1000000 2500000"
+  "₹5–10 lakh"         => "500000 1000000"
+  "1+ bn"              => "1000000000"
 }
 
 test "the band below shows which multiplier a number has" {

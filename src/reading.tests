@@ -48,3 +48,9 @@ test complaint {
 test "a shortened year isn't taken for a range that's written downward" {
   expect complaint(each("2010–15", "1999–00")).ends_with("may be short for a longer one")
 }
+
+expect read_plainly(["1 kg", "2", "3+ lb"]) fails LabelError {
+  index: 2,
+  problem: :mixed_units("kg", "lb"),
+  ..,
+}

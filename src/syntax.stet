@@ -123,7 +123,7 @@ fn Parser.skip_variable(edit self) {
 // Reads the "≤ x" of "18 ≤ x", where the symbol faces the other way from that of "≤ 18".
 fn Parser.comparison_to_variable(edit self) -> Comparison? {
   [symbol, name, ..] = @tokens[@at..] else return none
-  if not is_inequality(symbol) or not is_plain_word(name) { return none }
+  if not is_inequality(symbol) or not is_plain_word(name) or name.key is "a" | "an" { return none }
 
   written = @phrase(vocabulary.prefixes) else panic("every inequality is a prefix")
   while @next() is some(token) and is_plain_word(token) { @at += 1 }
@@ -167,10 +167,18 @@ fn Parser.amount(edit self) -> Amount {
   if currency is not none { @at += 1 }
   is_negative = has_outer_minus or (currency is not none and @skip_sign())
 
-  some(:number(magnitude)) = @next()?.kind else fail @refusal()
+  magnitude = @next_number() else fail @refusal()
   @at += 1
   number = if is_negative { Number { units: -magnitude.units } } else { magnitude }
   Amount { number, currency, words: @unit_words() }
+}
+
+fn Parser.next_number(self) -> Number? {
+  token = try @next()
+  if token.kind is :number(value) { return value }
+
+  noun = try @tokens.get(@at + 1)
+  if token.key is "a" | "an" and vocabulary.is_counted(noun.key) { Number(1) } else { none }
 }
 
 fn Parser.starts_amount(self) -> Bool {

@@ -115,3 +115,9 @@ test "two stated bounds mean the same together as apart, whatever their phrases"
     }
   }
 }
+
+test "an article is a number only where it can't be anything else" {
+  expect sketch("Less than a year") == "..1 year)"
+  expect sketch("an hour or more a day") == "[1 hour a day.."
+  expect sketch("more than a few") fails :unexpected("a")
+}

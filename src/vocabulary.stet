@@ -68,6 +68,12 @@ internal fn is_reserved(word: Str) -> Bool {
   grammar_words.has(word) and word is not "min" | "in" | "of"
 }
 
+// "A" means 1 before these, as it doesn't in "a few" or "a quarter".
+internal fn is_counted(word: Str) -> Bool {
+  word is "minute" | "hour" | "day" | "week" | "month" | "year" | "mile"
+    or word is "hundred" | "thousand" | "million" | "billion"
+}
+
 fn word_lists(list: Str) -> List<List<Text>> {
   list.split(',').map(phrase => phrase.words().map(word => "{word}"))
 }
