@@ -125,5 +125,12 @@ pub fn Bands.classify(self, value: Number) -> Placement {
 
 // Whether every band holds something, and they follow each other with no gap or overlap.
 pub fn Bands.is_seamless(self) -> Bool {
+  // If so, no value is caught between two bands, or held by two.
+  claim every value: Number {
+    if result and is_on_step(value, @step) {
+      not coverage.falls_between(@bands, @step, value) and not coverage.is_held_twice(@bands, value)
+    }
+  }
+
   @gaps.is_empty() and @overlaps.is_empty() and @empty_bands.is_empty()
 }

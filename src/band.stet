@@ -17,7 +17,16 @@ pub data Bound { value: Number, is_included: Bool, reason: Reason }
 pub data Band { low: Bound?, high: Bound? }
 
 // This looks at one band alone. To learn of an overlap, classify the value.
-pub fn Band.holds(self, value: Number) -> Bool { @starts_by(value) and @lasts_to(value) }
+pub fn Band.holds(self, value: Number) -> Bool {
+  spec is_too_low = @low is some(low)
+    and (value.units < low.value.units or (value == low.value and not low.is_included))
+  spec is_too_high = @high is some(high)
+    and (value.units > high.value.units or (value == high.value and not high.is_included))
+
+  claim result == not (is_too_low or is_too_high)
+
+  @starts_by(value) and @lasts_to(value)
+}
 
 fn Band.starts_by(self, value: Number) -> Bool {
   low = @low else return true
