@@ -1,5 +1,7 @@
 // Why a label is refused.
 
+import ./number { NumberError }
+
 pub type Problem =
   | unexpected(Text)
   | incomplete
@@ -17,7 +19,7 @@ pub Problem is Shown {
       :unexpected(part) => "\"{part}\" isn't understood there"
       :incomplete => "a number is missing"
       :bad_number(digits) => "the separators in {digits} don't fit the decimal mark"
-      :too_many_digits => "a number can have at most 20 digits before the point and 18 after it"
+      :too_many_digits => NumberError.too_many_digits.text()
       :conflicting_bounds => "it bounds the same end in two ways"
       :holds_nothing => "no number is within both of its bounds"
       :shortened_number => "its second number may be short for a longer one"

@@ -12,34 +12,34 @@ const smaller = "less, fewer, lower, younger, smaller, shorter, lighter, earlier
 const larger = "more, greater, higher, older, larger, bigger, longer, taller, heavier, later"
 
 // Phrases that come before their number.
-internal const prefixes: List<Phrase> = phrases(
-  :high,
-  :excluded,
-  "<, under, below, before, up to but not including, up to but excluding",
-)
-  + phrases(:high, :excluded, "to but not including, to but excluding")
-  + phrases(:high, :included, "<=, at most, at or below, at or under, max, maximum, maximum of")
-  + phrases(:high, :included, "up to and including, to and including, through, thru")
-  + phrases(:high, :implied, "up to, upto, until, within")
-  + comparatives(:high, :excluded, "_ than", smaller)
-  + comparatives(:high, :included, "_ than or equal to, equal to or _ than", smaller)
-  + phrases(:low, :excluded, ">, over, above, after, beyond, exceeding, in excess of")
-  + phrases(:low, :included, ">=, at least, at or above, at or over, min, minimum, minimum of")
-  + phrases(:low, :included, "from and including")
-  + phrases(:low, :implied, "from")
-  + comparatives(:low, :excluded, "_ than", larger)
-  + comparatives(:low, :included, "_ than or equal to, equal to or _ than", larger)
+internal const prefixes: List<Phrase> = [
+  phrases(
+    :high,
+    :excluded,
+    "<, under, below, before, up to but not including, up to but excluding",
+  ),
+  phrases(:high, :excluded, "to but not including, to but excluding"),
+  phrases(:high, :included, "<=, at most, at or below, at or under, max, maximum, maximum of"),
+  phrases(:high, :included, "up to and including, to and including, through, thru"),
+  phrases(:high, :implied, "up to, upto, until, within"),
+  comparatives(:high, :excluded, "_ than", smaller),
+  comparatives(:high, :included, "_ than or equal to, equal to or _ than", smaller),
+  phrases(:low, :excluded, ">, over, above, after, beyond, exceeding, in excess of"),
+  phrases(:low, :included, ">=, at least, at or above, at or over, min, minimum, minimum of"),
+  phrases(:low, :included, "from and including"),
+  phrases(:low, :implied, "from"),
+  comparatives(:low, :excluded, "_ than", larger),
+  comparatives(:low, :included, "_ than or equal to, equal to or _ than", larger),
+].flat_map(group => group)
 
 // Phrases that follow their number. "min" isn't one, since there it means minutes.
-internal const suffixes: List<Phrase> = phrases(
-  :high,
-  :included,
-  "max, maximum, at most, or before",
-)
-  + comparatives(:high, :included, "or _, and _", smaller + ", under, below")
-  + phrases(:low, :included, "+, plus, - plus, onward, onwards, upward, upwards, minimum, at least")
-  + comparatives(:low, :included, "or _, and _", larger + ", over, above, after, beyond")
-  + comparatives(:low, :included, "or _, and _", "up, upward, upwards")
+internal const suffixes: List<Phrase> = [
+  phrases(:high, :included, "max, maximum, at most, or before"),
+  comparatives(:high, :included, "or _, and _", smaller + ", under, below"),
+  phrases(:low, :included, "+, plus, - plus, onward, onwards, upward, upwards, minimum, at least"),
+  comparatives(:low, :included, "or _, and _", larger + ", over, above, after, beyond"),
+  comparatives(:low, :included, "or _, and _", "up, upward, upwards"),
+].flat_map(group => group)
 
 // Phrases that change nothing, as in "aged 65" and "65 years old".
 internal const fillers: List<List<Text>> = word_lists("age, ages, aged, of age, old, olds")
