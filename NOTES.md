@@ -2,13 +2,15 @@
 
 ## Open questions
 - **Who owns 20 in "10–20, 20–30" when no label gives a hint?** The spec doesn't say. The higher
-  band does, the choice is listed as a default, and the caller can ask for the lower one.
+  band does, the choice is listed as a tie-break, and the caller can ask for the lower one.
 - **Are "65+" and "up to 10" stated outright?** "65+" is taken to be, as "at least 65". "Up to 10"
   isn't, since people use it both ways, so it gives 10 away to "10 or more".
 - **Are "up to 1 kg, up to 2 kg" tiers, each starting where the last one ends?** They're read as
   written, so they overlap. Reading them as tiers would pick one of two overlapping bands.
 - **Should units be converted, as in "500 g–1 kg"?** The spec only speaks of spreading them, and the
   step has no unit, so labels in different units are refused.
+- **Does a multiplier spread to labels that have none, as in "0–10, 10–20, 20–30k"?** It doesn't,
+  since "1–10, 11–999, 1k+" means what it says. A unit does spread to every label.
 
 ## Rules that must always hold
 1. A bound that my label states outright, such as "at least" or "less than", is never overridden.
@@ -18,3 +20,21 @@
    25–34 leave no gap for whole numbers, and do leave one for finer steps.
 5. Every choice that was inferred for me is listed.
 6. My numbers are never rounded, and a label that can't be understood is refused.
+
+## Other rules
+- In a range such as "500–1M", the first number takes whichever multiplier in the set, or none, makes
+  it start where the band below ends. That may be up to a step later, or one more as in "501–1M".
+- Failing that, it takes the second number's multiplier, unless that puts it out of order ("500–1k").
+- A multiplier spreads forward only to put a range in order: "10k–20", but not "10k–19,999".
+- k, K and M are multipliers. So are m, mm, b and t if the set has a currency or another multiplier,
+  and otherwise they're units. Either reading of those four is listed.
+- Units match whatever their case or plural, but MW isn't mW. "$" matches "$ per hour" and "$ CAD".
+- Unknown words after a number are its unit. If only one label has any, and it's a single value, as
+  "65 und älter" is, it's refused.
+- "Inclusive" or "exclusive" after a range covers both ends, apart from one that's already stated.
+  "Through" includes its end.
+- "100–90" is turned around, and that's listed. It's refused if an end is stated, or if it looks like
+  shortened years, as "2010–15" does. "5–5" is the single value 5.
+- "65-", "50–100+", "5+ to 10" and "1 or 2" are refused, since each has two readings.
+- "Min" is minimum before a number, and minutes after one.
+- Digits are grouped in threes, or as in India. "1,5" is refused unless the decimal mark is a comma.
