@@ -58,7 +58,6 @@ internal fn value_at(position: i128, step: Step) -> Number {
     }
   }
 
-  prove last_position(step) * step.units <= max_units
   prove -last_position(step) * step.units
     <= position * step.units
     <= last_position(step) * step.units

@@ -120,7 +120,6 @@ proof fn overlaps_are_exact(
       }
     } by {
       prove stretches.are_holders(piece.holders, spans, position_of(value, step))
-      prove every at, span in spans { bands[at].holds(value) == span.has(position_of(value, step)) }
       two_holders(piece.holders, bands, value)
     }
   }
@@ -131,20 +130,11 @@ proof fn overlaps_are_exact(
     }
   } by {
     prove stretches.is_enclosed(spans, position_of(value, step))
-    prove any piece in pieces {
-      piece.holders.size > 1 and piece.span.has(position_of(value, step))
-    }
   }
 }
 
-pub proof fn two_holders(holders: [Int], bands: [Band], value: Number) {
+proof fn two_holders(holders: [Int], bands: [Band], value: Number) {
   require are_the_holders(holders, bands, value)
 
   claim (holders.size > 1) == is_held_twice(bands, value)
-
-  if holders.size > 1 {
-    prove holders[0] < holders[1]
-      and bands[holders[0]].holds(value)
-      and bands[holders[1]].holds(value)
-  }
 }
