@@ -50,7 +50,8 @@ doesn't fail for a gap or an overlap.
 
 A `Number` has up to 20 digits before the point and 18 after, so every Int and Decimal fits. Make one
 with `Number(5)`, `Number.from_decimal(price)` or `Number.parse("2.5")`, and go back with `to_int()`
-or `to_decimal<Usd>()`. None of those rounds.
+or `to_decimal<Usd>()`. None of those rounds. A step has to be above zero, so check one that comes
+from outside with `Step.of(number)`.
 
 `Bands.read` also takes `Options`:
 
@@ -80,7 +81,7 @@ The words have to be English. It refuses fractions, times of day, a name beside 
 3. Where labels meet, their wording decides. `10–20` takes 10 from `under 10`, and leaves it to
    `10 or less` or `up to 10`.
 4. Where they're worded alike, the endpoint goes the way that all those under rule 3 went. So
-   `0–10`, `10–20`, `over 20` each keep their upper end.
+   beside `over 20`, both `0–10` and `10–20` keep their upper ends.
 5. If there are none of those, or they went both ways, `tie_break` decides.
 
 Ranges that share more than an endpoint are left as an overlap.

@@ -80,6 +80,12 @@ pub fn Bands.read(labels: [Text], step: Step, options: Options = Options {}) -> 
     fails LabelError {
   claim if succeeds { result.labels == labels and result.step == step }
 
+  // So what's proved of settling endpoints holds for these bands.
+  claim if succeeds
+      and reading.read_all(labels, step, options.decimal_mark, options.letters) returns parsed {
+    result.bands == endpoints.settle(parsed.ranges, options.tie_break)
+  }
+
   written = reading.read_all(labels, step, options.decimal_mark, options.letters)
   bands = endpoints.settle(written.ranges, options.tie_break)
   found = coverage.survey(bands, step)

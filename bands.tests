@@ -80,3 +80,37 @@ test "the widest numbers work with the finest and the coarsest step" {
   expect found.empty_bands == [0, 2] and found.gaps.is_empty()
   expect found.classify(Number.parse(top)) == :band(1)
 }
+
+fn alone(label: Str) -> Text { intervals([label]) }
+
+// These are the README's examples.
+test alone {
+  "between 18 and 24"       => "[18, 24]"
+  "-10 to -5"               => "[-10, -5]"
+  "up to 5"                 => "(-∞, 5]"
+  "from 5"                  => "[5, ∞)"
+  "at least 65"             => "[65, ∞)"
+  "≥ 65"                    => "[65, ∞)"
+  "5 or fewer"              => "(-∞, 5]"
+  "not over 5"              => "(-∞, 5]"
+  "1–5 inclusive"           => "[1, 5]"
+  "3"                       => "[3, 3]"
+  "<18"                     => "(-∞, 18)"
+  "more than 65"            => "(65, ∞)"
+  "exceeding 65"            => "(65, ∞)"
+  "less than a year"        => "(-∞, 1)"
+  "over 10 but not over 20" => "(10, 20]"
+  "18 ≤ age < 25"           => "[18, 25)"
+  "[10, 20)"                => "[10, 20)"
+  "(-inf, 0]"               => "(-∞, 0]"
+  "10–20k"                  => "[10000, 20000]"
+  "750k–1.5M"               => "[750000, 1500000]"
+  "1 to 2 billion"          => "[1000000000, 2000000000]"
+  "₹5–10 lakh"              => "[500000, 1000000]"
+  "$10–20 a day"            => "[10, 20]"
+  "10–20%"                  => "[10, 20]"
+  "18-24 years old"         => "[18, 24]"
+  "3 or more times a week"  => "[3, ∞)"
+}
+
+expect Step.of(Number(0)) is none and Step.of(Number(5)) == Number(5)

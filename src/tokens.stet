@@ -29,6 +29,8 @@ pub fn split(label: Str, mark: DecimalMark) -> List<Token> fails Problem {
   plain = simplify(label)
   var tokens = List<Token>(), rest = plain.trim(), is_attached = false
   while not rest.is_empty() {
+    decreases rest.size
+
     (kind, text) = leading_token(rest, mark)
     tokens.push(Token { kind, text, key: key_of(text), is_attached })
 
