@@ -8,7 +8,9 @@
 
 pub module
 
-must only panic explicitly
+// Labels come from outside, so none may crash or hang the caller.
+must not panic
+must terminate
 
 import ./src/band
 import ./src/coverage

@@ -37,37 +37,36 @@ pub fn survey(bands: [Band], step: Step) -> Coverage {
 }
 
 fn gaps_among(pieces: [Stretch], step: Step) -> List<Gap> {
-  proved require every piece in pieces {
-    not piece.span.is_empty() and is_within_grid(piece.span, step)
-  }
+  proved require every piece in pieces { is_within_grid(piece.span, step) }
 
   claim gaps_match(result, pieces, step)
 
-  pieces.filter(piece => piece.holders.is_empty()).map(piece => gap_over(piece.span, step))
+  pieces.filter(piece => piece.holders.is_empty()).map(piece => gap_over(piece, step))
 }
 
 fn overlaps_among(pieces: [Stretch], step: Step) -> List<Overlap> {
-  proved require every piece in pieces {
-    not piece.span.is_empty() and is_within_grid(piece.span, step)
-  }
+  proved require every piece in pieces { is_within_grid(piece.span, step) }
 
   claim overlaps_match(result, pieces, step)
 
   pieces.filter(piece => piece.holders.size > 1).map(piece => overlap_over(piece, step))
 }
 
-fn gap_over(span: Span, step: Step) -> Gap {
-  proved require not span.is_empty() and is_within_grid(span, step)
+fn gap_over(stretch: Stretch, step: Step) -> Gap {
+  proved require is_within_grid(stretch.span, step)
 
   claim every value: Number {
-    if is_on_step(value, step) { result.holds(value) == span.has(position_of(value, step)) }
+    if is_on_step(value, step) {
+      result.holds(value) == stretch.span.has(position_of(value, step))
+    }
   }
 
-  Gap { first: value_at(span.start, step), last: value_at(span.stop - 1, step) }
+  Span { start, stop } = stretch.span
+  Gap { first: value_at(start, step), last: value_at(stop - 1, step) }
 }
 
 fn overlap_over(stretch: Stretch, step: Step) -> Overlap {
-  proved require not stretch.span.is_empty() and is_within_grid(stretch.span, step)
+  proved require is_within_grid(stretch.span, step)
 
   claim result.bands == stretch.holders
   claim every value: Number {

@@ -36,7 +36,9 @@ pub fn Number.new(whole: Int) -> Number {
 }
 
 pub fn Number.from_decimal<D: Decimal>(value: D) -> Number {
-  Number.parse(value.text()) catch _ { panic("every Decimal fits in a Number") }
+  claim result.units == value.units * 10.power(18 - D.places)
+
+  Number { units: i128(value.units) * Int(10).pow(places - D.places) }
 }
 
 // Reads a number as a program writes it, such as "-12.5" or "1e6". It never rounds.

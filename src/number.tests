@@ -1,3 +1,4 @@
+type Whole = Decimal(0)
 type Usd = Decimal(2)
 type Finest = Decimal(18)
 
@@ -47,4 +48,11 @@ test "a conversion that would lose digits gives none" {
 
 test "what's printed reads back the same" (number: Number) {
   expect Number.parse("{number}") == number
+}
+
+test "the extremes of a Decimal fit, however many places it has" {
+  units = each(Int.min_value(), -1, Int.max_value())
+  expect Number.from_decimal(Whole.units(units)) == Number(units)
+  expect Number.from_decimal(Usd.units(units)) == Number.parse("{units}e-2")
+  expect Number.from_decimal(Finest.units(units)) == Number.parse("{units}e-18")
 }

@@ -3,14 +3,12 @@
 import ./grid { Span }
 
 // `holders` has the index of each span that covers the stretch.
-internal data Stretch { span: Span, holders: List<Int> }
+internal data Stretch { span: Span, holders: List<Int> } where span.start < span.stop
 
 // Returns the stretches from the lowest position that any span has to the highest, in order.
 internal fn cut(spans: [Span]) -> List<Stretch> {
   claim every stretch in result {
-    not stretch.span.is_empty()
-      and is_edge(spans, stretch.span.start)
-      and is_edge(spans, stretch.span.stop)
+    is_edge(spans, stretch.span.start) and is_edge(spans, stretch.span.stop)
   }
 
   claim is_cut_of(result, spans)

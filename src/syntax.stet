@@ -117,20 +117,29 @@ fn Parser.clause(edit self) -> Clause {
 // Skips the "BMI" of "BMI < 25".
 fn Parser.skip_variable(edit self) {
   size = @tokens[@at..].find_where(token => not is_plain_word(token)) else return
-  if is_inequality(@tokens[@at + size]) { @at += size }
+  if inequality(@tokens[@at + size]) is not none { @at += size }
 }
 
 // Reads the "≤ x" of "18 ≤ x", where the symbol faces the other way from that of "≤ 18".
 fn Parser.comparison_to_variable(edit self) -> Comparison? {
   [symbol, name, ..] = @tokens[@at..] else return none
-  if not is_inequality(symbol) or not is_plain_word(name) or name.key is "a" | "an" { return none }
+  written = try inequality(symbol)
+  if not is_plain_word(name) or name.key is "a" | "an" { return none }
 
-  written = @phrase(vocabulary.prefixes) else panic("every inequality is a prefix")
+  @at += 1
   while @next() is some(token) and is_plain_word(token) { @at += 1 }
   Comparison { ..written, edge: opposite(written.edge) }
 }
 
-fn is_inequality(token: Token) -> Bool { token.key is "<" | "<=" | ">" | ">=" }
+fn inequality(token: Token) -> Comparison? {
+  match token.key {
+    "<" => Comparison { edge: :high, wording: :excluded }
+    "<=" => Comparison { edge: :high, wording: :included }
+    ">" => Comparison { edge: :low, wording: :excluded }
+    ">=" => Comparison { edge: :low, wording: :included }
+    else => none
+  }
+}
 
 fn Parser.remark(edit self) -> Wording? {
   if @skip_any(vocabulary.inclusive_marks) { return :included }
@@ -194,6 +203,8 @@ fn Parser.unit_words(edit self) -> List<Token> {
 
   var words = List<Token>()
   while @next() is some(token) {
+    decreases @tokens.size - @at
+
     if @skip_any(vocabulary.fillers) { continue }
     if not continues_unit(words, token) { break }
     words.push(token)
@@ -220,16 +231,29 @@ fn is_plain_word(token: Token) -> Bool {
 
 // Reads the longest of the phrases that comes next.
 fn Parser.phrase(edit self, phrases: [Phrase]) -> Comparison? {
-  found = phrases.filter(phrase => @is_at(phrase.words))
-  longest = try found.max_by(phrase => phrase.words.size)
-  @at += longest.words.size
-  longest.comparison
+  var longest: Comparison? = none, size = 0
+  for phrase in phrases {
+    if phrase.words.size > size and @is_at(phrase.words) {
+      longest = phrase.comparison
+      size = phrase.words.size
+    }
+  }
+
+  @at += size
+  longest
 }
 
 fn Parser.skip_any(edit self, phrases: [List<Text>]) -> Bool {
-  size = phrases.filter(words => @is_at(words)).map(words => words.size).max() else return false
+  claim @tokens.size == old @tokens.size
+  claim if result { @at > old @at } else { @at == old @at }
+
+  var size = 0
+  for words in phrases {
+    if @is_at(words) { size = max(size, words.size) }
+  }
+
   @at += size
-  true
+  size > 0
 }
 
 fn Parser.skip(edit self, key: Str) -> Bool {
@@ -242,6 +266,8 @@ fn Parser.skip(edit self, key: Str) -> Bool {
 fn Parser.skip_sign(edit self) -> Bool { not @skip("+") and @skip("-") }
 
 fn Parser.is_at(self, words: [Text]) -> Bool {
+  claim if result { words.size <= @tokens.size - @at }
+
   words.size <= @tokens.size - @at
     and every offset, word in words { @tokens[@at + offset].key == word }
 }
@@ -250,7 +276,11 @@ fn Parser.is_joined_to_word(self) -> Bool {
   @next()?.is_attached == true and @tokens.get(@at - 1)?.kind == :word
 }
 
-fn Parser.next(self) -> Token? { @tokens.get(@at) }
+fn Parser.next(self) -> Token? {
+  claim if result is not none { @at < @tokens.size }
+
+  @tokens.get(@at)
+}
 
 fn Parser.finish(self) {
   if @next() is not none { fail @refusal() }

@@ -36,7 +36,9 @@ pub fn split(label: Str, mark: DecimalMark) -> List<Token> fails Problem {
 
     after = skip_punctuation(rest.trim_prefix(text), text)
     next = after.trim_start()
-    if next.size >= rest.size { panic("a token is never empty") }
+
+    // No token is empty. If one ever were, its label would be refused, and not read forever.
+    if next.size >= rest.size { fail :unexpected(rest) }
     is_attached = next.size + text.size == rest.size
     rest = next
   }

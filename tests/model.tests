@@ -152,3 +152,12 @@ test "a jumble of a label's parts is read or refused, and never panics" (picks: 
     }
   }
 }
+
+test "any text at all is read or refused" (labels: List<Text>, options: Options) {
+  found = Bands.read(labels, Number(1), options) catch error {
+    expect error.label == labels[error.index]
+    return
+  }
+
+  expect found.bands.size == labels.size
+}
