@@ -56,3 +56,18 @@ test "the extremes of a Decimal fit, however many places it has" {
   expect Number.from_decimal(Usd.units(units)) == Number.parse("{units}e-2")
   expect Number.from_decimal(Finest.units(units)) == Number.parse("{units}e-18")
 }
+
+type Padding = Int where 0 <= it <= 45
+
+test "a number that fits is accepted, wherever its point is and however it's padded" (
+  number: Number,
+  leading: Padding,
+  trailing: Padding,
+  point: Padding,
+) {
+  digits = "0".repeat(leading) + number.units.abs().text() + "0".repeat(trailing)
+  fraction = digits.last_bytes(point)
+  whole = digits.first_bytes(digits.size - fraction.size)
+  sign = if number.units < 0 { "-" } else { "" }
+  expect Number.parse("{sign}{whole}.{fraction}e{fraction.size - trailing - 18}") == number
+}
