@@ -26,6 +26,10 @@ const dollars: List<Text> = [
 const long_symbols: List<Text> = ["<=", ">=", "=<", "=>", "...", ".."]
 
 pub fn split(label: Str, mark: DecimalMark) -> List<Token> fails Problem {
+  claim if succeeds {
+    every token in result { is_exact(token.kind, token.text, mark) }
+  }
+
   plain = simplify(label)
   var tokens = List<Token>(), rest = plain.trim(), is_attached = false
   while not rest.is_empty() {
@@ -68,6 +72,8 @@ fn plain_char(char: Char) -> Char {
 }
 
 fn leading_token(text: Str, mark: DecimalMark) -> (Kind, Text) {
+  claim if succeeds { is_exact(result.0, result.1, mark) }
+
   if numerals.leading(text, mark) is some(numeral) {
     return (:number(numerals.value_of(numeral, mark)), numeral)
   }
@@ -78,7 +84,7 @@ fn leading_token(text: Str, mark: DecimalMark) -> (Kind, Text) {
   }
 
   (word, _) = unicode.split_prefix_where(text, is_in_word)
-  if not word.is_empty() { return (kind_of_word(unicode.lower(word)), word) }
+  if not word.is_empty() { return (kind_of_word(word), word) }
 
   sign = text.first_chars(1)
   is_currency = sign.char_list().all(char => unicode.category(char) == :currency_symbol)
@@ -91,7 +97,8 @@ fn is_in_word(char: Char) -> Bool {
     or char is '%' | '‰' | '°' | '℃' | '℉'
 }
 
-fn kind_of_word(key: Str) -> Kind {
+fn kind_of_word(word: Str) -> Kind {
+  key = unicode.lower(word)
   if small_numbers.find(key) is some(value) { return :number(Number(value)) }
   if key == "none" { return :number(Number(0)) }
   if currency_codes.words().has(key) { :currency } else { :word }
@@ -115,5 +122,12 @@ fn key_of(text: Str) -> Text {
     ".." | "..." => "~"
     "&" => "and"
     else => unicode.lower(text)
+  }
+}
+
+// A number is just what its numeral spells, unless it's a word such as "two".
+spec fn is_exact(kind: Kind, text: Str, mark: DecimalMark) -> Bool {
+  if kind is :number(value) and kind != kind_of_word(text) {
+    number.spells(text, mark.byte(), value)
   }
 }

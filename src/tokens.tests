@@ -35,3 +35,16 @@ test "a number that was written with the other decimal mark is refused" {
 }
 
 expect keys("1e30") fails :too_many_digits
+
+test "an exponent doesn't count toward a group of three digits" {
+  expect keys(each("1,2e3", "10,5E1")) fails :bad_number(_)
+  expect keys("1.2e3", :comma) fails :bad_number("1.2e3")
+  expect keys("1,2e3", :comma) == "1200" and keys("1,000e3") == "1000000"
+}
+
+test "a number reads back however its digits are grouped" (signed: Number) {
+  value = Number { units: signed.units.abs() }
+  (mark, separator) = each((DecimalMark.point, ","), (:point, "'"), (:comma, "."), (:comma, " "))
+  grouped = value.text().with_commas().replace(",", "_").replace(".", mark.symbol)
+  expect keys(grouped.replace("_", separator), mark) == value.text()
+}
