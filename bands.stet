@@ -76,6 +76,9 @@ pub type Bands {
   claim inference.lists_inferred_bounds(@inferences, @bands)
   claim coverage.are_the_gaps(@gaps, @bands, @step)
   claim coverage.are_the_overlaps(@overlaps, @bands, @step)
+  claim coverage.gaps_are_whole(@gaps, @step)
+  claim coverage.overlaps_are_whole(@overlaps, @step)
+  claim coverage.are_the_empty_bands(@empty_bands, @bands, @step)
 
 // Reads labels, which may be in any order. The values to be classified are multiples of `step`.
 pub fn Bands.read(labels: [Text], step: Step, options: Options = Options {}) -> Bands
@@ -133,12 +136,15 @@ pub fn Bands.classify(self, value: Number) -> Placement {
 
 // Whether every band holds something, and they follow each other with no gap or overlap.
 pub fn Bands.is_seamless(self) -> Bool {
-  // If so, no value is caught between two bands, or held by two.
-  claim every value: Number {
-    if result and is_on_step(value, @step) {
+  spec is_unbroken = every value: Number {
+    if is_on_step(value, @step) {
       not coverage.falls_between(@bands, @step, value) and not coverage.is_held_twice(@bands, value)
     }
   }
 
+  claim result == (is_unbroken and every each in @bands { not coverage.holds_nothing(each, @step) })
+
+  proof coverage.listed_faults_are_real(@gaps, @overlaps, @bands, @step)
+  prove if @empty_bands.first() is some(at) { coverage.holds_nothing(@bands[at], @step) }
   @gaps.is_empty() and @overlaps.is_empty() and @empty_bands.is_empty()
 }

@@ -25,9 +25,12 @@ pub fn Overlap.holds(self, value: Number) -> Bool {
 pub fn survey(bands: [Band], step: Step) -> Coverage {
   claim are_the_gaps(result.gaps, bands, step)
   claim are_the_overlaps(result.overlaps, bands, step)
+  claim gaps_are_whole(result.gaps, step)
+  claim overlaps_are_whole(result.overlaps, step)
 
   spans = bands.map(band => grid.span_of(band, step))
   pieces = stretches.cut(spans)
+  proof no_cut_is_needless(pieces, spans)
   gaps = gaps_among(pieces, step)
   overlaps = overlaps_among(pieces, step)
 
@@ -38,16 +41,26 @@ pub fn survey(bands: [Band], step: Step) -> Coverage {
 
 fn gaps_among(pieces: [Stretch], step: Step) -> List<Gap> {
   proved require every piece in pieces { is_within_grid(piece.span, step) }
+  proved require are_distinct(pieces)
 
   claim gaps_match(result, pieces, step)
+  claim gaps_are_whole(result, step)
 
-  pieces.filter(piece => piece.holders.is_empty()).map(piece => gap_over(piece, step))
+  unheld = pieces.filter(piece => piece.holders.is_empty())
+  prove are_distinct(unheld)
+  prove every later in 0..unheld.size {
+    every earlier in 0..later { unheld[earlier].span.stop < unheld[later].span.start }
+  }
+
+  unheld.map(piece => gap_over(piece, step))
 }
 
 fn overlaps_among(pieces: [Stretch], step: Step) -> List<Overlap> {
   proved require every piece in pieces { is_within_grid(piece.span, step) }
+  proved require are_distinct(pieces)
 
   claim overlaps_match(result, pieces, step)
+  claim overlaps_are_whole(result, step)
 
   pieces.filter(piece => piece.holders.size > 1).map(piece => overlap_over(piece, step))
 }
@@ -55,6 +68,8 @@ fn overlaps_among(pieces: [Stretch], step: Step) -> List<Overlap> {
 fn gap_over(stretch: Stretch, step: Step) -> Gap {
   proved require is_within_grid(stretch.span, step)
 
+  claim result.first.units == stretch.span.start * step.units
+  claim result.last.units + step.units == stretch.span.stop * step.units
   claim every value: Number {
     if is_on_step(value, step) {
       result.holds(value) == stretch.span.has(position_of(value, step))
@@ -85,12 +100,22 @@ fn overlap_over(stretch: Stretch, step: Step) -> Overlap {
 
 // Returns the index of each band that holds no multiple of the step.
 pub fn find_empty(bands: [Band], step: Step) -> List<Int> {
+  claim are_the_empty_bands(result, bands, step)
+
   var empty = List<Int>()
   for at, band in bands {
-    if grid.span_of(band, step).is_empty() { empty.push(at) }
+    if is_empty(band, step) { empty.push(at) }
   }
 
   empty
+}
+
+fn is_empty(band: Band, step: Step) -> Bool {
+  claim result == holds_nothing(band, step)
+
+  span = grid.span_of(band, step)
+  prove span.is_empty() or band.holds(value_at(span.start, step))
+  span.is_empty()
 }
 
 // Returns the index of each band that holds the value.
@@ -151,4 +176,46 @@ pub spec fn is_held_twice(bands: [Band], value: Number) -> Bool {
   any second in 0..bands.size {
     any first in 0..second { bands[first].holds(value) and bands[second].holds(value) }
   }
+}
+
+// Each gap holds something and ends on the step. They're in order, and no two touch, so none is
+// repeated or split.
+pub spec fn gaps_are_whole(gaps: [Gap], step: Step) -> Bool {
+  (every gap in gaps { is_run(gap.first, gap.last, step) }) and every later in 0..gaps.size {
+    every earlier in 0..later {
+      gaps[earlier].last.units + step.units < gaps[later].first.units
+    }
+  }
+}
+
+// The same goes for overlaps, except that two may touch if they're of different bands.
+pub spec fn overlaps_are_whole(overlaps: [Overlap], step: Step) -> Bool {
+  (every overlap in overlaps { is_run(overlap.first, overlap.last, step) })
+    and every later in 0..overlaps.size {
+      every earlier in 0..later { comes_before(overlaps[earlier], overlaps[later], step) }
+    }
+}
+
+spec fn is_run(first: Number?, last: Number?, step: Step) -> Bool {
+  (if first is some(start) { is_on_step(start, step) })
+    and (if last is some(end) { is_on_step(end, step) })
+    and if first is some(start) and last is some(end) { start <= end }
+}
+
+spec fn comes_before(earlier: Overlap, later: Overlap, step: Step) -> Bool {
+  earlier.last is some(end)
+    and later.first is some(start)
+    and end < start
+    and (end.units + step.units < start.units or earlier.bands != later.bands)
+}
+
+// The list has every band that holds no allowed value and no other, in order and without repeats.
+pub spec fn are_the_empty_bands(empty: [Int], bands: [Band], step: Step) -> Bool {
+  (every at in empty { 0 <= at < bands.size })
+    and (every at, band in bands { empty.has(at) == holds_nothing(band, step) })
+    and every at in 1..empty.size { empty[at - 1] < empty[at] }
+}
+
+pub spec fn holds_nothing(band: Band, step: Step) -> Bool {
+  every value: Number { not (is_on_step(value, step) and band.holds(value)) }
 }

@@ -38,3 +38,8 @@ test "a band that the step jumps over is empty, and doesn't split the gap around
   expect find_empty(bands, Number(5)) == [1]
   expect survey(bands, Number(5)).gaps == [Gap { first: Number(5), last: Number(20) }]
 }
+
+test "an overlap may have no start, and ends on the step" {
+  found = survey([closed(none, 7), closed(none, 12)], Number(5))
+  expect found.overlaps == [Overlap { first: none, last: Number(5), bands: [0, 1] }]
+}

@@ -50,6 +50,7 @@ internal fn value_at(position: i128, step: Step) -> Number {
   proved require -last_position(step) <= position <= last_position(step)
 
   claim never panics
+  claim result.units == position * step.units
   claim is_on_step(result, step) and position_of(result, step) == position
   claim every value: Number {
     if is_on_step(value, step) {

@@ -12,6 +12,7 @@ internal fn cut(spans: [Span]) -> List<Stretch> {
   }
 
   claim is_cut_of(result, spans)
+  claim are_in_order(result)
 
   edges = sorted_edges(spans)
   var stretches = List<Stretch>()
@@ -27,6 +28,9 @@ internal fn cut(spans: [Span]) -> List<Stretch> {
         any stretch in stretches { stretch.span.has(position) }
       }
     }
+
+    invariant are_in_order(stretches)
+    invariant every stretch in stretches { edges.size > 0 and stretch.span.stop <= edges[at - 1] }
 
     span = Span { start: edges[at - 1], stop: edges[at] }
     if not span.is_empty() {
@@ -77,6 +81,12 @@ internal spec fn is_cut_of(stretches: [Stretch], spans: [Span]) -> Bool {
       and every stretch in stretches {
         if stretch.span.has(position) { are_holders(stretch.holders, spans, position) }
       }
+  }
+}
+
+internal spec fn are_in_order(stretches: [Stretch]) -> Bool {
+  every later in 0..stretches.size {
+    every earlier in 0..later { stretches[earlier].span.stop <= stretches[later].span.start }
   }
 }
 

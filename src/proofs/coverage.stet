@@ -138,3 +138,49 @@ proof fn two_holders(holders: [Int], bands: [Band], value: Number) {
 
   claim (holders.size > 1) == is_held_twice(bands, value)
 }
+
+spec fn are_distinct(pieces: [Stretch]) -> Bool {
+  every later in 0..pieces.size {
+    every earlier in 0..later { is_before(pieces[earlier], pieces[later]) }
+  }
+}
+
+spec fn is_before(earlier: Stretch, later: Stretch) -> Bool {
+  earlier.span.stop < later.span.start
+    or (earlier.span.stop == later.span.start and earlier.holders != later.holders)
+}
+
+// A span starts or stops at each cut, so it holds the piece on just one side of it.
+proof fn no_cut_is_needless(pieces: [Stretch], spans: [Span]) {
+  require stretches.is_cut_of(pieces, spans), stretches.are_in_order(pieces)
+  require every piece in pieces { stretches.is_edge(spans, piece.span.start) }
+
+  claim are_distinct(pieces)
+
+  prove every piece in pieces {
+    stretches.are_holders(piece.holders, spans, piece.span.start)
+      and stretches.are_holders(piece.holders, spans, piece.span.stop - 1)
+  }
+}
+
+// Finds a value in the first gap, and one in the first overlap.
+pub proof fn listed_faults_are_real(gaps: [Gap], overlaps: [Overlap], bands: [Band], step: Step) {
+  require are_the_gaps(gaps, bands, step), gaps_are_whole(gaps, step)
+  require are_the_overlaps(overlaps, bands, step), overlaps_are_whole(overlaps, step)
+
+  claim gaps.is_empty() or any value: Number {
+    is_on_step(value, step) and falls_between(bands, step, value)
+  }
+
+  claim overlaps.is_empty()
+    or any value: Number { is_on_step(value, step) and is_held_twice(bands, value) }
+
+  if gaps.first() is some(gap) {
+    prove gap.holds(gap.first) and falls_between(bands, step, gap.first)
+  }
+
+  if overlaps.first() is some(overlap) {
+    inside = overlap.first else overlap.last else Number(0)
+    prove is_on_step(inside, step) and overlap.holds(inside) and is_held_twice(bands, inside)
+  }
+}
