@@ -4,7 +4,7 @@ import ./grid { Step }
 import ./inference { Choice }
 import ./number { Number }
 import ./problem { Problem }
-import ./syntax { Amount, Label }
+import ./syntax { Amount, Label, Limit }
 import ./tokens { Token }
 
 // What a letter after a number stands for, as m may be million or meters.
@@ -14,11 +14,14 @@ pub type Letters = inferred | multipliers | units
 // letter is as often a unit, so it takes a hint from the labels.
 type Spelling = word | letter | doubtful_letter
 
-data Multiplier { zeros: Size, spelling: Spelling }
+// The largest multiplier is a trillion.
+pub type Zeros = Int where 0 <= it <= 12
+
+data Multiplier { zeros: Zeros, spelling: Spelling }
 
 fn multiplier_of(token: Token) -> Multiplier? {
   if token.text == "M" { return Multiplier { zeros: 6, spelling: :letter } }
-  (zeros, spelling): (Size, Spelling) = match token.key {
+  (zeros, spelling): (Zeros, Spelling) = match token.key {
     "hundred" => (2, :word)
     "thousand" | "thousands" => (3, :word)
     "k" => (3, :letter)
@@ -40,7 +43,7 @@ fn multiplier_of(token: Token) -> Multiplier? {
 pub type Scales {
   step: Step,
   accepted: List<Spelling>,
-  zeros_in_use: List<Size> = [0],
+  zeros_in_use: List<Zeros> = [0],
   upper_ends: List<Number> = [],
   lists_letters: Bool,
 }
@@ -75,9 +78,26 @@ fn spelling_at(amount: Amount, at: Int) -> Spelling? {
 
 // Multiplies out the label's numbers, so that the words that are left are its unit.
 pub fn Scales.apply(self, edit label: Label) -> List<Choice> fails Problem {
+  spec written = old label
+
+  claim if succeeds {
+    @is_rewritten(written, written.low, label.low)
+      and @is_rewritten(written, written.high, label.high)
+  }
+
+  // A choice is listed exactly when it was made.
+  claim if succeeds {
+    every choice: Choice {
+      result.has(choice)
+        == (@chose(choice, written, written.low, label.low?.amount.number)
+          or @chose(choice, written, written.high, label.high?.amount.number))
+    }
+  }
+
   low_value = @lower_end(label)
   high_value = @upper_end(label)
   has_multiplier = label.amounts().any(amount => @zeros(amount) > 0)
+  prove has_multiplier == @is_multiplied(label)
 
   var choices = List<Choice>()
   if edit label.low is some(low) {
@@ -128,7 +148,7 @@ fn Scales.accept(self, token: Token) -> Multiplier? {
 }
 
 // Returns the zeros that the amount's own multiplier adds.
-fn Scales.zeros(self, amount: Amount) -> Size {
+pub fn Scales.zeros(self, amount: Amount) -> Zeros {
   claim if result > 0 { not amount.words.is_empty() }
 
   word = amount.words.first() else return 0
@@ -140,6 +160,10 @@ fn Scales.own_value(self, amount: Amount) -> Number? { amount.number.times_ten_t
 
 // A multiplier spreads forward only to put a range in order, as in "10k–20" but not "10k–19,999".
 fn Scales.upper_end(self, label: Label) -> Number? {
+  claim if result is some(value) {
+    label.high is some(high) and @may_read(label, high.amount, value)
+  }
+
   high = (try label.high).amount
   own = try @own_value(high)
   if label.low is some(low)
@@ -156,6 +180,10 @@ fn Scales.upper_end(self, label: Label) -> Number? {
 // A multiplier spreads backward unless the band below shows otherwise, or the range would be out of
 // order, as "500–1k" would.
 fn Scales.lower_end(self, label: Label) -> Number? {
+  claim if result is some(value) {
+    label.low is some(low) and @may_read(label, low.amount, value)
+  }
+
   low = (try label.low).amount
   shared_zeros = label.high.map(high => @zeros(high.amount)) else 0
   if @zeros(low) > 0 or shared_zeros == 0 { return @own_value(low) }
@@ -172,6 +200,8 @@ fn Scales.lower_end(self, label: Label) -> Number? {
 // Finds the multiplier with which a range starts where the band below it ends, or just after. So
 // after "250–500k", both "500–1M" and "501–1M" start in the thousands.
 fn Scales.reading_that_meets_neighbor(self, written: Number, end: Number) -> Number? {
+  claim if result is some(value) { has_zeros_added(written, value) }
+
   previous = try @upper_ends.filter(other => other < end).max()
   readings = @zeros_in_use.filter_map(zeros => {
     start = try written.times_ten_to(zeros)
@@ -181,4 +211,64 @@ fn Scales.reading_that_meets_neighbor(self, written: Number, end: Number) -> Num
   })
 
   readings.min()
+}
+
+// A number is multiplied by exactly its own multiplier. One that has none can only gain zeros, and
+// only if the other number in its label has one.
+pub spec fn Scales.may_read(self, label: Label, amount: Amount, value: Number) -> Bool {
+  if @zeros(amount) > 0 {
+    return value.units == amount.number.units * 10.power(@zeros(amount))
+  }
+
+  if @is_multiplied(label) { has_zeros_added(amount.number, value) } else { value == amount.number }
+}
+
+pub spec fn has_zeros_added(written: Number, value: Number) -> Bool {
+  any zeros: Zeros { value.units == written.units * 10.power(zeros) }
+}
+
+spec fn Scales.is_multiplied(self, label: Label) -> Bool {
+  (label.low is some(low) and @zeros(low.amount) > 0)
+    or (label.high is some(high) and @zeros(high.amount) > 0)
+}
+
+// Whether it took this choice to read one of a label's limits as that value. Zero takes none, since
+// it's the same with any multiplier.
+pub spec fn Scales.chose(
+  self,
+  choice: Choice,
+  label: Label,
+  limit: Limit?,
+  value: Number?,
+) -> Bool {
+  amount = limit?.amount else return false
+  has_own = @zeros(amount) > 0
+  match choice {
+    :scale(written, scaled) => written == amount.number
+      and value == scaled
+      and scaled.units != 0
+      and @is_multiplied(label)
+      and not has_own
+    :letter_as_multiplier(letter) => @is_in_doubt(amount, letter) and has_own
+    :letter_as_unit(letter) => @is_in_doubt(amount, letter) and not has_own
+    :low(_) | :high(_) | :unit(_) | :reversed => false
+  }
+}
+
+spec fn Scales.is_in_doubt(self, amount: Amount, letter: Str) -> Bool {
+  @lists_letters
+    and amount.words.first() is some(word)
+    and word.text == letter
+    and word.key is "m" | "mm" | "b" | "t"
+    and letter != "M"
+}
+
+// Only the number has changed, and its multiplier is gone.
+pub spec fn Scales.is_rewritten(self, label: Label, written: Limit?, rewritten: Limit?) -> Bool {
+  before = written else return rewritten is none
+  after = rewritten else return false
+  after.wording == before.wording
+    and @may_read(label, before.amount, after.amount.number)
+    and after.amount.currency == before.amount.currency
+    and after.amount.words == before.amount.words[min(@zeros(before.amount), 1)..]
 }
