@@ -98,7 +98,7 @@ pub fn Bands.read(labels: [Text], step: Step, options: Options = Options {}) -> 
     labels,
     bands,
     step,
-    unit: if written.unit.is_empty() { none } else { written.unit },
+    unit: if written.unit.text.is_empty() { none } else { written.unit.text },
     inferences: inference.list_all(bands, written.choices),
     gaps: found.gaps,
     overlaps: found.overlaps,

@@ -1,5 +1,7 @@
 // Reads a list of labels into ranges of plain numbers in one unit.
 
+part proofs/reading
+
 import ./endpoints { End, Range }
 import ./grid { Step }
 import ./inference { Choice }
@@ -11,7 +13,7 @@ import ./units { Unit }
 import ./number { Number }
 
 // `choices` has a list for each range, of what was inferred in reading it.
-pub data Reading { ranges: List<Range>, choices: List<List<Choice>>, unit: Text }
+pub data Reading { ranges: List<Range>, choices: List<List<Choice>>, unit: Unit }
   where choices.size == ranges.size
 
 data Draft { label: Label, range: Range, unit: Unit, choices: List<Choice> }
@@ -19,15 +21,40 @@ data Draft { label: Label, range: Range, unit: Unit, choices: List<Choice> }
 pub fn read_all(texts: [Text], step: Step, mark: DecimalMark, letters: Letters) -> Reading
     fails LabelError {
   claim if succeeds { result.ranges.size == texts.size }
+  claim if succeeds { parse_all(texts, mark) succeeds }
+  claim if succeeds and parse_all(texts, mark) returns parsed {
+    result.is_true_to(parsed, Scales(parsed, step, letters))
+  }
+
+  labels = parse_all(texts, mark)
+  read_together(texts, labels, Scales(labels, step, letters))
+}
+
+pub fn parse_all(texts: [Text], mark: DecimalMark) -> List<Label> fails LabelError {
+  claim if succeeds { result.size == texts.size }
+  claim if succeeds {
+    every at, text in texts { syntax.parse(text, mark) == result[at] }
+  }
 
   var labels = List<Label>()
   for at, text in texts {
     labels.push(syntax.parse(text, mark) catch problem { fail blame(texts, at, problem) })
   }
 
-  scales = Scales(labels, step, letters)
+  labels
+}
+
+fn read_together(texts: [Text], labels: [Label], scales: Scales) -> Reading {
+  require labels.size == texts.size
+
+  claim if succeeds { result.ranges.size == texts.size }
+  claim if succeeds { result.is_true_to(labels, scales) }
+
   var drafts = List<Draft>(), unit = Unit {}
   for at, label in labels {
+    invariant drafts.size == at
+    invariant every done, draft in drafts { draft.is_true_to(labels[done], scales) }
+
     draft = draft_of(label, scales) catch problem { fail blame(texts, at, problem) }
     unit = unit.merge(draft.unit) catch problem { fail blame(texts, at, problem) }
     drafts.push(draft)
@@ -38,7 +65,7 @@ pub fn read_all(texts: [Text], step: Step, mark: DecimalMark, letters: Letters) 
   Reading {
     ranges: drafts.map(draft => draft.range),
     choices: drafts.map(draft => draft.choices_under(unit)),
-    unit: unit.text,
+    unit,
   }
 }
 
@@ -49,6 +76,8 @@ fn blame(texts: [Text], index: Int, take problem: Problem) -> LabelError {
 }
 
 fn draft_of(take label: Label, scales: Scales) -> Draft fails Problem {
+  claim if succeeds { result.is_true_to(old label, scales) }
+
   var choices = scales.apply(edit label)
   unit = units.of_label(label)
   range = in_order(Range { low: label.low.map(end_of), high: label.high.map(end_of) }, edit choices)
@@ -92,6 +121,75 @@ fn find_doubtful_unit(drafts: [Draft]) -> Int? {
 }
 
 fn Draft.choices_under(self, unit: Unit) -> List<Choice> {
+  claim result == if lacks(@label, unit) { @choices + [:unit(unit.text)] } else { @choices }
+
   is_written_out = @label.amounts().all(amount => units.of_amount(amount).keys == unit.keys)
   if is_written_out { @choices } else { @choices + [:unit(unit.text)] }
+}
+
+// Each range is what its label says, and its choices are exactly those that it took to read it so.
+pub spec fn Reading.is_true_to(self, labels: [Label], scales: Scales) -> Bool {
+  @ranges.size == labels.size and every at, label in labels {
+    is_read_as(label, @ranges[at], @choices[at].has(:reversed), scales)
+      and lists_scaling(@choices[at], label, @ranges[at], scales)
+      and every name: Text {
+        @choices[at].has(:unit(name))
+          == (name == @unit.text
+            and (lacks_unit(label.low, @unit, scales) or lacks_unit(label.high, @unit, scales)))
+      }
+  }
+}
+
+// A range is always in order, so it's reversed exactly when its label's numbers aren't.
+pub spec fn is_read_as(label: Label, range: Range, is_reversed: Bool, scales: Scales) -> Bool {
+  is_single = range.low == range.high
+  (first, second) = if is_reversed { (range.high, range.low) } else { (range.low, range.high) }
+  becomes(label, label.low, first, is_single, scales)
+    and becomes(label, label.high, second, is_single, scales)
+    and if range.low is some(low) and range.high is some(high) and not is_single {
+      low.value < high.value
+        and not (is_reversed and (low.wording.is_stated or high.wording.is_stated))
+    } else {
+      not is_reversed
+    }
+}
+
+// A limit keeps its wording, except that both ends of a single value, such as "5–5", are included.
+spec fn becomes(
+  label: Label,
+  written: Limit?,
+  found: End?,
+  is_single: Bool,
+  scales: Scales,
+) -> Bool {
+  limit = written else return found is none
+  end = found else return false
+  scales.may_read(label, limit.amount, end.value)
+    and if is_single {
+      end.wording == :included and limit.wording != :excluded
+    } else {
+      end.wording == limit.wording
+    }
+}
+
+spec fn lists_scaling(choices: [Choice], label: Label, range: Range, scales: Scales) -> Bool {
+  (first, second) = if choices.has(:reversed) {
+    (range.high, range.low)
+  } else {
+    (range.low, range.high)
+  }
+
+  every choice: Choice {
+    if choice is not :unit(_) | :reversed {
+      choices.has(choice)
+        == (scales.chose(choice, label, label.low, first?.value)
+          or scales.chose(choice, label, label.high, second?.value))
+    }
+  }
+}
+
+// Whether what's written beside a number, apart from its multiplier, is less than the whole unit.
+spec fn lacks_unit(limit: Limit?, unit: Unit, scales: Scales) -> Bool {
+  amount = limit?.amount else return false
+  units.of_words(amount.currency, amount.words[min(scales.zeros(amount), 1)..]).keys != unit.keys
 }

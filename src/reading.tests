@@ -2,7 +2,7 @@ fn read_plainly(texts: [Text]) -> Reading { read_all(texts, Number(1), :point, :
 
 test "a unit is spread to each number that lacks it, and that's listed" {
   found = read_plainly(["under 10", "10–20 kg", "20 kg–30 kg"])
-  expect found.unit == "kg"
+  expect found.unit.text == "kg"
   expect found.choices == [[:unit("kg")], [:unit("kg")], []]
 }
 
@@ -26,8 +26,8 @@ test "unknown words after a lone number aren't spread as a unit" {
     ..,
   }
 
-  expect read_plainly(["1 room", "2–3 rooms", "4+"]).unit == "room"
-  expect read_plainly(["1 year", "2–3"]).unit == "year"
+  expect read_plainly(["1 room", "2–3 rooms", "4+"]).unit.text == "room"
+  expect read_plainly(["1 year", "2–3"]).unit.text == "year"
 }
 
 fn complaint(label: Str) -> Text {

@@ -25,9 +25,14 @@ fn of_range(low: Amount, high: Amount) -> Unit {
   of_amount(low).merge(of_amount(Amount { ..high, currency }))
 }
 
-pub fn of_amount(amount: Amount) -> Unit {
-  var words = amount.words.sorted_by(word => word.kind != :currency)
-  if amount.currency is some(currency) { words.insert(0, currency) }
+pub fn of_amount(amount: Amount) -> Unit { of_words(amount.currency, amount.words) }
+
+// Returns the unit of a number, from the currency before it and the words after it.
+pub fn of_words(before: Token?, after: [Token]) -> Unit {
+  claim result.keys.size == after.size + Int(before is not none)
+
+  var words = after.sorted_by(word => word.kind != :currency)
+  if before is some(currency) { words.insert(0, currency) }
 
   var unit = Unit {
     is_familiar: words.all(word => word.kind == :currency or synonym(word.key) is not none),
@@ -45,6 +50,13 @@ pub fn of_amount(amount: Amount) -> Unit {
 
 // Returns the fuller of two units that agree.
 pub fn Unit.merge(self, other: Unit) -> Unit fails Problem {
+  claim if succeeds { result == self or result == other }
+  claim if succeeds {
+    @keys.is_prefix_of(result.keys) and other.keys.is_prefix_of(result.keys)
+  }
+
+  claim if @keys.is_empty() or other.keys.is_empty() or @keys == other.keys { succeeds }
+
   if @covers(other) { return self }
   if other.covers(self) { other } else { fail :mixed_units(@text, other.text) }
 }

@@ -1,0 +1,18 @@
+// What is known of each label before the shared unit has been found.
+
+part of reading
+
+spec fn lacks(label: Label, unit: Unit) -> Bool {
+  (label.low is some(low)
+      and units.of_words(low.amount.currency, low.amount.words).keys != unit.keys)
+    or (label.high is some(high)
+      and units.of_words(high.amount.currency, high.amount.words).keys != unit.keys)
+}
+
+spec fn Draft.is_true_to(self, written: Label, scales: Scales) -> Bool {
+  is_read_as(written, @range, @choices.has(:reversed), scales)
+    and lists_scaling(@choices, written, @range, scales)
+    and (every choice in @choices { choice is not :unit(_) })
+    and scales.is_rewritten(written, written.low, @label.low)
+    and scales.is_rewritten(written, written.high, @label.high)
+}
