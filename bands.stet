@@ -22,6 +22,7 @@ import ./src/number
 import ./src/numerals
 import ./src/problem
 import ./src/reading
+import ./src/syntax
 
 pub type Number = number.Number
 pub type NumberError = number.NumberError
@@ -85,10 +86,23 @@ pub fn Bands.read(labels: [Text], step: Step, options: Options = Options {}) -> 
     fails LabelError {
   claim if succeeds { result.labels == labels and result.step == step }
 
-  // So what's proved of settling endpoints holds for these bands.
-  claim if succeeds
-      and reading.read_all(labels, step, options.decimal_mark, options.letters) returns parsed {
-    result.bands == endpoints.settle(parsed.ranges, options.tie_break)
+  // Whatever the other labels say, a stated bound stands.
+  claim if succeeds {
+    every at, text in labels {
+      syntax.parse(text, options.decimal_mark) returns label
+        and stands(label.low, result.bands[at].low)
+        and stands(label.high, result.bands[at].high)
+    }
+  }
+
+  // So what's proved of reading labels and settling endpoints holds for these bands.
+  claim if succeeds {
+    reading.read_all(labels, step, options.decimal_mark, options.letters) returns parsed
+      and result.bands == endpoints.settle(parsed.ranges, options.tie_break)
+      and (result.unit else "") == parsed.unit.text
+      and every made: Inference {
+        result.inferences.has(made) == inference.was_made(made, result.bands, parsed.choices)
+      }
   }
 
   written = reading.read_all(labels, step, options.decimal_mark, options.letters)
@@ -147,4 +161,14 @@ pub fn Bands.is_seamless(self) -> Bool {
   proof coverage.listed_faults_are_real(@gaps, @overlaps, @bands, @step)
   prove if @empty_bands.first() is some(at) { coverage.holds_nothing(@bands[at], @step) }
   @gaps.is_empty() and @overlaps.is_empty() and @empty_bands.is_empty()
+}
+
+// A stated bound stays included or excluded, and changes only by a multiplier's zeros.
+spec fn stands(written: syntax.Limit?, settled: Bound?) -> Bool {
+  if written is some(limit) and limit.wording is :included | :excluded {
+    settled is some(bound)
+      and bound.reason == :stated
+      and bound.is_included == (limit.wording == :included)
+      and multipliers.has_zeros_added(limit.amount.number, bound.value)
+  }
 }

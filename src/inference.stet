@@ -37,6 +37,7 @@ pub fn list_all(bands: [Band], choices: [List<Choice>]) -> List<Inference> {
   require choices.size == bands.size
 
   claim lists_inferred_bounds(result, bands)
+  claim every made: Inference { result.has(made) == was_made(made, bands, choices) }
 
   var inferences = List<Inference>()
   for at, band in bands {
@@ -62,4 +63,13 @@ pub spec fn lists_inferred_bounds(inferences: [Inference], bands: [Band]) -> Boo
         inferences.has(Inference { band: at, choice: :high(high) })
       }
   }
+}
+
+// Whether a choice was made in reading the band's label, or is one of its ends that wasn't stated.
+pub spec fn was_made(made: Inference, bands: [Band], choices: [List<Choice>]) -> Bool {
+  band = bands.get(made.band) else return false
+  in_reading = choices.get(made.band) else return false
+  in_reading.has(made.choice)
+    or (made.choice is :low(low) and band.low == low and low.reason != :stated)
+    or (made.choice is :high(high) and band.high == high and high.reason != :stated)
 }

@@ -216,6 +216,8 @@ fn Scales.reading_that_meets_neighbor(self, written: Number, end: Number) -> Num
 // A number is multiplied by exactly its own multiplier. One that has none can only gain zeros, and
 // only if the other number in its label has one.
 pub spec fn Scales.may_read(self, label: Label, amount: Amount, value: Number) -> Bool {
+  claim if result { has_zeros_added(amount.number, value) }
+
   if @zeros(amount) > 0 {
     return value.units == amount.number.units * 10.power(@zeros(amount))
   }

@@ -26,6 +26,12 @@ pub fn read_all(texts: [Text], step: Step, mark: DecimalMark, letters: Letters) 
     result.is_true_to(parsed, Scales(parsed, step, letters))
   }
 
+  claim if succeeds {
+    every at, text in texts {
+      syntax.parse(text, mark) returns label and keeps_stated_limits(result.ranges[at], label)
+    }
+  }
+
   labels = parse_all(texts, mark)
   read_together(texts, labels, Scales(labels, step, letters))
 }
@@ -33,7 +39,9 @@ pub fn read_all(texts: [Text], step: Step, mark: DecimalMark, letters: Letters) 
 pub fn parse_all(texts: [Text], mark: DecimalMark) -> List<Label> fails LabelError {
   claim if succeeds { result.size == texts.size }
   claim if succeeds {
-    every at, text in texts { syntax.parse(text, mark) == result[at] }
+    every at, text in texts {
+      syntax.parse(text, mark) returns label and label == result[at]
+    }
   }
 
   var labels = List<Label>()
@@ -49,6 +57,9 @@ fn read_together(texts: [Text], labels: [Label], scales: Scales) -> Reading {
 
   claim if succeeds { result.ranges.size == texts.size }
   claim if succeeds { result.is_true_to(labels, scales) }
+  claim if succeeds {
+    every at, label in labels { keeps_stated_limits(result.ranges[at], label) }
+  }
 
   var drafts = List<Draft>(), unit = Unit {}
   for at, label in labels {
@@ -125,6 +136,18 @@ fn Draft.choices_under(self, unit: Unit) -> List<Choice> {
 
   is_written_out = @label.amounts().all(amount => units.of_amount(amount).keys == unit.keys)
   if is_written_out { @choices } else { @choices + [:unit(unit.text)] }
+}
+
+pub spec fn keeps_stated_limits(range: Range, label: Label) -> Bool {
+  keeps_if_stated(range.low, label.low) and keeps_if_stated(range.high, label.high)
+}
+
+spec fn keeps_if_stated(found: End?, written: Limit?) -> Bool {
+  if written is some(limit) and limit.wording is :included | :excluded {
+    found is some(end)
+      and end.wording == limit.wording
+      and multipliers.has_zeros_added(limit.amount.number, end.value)
+  }
 }
 
 // Each range is what its label says, and its choices are exactly those that it took to read it so.

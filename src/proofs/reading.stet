@@ -1,4 +1,4 @@
-// What is known of each label before the shared unit has been found.
+// What's known of each label before the shared unit is found.
 
 part of reading
 
@@ -11,6 +11,7 @@ spec fn lacks(label: Label, unit: Unit) -> Bool {
 
 spec fn Draft.is_true_to(self, written: Label, scales: Scales) -> Bool {
   is_read_as(written, @range, @choices.has(:reversed), scales)
+    and keeps_stated_limits(@range, written)
     and lists_scaling(@choices, written, @range, scales)
     and (every choice in @choices { choice is not :unit(_) })
     and scales.is_rewritten(written, written.low, @label.low)
