@@ -79,6 +79,10 @@ data Clause {
 type Parser { tokens: List<Token>, at: Size = 0 } where at <= tokens.size
 
 fn Parser.label(edit self) -> Label {
+  claim if succeeds {
+    every Parser.clause returned clause { carries(result, clause) }
+  }
+
   _ = @skip_any(vocabulary.fillers)
   is_between = @skip("between")
   first = @clause()
@@ -96,6 +100,14 @@ fn Parser.label(edit self) -> Label {
 }
 
 fn Parser.clause(edit self) -> Clause {
+  // A comparison that's stated on either side of the number is never dropped or changed.
+  claim if succeeds {
+    (every Parser.prefix returned said { is_kept(said, result.comparison) })
+      and (every Parser.suffix returned said { is_kept(said, result.comparison) })
+      and (every Parser.comparison_to_variable returned said { is_kept(said, result.comparison) })
+      and every Parser.amount returned found { result.amount.number == found.number }
+  }
+
   @skip_variable()
   prefix = @prefix()
   var amount = @amount()
@@ -106,7 +118,8 @@ fn Parser.clause(edit self) -> Clause {
   suffix = @suffix() else return Clause { amount, comparison: prefix, remark: @remark() }
 
   // "From 65 onward" says one thing twice, but "over 65 or more" says two.
-  if prefix is some(said) and (said.edge != suffix.edge or said.wording == :excluded) {
+  if prefix is some(said)
+      and (said.edge != suffix.edge or (said.wording.is_stated and said != suffix)) {
     fail Problem.conflicting_bounds
   }
 
@@ -147,6 +160,14 @@ fn Parser.remark(edit self) -> Wording? {
 }
 
 fn Parser.prefix(edit self) -> Comparison? {
+  spec is_denied = (old self).next()?.key is some("not" | "no")
+
+  claim if succeeds {
+    every Parser.phrase returned said {
+      if is_denied { are_complements(said, result) } else { result == said }
+    }
+  }
+
   refusal = @refusal()
   is_negated = @skip("not") or @skip("no")
   comparison = @phrase(vocabulary.prefixes)
@@ -170,6 +191,17 @@ fn Parser.suffix(edit self) -> Comparison? {
 }
 
 fn Parser.amount(edit self) -> Amount {
+  // The number is that of one of the tokens, but for its sign.
+  claim if succeeds {
+    any token in old @tokens {
+      match token.kind {
+        :number(value) => result.number.units == value.units or result.number.units == -value.units
+        else =>
+          token.key is "a" | "an" and (result.number == Number(1) or result.number == Number(-1))
+      }
+    }
+  }
+
   _ = @skip_any(vocabulary.fillers)
   has_outer_minus = not @is_joined_to_word() and @skip_sign()
   currency = if @next() is some(token) and token.kind == :currency { some(token) } else { none }
@@ -196,6 +228,11 @@ fn Parser.starts_amount(self) -> Bool {
 }
 
 fn Parser.unit_words(edit self) -> List<Token> {
+  // A word that states a bound is never lost in a unit.
+  claim every word in result {
+    not (word.kind == :word and vocabulary.is_reserved(word.key))
+  }
+
   // The second hyphen of "18-24-year-olds" only joins the unit to its number.
   if @tokens.get(@at + 1) is some(token) and token.is_attached and is_plain_word(token) {
     _ = @skip("-")
@@ -231,6 +268,22 @@ fn is_plain_word(token: Token) -> Bool {
 
 // Reads the longest of the phrases that comes next.
 fn Parser.phrase(edit self, phrases: [Phrase]) -> Comparison? {
+  spec start = old self
+
+  claim every phrase in phrases {
+    if start.is_at(phrase.words) { phrase.words.size <= @at - start.at }
+  }
+
+  claim if result is some(said) {
+    any phrase in phrases {
+      start.is_at(phrase.words)
+        and phrase.words.size == @at - start.at
+        and phrase.comparison == said
+    }
+  } else {
+    @at == start.at
+  }
+
   var longest: Comparison? = none, size = 0
   for phrase in phrases {
     if phrase.words.size > size and @is_at(phrase.words) {
@@ -332,4 +385,34 @@ fn negated(comparison: Comparison) -> Comparison {
 
 fn opposite(edge: Edge) -> Edge {
   if edge == :low { :high } else { :low }
+}
+
+// The label has the clause's number on the side that it bounds, and with any wording that it
+// states.
+spec fn carries(label: Label, clause: Clause) -> Bool {
+  match clause.comparison?.edge {
+    some(:low) => is_limit_of(label.low, clause)
+    some(:high) => is_limit_of(label.high, clause)
+    none => is_limit_of(label.low, clause) or is_limit_of(label.high, clause)
+  }
+}
+
+spec fn is_limit_of(found: Limit?, clause: Clause) -> Bool {
+  limit = found else return false
+  limit.amount == clause.amount
+    and (if clause.remark is some(remark) { limit.wording == remark })
+    and if clause.comparison is some(said) and said.wording is :included | :excluded {
+      limit.wording == said.wording
+    }
+}
+
+spec fn is_kept(written: Comparison?, kept: Comparison?) -> Bool {
+  if written is some(said) and said.wording is :included | :excluded { kept == said }
+}
+
+// Both are stated, and each value satisfies exactly one of them.
+spec fn are_complements(one: Comparison?, other: Comparison?) -> Bool {
+  one?.edge != other?.edge
+    and (one?.wording, other?.wording) is (some(:included), some(:excluded))
+      | (some(:excluded), some(:included))
 }
