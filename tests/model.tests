@@ -1,6 +1,7 @@
 // Writes generated labels out as text, and checks what a user gets against a value-by-value model.
 
 import bands { Bands, Number, Options, Placement, Side }
+import ./english { Relation }
 
 // With so few endpoints, labels often meet.
 type Endpoint = Int where -3 <= it <= 3
@@ -16,13 +17,53 @@ type Written =
 
 type Table = List<Written> where it.size <= 6
 
-fn Written.label(self) -> Text {
+table Multiplier | spelling: Str | zeros: Int {
+  one            | ""            | 0
+  thousand       | "k"           | 3
+  billion        | " billion"    | 9
+}
+
+table Unit | before: Str | after: Str {
+  unnamed  | ""          | ""
+  dollars  | "$"         | ""
+  miles    | ""          | " miles a year"
+}
+
+// How a set of labels is worded. `phrasing` picks from all the phrases, and none keeps to plain
+// ones.
+data Style { phrasing: u16? = none, multiplier: Multiplier = :one, unit: Unit = :unnamed }
+
+fn Style.amount(self, value: Int) -> Text {
+  "{@unit.before}{value}{@multiplier.spelling}{@unit.after}"
+}
+
+fn Style.number(self, tenths: Int) -> Number { Number.parse("{tenths}e{@multiplier.zeros - 1}") }
+
+// Returns none if the plain wording should be used.
+fn Style.stated(self, value: Int, mark: Mark, inclusive: Relation, exclusive: Relation) -> Text? {
+  if mark == :plain { return none }
+  phrases = (if mark == :inclusive { inclusive } else { exclusive }).phrases()
+  pick = (Int(try @phrasing) * 37 + value * 11).floor_mod(phrases.size)
+  phrases[pick].replace("_", @amount(value))
+}
+
+fn Written.label(self, style: Style = Style {}) -> Text {
   match self {
-    :only(value) => "{value}"
-    :below(high, mark) => ["up to", "at most", "less than"][Int(mark)] + " {high}"
-    :above(low, mark) => ["from", "at least", "more than"][Int(mark)] + " {low}"
-    :range(low, low_mark, width, high_mark) =>
-      ["", "≥", ">"][Int(low_mark)] + "{low} to " + ["", "≤", "<"][Int(high_mark)] + "{low + width}"
+    :only(value) => style.amount(value)
+    :below(high, mark) => style.stated(high, mark, :at_most, :less)
+      else (["up to ", "at most ", "less than "][Int(mark)] + style.amount(high))
+    :above(low, mark) => style.stated(low, mark, :at_least, :more)
+      else (["from ", "at least ", "more than "][Int(mark)] + style.amount(low))
+    :range(low, low_mark, width, high_mark) => {
+      if style.stated(low, low_mark, :at_least, :more) is some(lower)
+          and style.stated(low + width, high_mark, :at_most, :less) is some(upper) {
+        return if width == 1 { "{upper} but {lower}" } else { "{lower} but {upper}" }
+      }
+
+      start = ["", "≥", ">"][Int(low_mark)] + style.amount(low)
+      end = ["", "≤", "<"][Int(high_mark)] + style.amount(low + width)
+      "{start} to {end}"
+    }
   }
 }
 
@@ -56,14 +97,12 @@ fn Written.says(self, tenths: Int) -> Bool? {
   true
 }
 
-fn number(tenths: Int) -> Number { Number.parse("{tenths}e-1") }
-
 // Works from just the labels and the listed inferences, so an unlisted choice fails here.
-fn holders(table: [Written], found: Bands, tenths: Int) -> List<Int> {
+fn holders(table: [Written], style: Style, found: Bands, tenths: Int) -> List<Int> {
   var owners = List<Int>()
   for at, written in table {
     listed = found.inferences.filter_map(made => match made.choice {
-      :low(bound) | :high(bound) if made.band == at and bound.value == number(tenths) =>
+      :low(bound) | :high(bound) if made.band == at and bound.value == style.number(tenths) =>
         some(bound.is_included)
       else => none
     })
@@ -77,23 +116,26 @@ fn holders(table: [Written], found: Bands, tenths: Int) -> List<Int> {
 
 test "every value falls where the labels and the listed choices put it" (
   table: Table,
+  style: Style,
   step: Tenths,
   tie_break: Side,
 ) {
-  found = Bands.read(table.map(written => written.label()), number(step), Options { tie_break })
+  labels = table.map(written => written.label(style))
+  found = Bands.read(labels, style.number(step), Options { tie_break })
   values = List.filled_by(201, at => at - 100)
-  held =
-    values.filter(tenths => tenths % step == 0 and not holders(table, found, tenths).is_empty())
+  held = values.filter(
+    tenths => tenths % step == 0 and not holders(table, style, found, tenths).is_empty()
+  )
 
   var reached = Set<Int>()
   for tenths in values {
-    value = number(tenths)
+    value = style.number(tenths)
     if tenths % step != 0 {
       expect found.classify(value) == :off_step
       continue
     }
 
-    owners = holders(table, found, tenths)
+    owners = holders(table, style, found, tenths)
     reached.extend(owners)
     expected: Placement = match owners {
       [] if held.any(other => other < tenths) and held.any(other => other > tenths) => :gap
@@ -132,7 +174,7 @@ test "plain ranges that meet are seamless, whatever the outer labels say" (
   }
 
   labels.push(["from", "at least", "more than"][Int(last)] + " {edge}")
-  expect Bands.read(labels, number(1), Options { tie_break }).is_seamless()
+  expect Bands.read(labels, Number.parse("0.1"), Options { tie_break }).is_seamless()
 }
 
 const fragments: List<Text> = "0|5|10|2.5|1,000|9e19| | |-|–|+|<|≥| to |under | or more|not | and |k|m| bn|$|€| kg|/|x|[|)|, |.|inclusive|age ".split(
