@@ -33,8 +33,12 @@
   "65 und älter" is, it's refused.
 - "Inclusive" or "exclusive" after a range covers both ends, apart from one that's already stated.
   "Through" includes its end.
+- A label is refused if it states or denies a bound with a word that isn't read, as "1–5 excluded",
+  "1–5 non-inclusive" and "cannot be < 5" do. Only a fixed list of such words is noticed.
 - "100–90" is turned around, and that's listed. It's refused if an end is stated, or if it looks like
   shortened years, as "2010–15" does. "5–5" is the single value 5.
 - "65-", "50–100+", "5+ to 10" and "1 or 2" are refused, since each has two readings.
 - "Min" is minimum before a number, and minutes after one.
-- Digits are grouped in threes, or as in India. "1,5" is refused unless the decimal mark is a comma.
+- Digits are grouped in threes, or as in India. "1,5" and "1,2e3" are refused unless the decimal
+  mark is a comma.
+- A period straight after a word belongs to the word, so "max.5" and "under.5" both have a 5.

@@ -61,7 +61,12 @@ internal const exclusive_marks: List<List<Text>> = word_lists("exclusive, ( excl
 const grammar_words: Set<Text> = Set.of(
   (prefixes + suffixes).flat_map(phrase => phrase.words)
     + ["no", "never", "between", "inclusive", "exclusive", "incl", "excl", "except"]
+    + unread_words.words().map(word => "{word}")
 )
+
+// These state or deny a bound in ways that aren't read, as in "1–5 non-inclusive".
+const unread_words = "cannot neither non nor nothing unless "
+  + "inc included inclusively noninclusive exc excluded exclusively"
 
 // A word of the grammar is never taken for a unit, since the bound that it states would be lost.
 internal fn is_reserved(word: Str) -> Bool {

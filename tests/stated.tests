@@ -83,3 +83,12 @@ test "every number that's a word has its value" {
   names = "zero one two three four five six seven eight nine ten eleven twelve".words().list()
   for value, name in names { expect intervals(["over {name}"]) == "({value}, ∞)" }
 }
+
+test "a word that states or denies a bound isn't taken for a unit or a variable" {
+  label = each(
+    "1–5 {each("non-inclusive", "noninclusive", "excluded", "exclusively", "exc.")}",
+    "up to 5 {each("included", "inclusively", "inc.")}",
+    "{each("cannot be", "neither", "nor", "nothing", "unless")} < 5",
+  )
+  expect intervals([label, "5–9"]) fails LabelError { index: 0, problem: :unexpected(_), .. }
+}
