@@ -18,6 +18,9 @@ test alone {
   "10–20k"             => "10000 20000"
   "10K–20"             => "10000 20000"
   "10k–19,999"         => "10000 19999"
+  "10k–10,000"         => "10000 10000"
+  "10k–10"             => "10000 10"
+  "1–5M"               => "1000000 5000000"
   "500–1k"             => "500 1000"
   "1–1k"               => "1 1000"
   "750k–1.5M"          => "750000 1500000"
@@ -32,6 +35,10 @@ test "the band below shows which multiplier a number has" {
   expect numbers(["250–500k", "501–1M"]) == "501000 1000000"
   expect numbers(["under 100", "100–500k"]) == "100 500000"
   expect numbers(["0", "1–5k"]) == "1 5000"
+}
+
+test "the band below never shrinks a range to a single value" {
+  expect numbers(["under 999k", "1–1M"]) == "1 1000000"
 }
 
 test "only the nearest band below counts" {

@@ -35,6 +35,8 @@ test sketch {
   "3"                                 => "[3..3]"
   "None"                              => "[0..0]"
   "18 through 24"                     => "18..24]"
+  "$10 and under $20"                 => "$10..$20)"
+  "-10 and under -5"                  => "-10..-5)"
   "over 10 up to 20"                  => "(10..20"
   "under 20, but at least 10"         => "[10..20)"
   "10 or more but less than 20"       => "[10..20)"
@@ -53,7 +55,7 @@ test sketch {
 }
 
 test "a label that could mean something else is refused" {
-  expect sketch(each("", "under", "65-", "65<", "between 5")) fails :incomplete
+  expect sketch(each("", "under", "65-", "65 kg-", "65<", "between 5")) fails :incomplete
   expect sketch(each("50–100+", "over 65+", "under 5 to 10", "10 > 5")) fails :conflicting_bounds
   expect sketch("about 20") fails :unexpected("about")
 }
@@ -74,6 +76,7 @@ test "no part of a label is skipped" {
     "below-5",
     "5+ but excluding 10",
     "never < 5",
+    "[1 or so, 2]",
   )
   expect sketch(text) fails :unexpected(_)
 }

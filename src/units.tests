@@ -15,6 +15,8 @@ test common {
   ["under $10", "$10–20 a day", "$20+/day"]   => "$ a day"
   ["under $10", "$10–20 CAD", "$20–$30 CAD"]  => "$ CAD"
   ["1 hour to under 2 hours per week"]        => "hours per week"
+  ["€10–20 € a day"]                          => "€ a day"
+  ["(-inf, inf)"]                             => ""
   ["<18.5 kg/m²"]                             => "kg/m²"
 }
 
@@ -29,4 +31,33 @@ test "different units in two labels are refused" {
   expect common(["under 6 months", "1–2 years"]) fails :mixed_units("months", "years")
   expect common(["under $500", "$1–5 mil"]) fails :mixed_units("$", "$ mil")
   expect common(["under 5 mW", "5+ MW"]) fails :mixed_units("mW", "MW")
+  expect common(["under 5 mWh", "5+ MWh"]) fails :mixed_units("mWh", "MWh")
+  expect common(["under 5 V", "5+ V A"]) fails :mixed_units("V", "V A")
+}
+
+const spellings: List<Text> = [
+  "y yr yrs year years",
+  "mo mos month months",
+  "wk wks week weeks",
+  "day days",
+  "h hr hrs hour hours",
+  "min mins minute minutes",
+  "sec secs second seconds",
+  "mi mile miles",
+  "ft foot feet",
+  "in inch inches",
+  "% percent pct",
+  "child children",
+  "person persons people",
+  "time times",
+]
+
+test "two spellings match exactly when they're of the same unit" {
+  (one, other) = (each(spellings), each(spellings))
+  for first in one.words() {
+    for second in other.words() {
+      found = common(["1 {first}", "2 {second}"]) catch :mixed_units(_, _) { "" }
+      expect (found == first) == (one == other)
+    }
+  }
 }
