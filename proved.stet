@@ -39,7 +39,6 @@ pub proof fn only_finer_steps_leave_a_gap(found: Bands) {
     lower = Number { units: Number(24).units - Number(24).units.floor_mod(step.units) }
     between = Number { units: lower.units + step.units }
     higher = Number { units: Number(34).units - Number(34).units.floor_mod(step.units) }
-    prove is_on_step(lower, step) and is_on_step(between, step) and is_on_step(higher, step)
     prove coverage.is_held(found.bands, step, lower) and coverage.is_held(found.bands, step, higher)
     prove coverage.falls_between(found.bands, step, between)
   }

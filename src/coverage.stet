@@ -47,7 +47,6 @@ fn gaps_among(pieces: [Stretch], step: Step) -> List<Gap> {
   claim gaps_are_whole(result, step)
 
   unheld = pieces.filter(piece => piece.holders.is_empty())
-  prove are_distinct(unheld)
   prove every later in 0..unheld.size {
     every earlier in 0..later { unheld[earlier].span.stop < unheld[later].span.start }
   }

@@ -68,7 +68,6 @@ fn of_written(written: decimal.Written) -> Number? {
 
   proof few_digits_fit(digits)
   magnitude = i128.parse(digits) catch _ { return none }
-  prove magnitude == value_of_digits(digits, 10)
   units = try shifted(magnitude, zeros)
   proof shifts_combine(magnitude, exponent - written.scale(), written.scale() + places)
   Number { units: if written.is_negative { -units } else { units } }

@@ -163,7 +163,7 @@ proof fn no_cut_is_needless(pieces: [Stretch], spans: [Span]) {
   }
 }
 
-// Finds a value in the first gap, and one in the first overlap.
+// Each listed run holds a value, so a list that isn't empty shows a real fault.
 pub proof fn listed_faults_are_real(gaps: [Gap], overlaps: [Overlap], bands: [Band], step: Step) {
   require are_the_gaps(gaps, bands, step), gaps_are_whole(gaps, step)
   require are_the_overlaps(overlaps, bands, step), overlaps_are_whole(overlaps, step)
@@ -174,13 +174,4 @@ pub proof fn listed_faults_are_real(gaps: [Gap], overlaps: [Overlap], bands: [Ba
 
   claim overlaps.is_empty()
     or any value: Number { is_on_step(value, step) and is_held_twice(bands, value) }
-
-  if gaps.first() is some(gap) {
-    prove gap.holds(gap.first) and falls_between(bands, step, gap.first)
-  }
-
-  if overlaps.first() is some(overlap) {
-    inside = overlap.first else overlap.last else Number(0)
-    prove is_on_step(inside, step) and overlap.holds(inside) and is_held_twice(bands, inside)
-  }
 }

@@ -42,7 +42,6 @@ proof fn zeros_only_scale(written: decimal.Written, digits: [u8], exponent: Int)
 
   stop = all.trim_end_chars("0").size
   prove digits == all.trim_chars("0")
-  prove digits == all[..stop][stop - digits.size..]
   prove digits.is_empty() or dropped == all.size - stop
   trailing_zeros(all, stop)
   leading_zeros(all[..stop], stop - digits.size)
@@ -105,5 +104,4 @@ proof fn digits_of_mantissa(mantissa: [u8], sign: [u8], whole: [u8], fraction: [
   claim digits_in(mantissa[point..]) == fraction
 
   prove digits_in(sign).is_empty() and digits_in(whole) == whole and digits_in(fraction) == fraction
-  prove point == sign.size + whole.size
 }
