@@ -49,6 +49,8 @@ pub type Scales {
 }
 
 pub fn Scales.new(labels: [Label], step: Step, letters: Letters) -> Scales {
+  claim result.lists_letters == (letters == :inferred)
+
   amounts = labels.flat_map(label => label.amounts())
   accepted: List<Spelling> = match letters {
     :units => [:word]

@@ -11,6 +11,8 @@ pub table DecimalMark | symbol: Str {
 }
 
 internal fn DecimalMark.byte(self) -> Ascii {
+  claim @symbol.bytes == [result]
+
   if self == :point { '.' } else { ',' }
 }
 

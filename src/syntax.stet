@@ -79,6 +79,7 @@ data Clause {
 type Parser { tokens: List<Token>, at: Size = 0 } where at <= tokens.size
 
 fn Parser.label(edit self) -> Label {
+  claim if succeeds { Parser.clause returned _ }
   claim if succeeds {
     every Parser.clause returned clause { carries(result, clause) }
   }
