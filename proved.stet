@@ -24,8 +24,8 @@ pub proof fn lone_ends_are_included(labels: [Text], step: Step, options: Options
   }
 }
 
-// So "18–24" and "25–34" include their ends, and then leave a gap for every step finer than 1, and
-// none for a step of 1.
+// So "18–24" and "25–34" include their ends. Two such bands leave a gap for every step finer than
+// 1, and none for a step of 1.
 pub proof fn only_finer_steps_leave_a_gap(found: Bands) {
   require found.bands.size == 2
   require is_closed(found.bands[0].low, 18) and is_closed(found.bands[0].high, 24)

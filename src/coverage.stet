@@ -61,7 +61,12 @@ fn overlaps_among(pieces: [Stretch], step: Step) -> List<Overlap> {
   claim overlaps_match(result, pieces, step)
   claim overlaps_are_whole(result, step)
 
-  pieces.filter(piece => piece.holders.size > 1).map(piece => overlap_over(piece, step))
+  contested = pieces.filter(piece => piece.holders.size > 1)
+  overlaps = contested.map(piece => overlap_over(piece, step))
+
+  // Without this the search is so long that an importer's `stet prove` gives up.
+  proof overlaps_keep_order(overlaps, contested, step)
+  overlaps
 }
 
 fn gap_over(stretch: Stretch, step: Step) -> Gap {
@@ -83,6 +88,7 @@ fn overlap_over(stretch: Stretch, step: Step) -> Overlap {
   proved require is_within_grid(stretch.span, step)
 
   claim result.bands == stretch.holders
+  claim has_ends_of(result, stretch, step)
   claim every value: Number {
     if is_on_step(value, step) {
       result.holds(value) == stretch.span.has(position_of(value, step))

@@ -62,7 +62,10 @@ internal fn value_at(position: i128, step: Step) -> Number {
   prove -last_position(step) * step.units
     <= position * step.units
     <= last_position(step) * step.units
-  Number { units: position * step.units }
+
+  // The clamp is proved to change nothing. It spares the product a guard, which would count against
+  // an importer that says `must not panic`.
+  Number { units: position.clamp(-last_position(step), last_position(step)) * step.units }
 }
 
 internal spec fn is_within_grid(span: Span, step: Step) -> Bool {

@@ -98,7 +98,15 @@ fn shifted(count: i128, zeros: Int) -> Units? {
 
   if zeros < 0 { return none }
   var product = count
-  for _ in 0..zeros { product = try product.checked_mul(10) }
+  for done in 0..zeros {
+    // These two steps keep the search short enough for an importer's `stet prove`.
+    invariant product == count * 10.power(done)
+
+    // A product that overflows now would only grow.
+    proof more_zeros_only_grow(count, done + 1, zeros)
+    product = try product.checked_mul(10)
+  }
+
   Units.of(product)
 }
 

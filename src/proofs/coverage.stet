@@ -163,6 +163,28 @@ proof fn no_cut_is_needless(pieces: [Stretch], spans: [Span]) {
   }
 }
 
+// An overlap lacks an end only where there are no more Numbers on the step.
+spec fn has_ends_of(overlap: Overlap, piece: Stretch, step: Step) -> Bool {
+  Span { start, stop } = piece.span
+  (overlap.first is none) == (start == -last_position(step))
+    and (overlap.last is none) == (stop == last_position(step) + 1)
+    and (if overlap.first is some(first) { first.units == start * step.units })
+    and if overlap.last is some(end) { end.units + step.units == stop * step.units }
+}
+
+proof fn overlaps_keep_order(overlaps: [Overlap], pieces: [Stretch], step: Step) {
+  require overlaps.size == pieces.size, are_distinct(pieces)
+  require every at, piece in pieces {
+    is_within_grid(piece.span, step)
+      and overlaps[at].bands == piece.holders
+      and has_ends_of(overlaps[at], piece, step)
+  }
+
+  claim every later in 0..overlaps.size {
+    every earlier in 0..later { comes_before(overlaps[earlier], overlaps[later], step) }
+  }
+}
+
 // Each listed run holds a value, so a list that isn't empty shows a real fault.
 pub proof fn listed_faults_are_real(gaps: [Gap], overlaps: [Overlap], bands: [Band], step: Step) {
   require are_the_gaps(gaps, bands, step), gaps_are_whole(gaps, step)

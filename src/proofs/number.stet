@@ -70,6 +70,15 @@ proof fn shifts_combine(count: Int, dropped: Int, zeros: Int) {
   }
 }
 
+proof fn more_zeros_only_grow(count: Int, fewer: Int, more: Int) {
+  require 0 <= fewer <= more
+
+  claim if count >= 0 { count * 10.power(fewer) <= count * 10.power(more) }
+  claim if count <= 0 { count * 10.power(fewer) >= count * 10.power(more) }
+
+  power_grows_with_exponent(10, fewer, more)
+}
+
 proof fn parts_spell_the_same(text: Str, written: decimal.Written, number: Number) {
   require decimal.split(text) is some(parts) and identical(parts, written)
   require equals_written(number, written)
