@@ -11,6 +11,8 @@
   step has no unit, so labels in different units are refused.
 - **Does a multiplier spread to labels that have none, as in "0–10, 10–20, 20–30k"?** It doesn't,
   since "1–10, 11–999, 1k+" means what it says. A unit does spread to every label.
+- **Is reading "5–5" as the single value 5 an inferred choice?** It's taken to state 5, as "5" does,
+  since it would otherwise hold nothing. So it isn't listed, and it overlaps "5+".
 
 ## Rules that must always hold
 1. A bound that my label states outright, such as "at least" or "less than", is never overridden.
@@ -20,6 +22,7 @@
    25–34 leave no gap for whole numbers, and do leave one for finer steps.
 5. Every choice that was inferred for me is listed.
 6. My numbers are never rounded, and a label that can't be understood is refused.
+7. No label crashes or hangs my program.
 
 ## Other rules
 - In a range such as "500–1M", the first number takes whichever multiplier in the set, or none, makes
@@ -27,7 +30,8 @@
 - Failing that, it takes the second number's multiplier, unless that puts it out of order ("500–1k").
 - A multiplier spreads forward only to put a range in order: "10k–20", but not "10k–19,999".
 - k, K and M are multipliers. So are m, mm, b and t if the set has a currency or another multiplier,
-  and otherwise they're units. Either reading of those four is listed.
+  and otherwise they're units. Either reading of those four is listed. They have to come straight
+  after the number, so "5 €m" is 5, in the unit "€m".
 - Units match whatever their case or plural, but MW isn't mW. "$" matches "$ per hour" and "$ CAD".
 - Unknown words after a number are its unit. If only one label has any, and it's a single value, as
   "65 und älter" is, it's refused.

@@ -42,7 +42,7 @@ doesn't fail for a gap or an overlap.
 | `classify(value)` | The one band that holds the value, or why there isn't one |
 | `bands` | Each band's bounds, whether it includes them, and why. One prints as `[25, 40)` |
 | `unit` | The unit that the labels share, if any |
-| `inferences` | Each choice that was made about an endpoint, a multiplier or a unit |
+| `inferences` | Each choice that was made about an endpoint, a multiplier, a unit or a range's direction |
 | `gaps` | The runs of values between bands. What's beyond all the bands is `:outside`, not a gap |
 | `overlaps` | The runs of values that several bands hold, and which bands those are |
 | `empty_bands` | The bands that hold no multiple of the step |
@@ -87,19 +87,52 @@ The words have to be English. It refuses fractions, times of day, a name beside 
 Ranges that share more than an endpoint are left as an overlap.
 
 ## What's proved
-Once the labels have been read into numbers and wordings, these are proved for every set and step:
-- Settling endpoints moves no bound, and never overrides a stated one.
-- Where two bands meet, they don't both keep the endpoint, and some band does, unless both ends are
-  stated.
-- Every end that isn't stated is in `inferences`.
-- `classify` gives a multiple of the step to a band exactly when that band alone holds it. If several
-  do, it names them all.
-- A multiple of the step is in a listed overlap exactly when two bands hold it. It's in a listed gap
-  exactly when no band holds it, and the bands hold multiples on both sides of it.
+These hold for any labels, step and options.
+- **No label crashes or hangs the caller,** short of running out of memory. A program that says
+  `must not panic` and `must terminate` can use the package.
+- **A stated bound stands.** Once the parser has found that a label states one, no neighbor,
+  multiplier or reversal changes which end it is, or whether it's included.
+- **Numbers aren't rounded.** `Number.parse`, and each numeral in a label, gives exactly what its
+  digits say, or fails. A multiplier adds exactly its zeros. A number that has none can only gain
+  zeros, and only if the other number in its label has one.
+- **Endpoints go by the five rules above,** and each gives the right reason. Unless both ends are
+  stated, two bands that meet don't both keep the endpoint, and some band does.
+- **`inferences` has each choice that was made, and no other.** Those are an end that isn't stated, a
+  multiplier that's spread or withheld, an m, mm, b or t straight after a number (unless `letters`
+  says what it is), a unit that's spread, and a range that's turned around. Two readings don't count
+  as choices: the 0 of `0–20k`, and `5–5` as the stated value 5.
+- **`classify`** gives a multiple of the step to a band exactly when that band alone holds it. If
+  several do, it names them all.
+- **Gaps and overlaps are exact.** A multiple of the step is in a listed overlap exactly when two bands
+  hold it. It's in a listed gap exactly when no band holds it, and the bands hold multiples on both
+  sides of it. Both lists are in order, and no entry is empty, repeated, split in two or off the step.
+  `[18, 24]` and `[25, 34]` leave no gap at a step of 1, and leave one at every finer step.
+- **`empty_bands` and `is_seamless()`** say exactly what the table above does.
 
-Reading the labels is only tested. That covers their words and numbers, multipliers and units, and
-listing the choices about those. Also only tested are which neighbor gets an endpoint (rules 2 to 5),
-`empty_bands`, the order of the lists, and converting Numbers.
+### Where the proofs stop
+The way from a label's text to its bounds is proved in pieces, and not as a whole. The parser takes the
+longest phrase that fits, negates it exactly, and gives each stated comparison that it finds to the
+right end of the label. Each number comes from one of the label's words or numerals, and no word of the
+grammar is taken for a unit.
 
+These are only tested:
+- That a good label, or a number that fits, is accepted. The proofs would allow refusing it.
+- What each phrase, multiplier and number word means. Each is tried against a list that's written apart
+  from the package's own, and each stated phrase with units, multipliers and negations.
+- Splitting a label into words and numerals, minus signs, interval notation, and telling a comparison
+  after one number from one before the next.
+- Whether m, mm, b or t is a multiplier, and which multiplier a number without one takes.
+- Which spellings are the same unit, and that a mix of units is refused.
+- That `inferences` is in order with no repeats, printing, and converting to and from Decimals.
+
+Nothing shows that a word which the package doesn't know is really a unit, so look at `unit` if your
+labels are unusual.
+
+That a step is above zero is checked at run time in your own code, which panics if it isn't. `Step.of`
+returns none instead.
+
+## Speed
 Classifying looks at every band, and reading compares every pair of labels. With 10 labels, a value
-takes about 20 ns. Reading 1,000 labels takes about 10 ms, and 10,000 take about a second.
+takes about 20 ns. Reading 1,000 labels takes about 10 ms, and 10,000 take about a second. One label of
+a megabyte takes under a second. Each overlap names all its bands, so 10,000 labels that all overlap
+take over a gigabyte. If the list comes from outside, limit its size.
