@@ -75,8 +75,6 @@ proof fn more_zeros_only_grow(count: Int, fewer: Int, more: Int) {
 
   claim if count >= 0 { count * 10.power(fewer) <= count * 10.power(more) }
   claim if count <= 0 { count * 10.power(fewer) >= count * 10.power(more) }
-
-  power_grows_with_exponent(10, fewer, more)
 }
 
 proof fn parts_spell_the_same(text: Str, written: decimal.Written, number: Number) {
