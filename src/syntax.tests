@@ -124,3 +124,8 @@ test "an article is a number only where it can't be anything else" {
   expect sketch("an hour or more a day") == "[1 hour a day.."
   expect sketch("more than a few") fails :unexpected("a")
 }
+
+test "a dash that may be just punctuation isn't taken for a minus" {
+  text = each("18--24", "18 -- 24", "Below - 20", "Age - 18 to 24", "- 18–24")
+  expect sketch(text) fails :unexpected("-")
+}
