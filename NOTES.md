@@ -42,6 +42,8 @@
 - "100–90" is turned around, and that's listed. It's refused if an end is stated, or if it looks like
   shortened years, as "2010–15" does. "5–5" is the single value 5.
 - "65-", "50–100+", "5+ to 10" and "1 or 2" are refused, since each has two readings.
+- A dash is a minus only if it touches its number, so "Below - 20" is refused. A true "−" needn't
+  touch. "18--24" is refused too, but "-10--5" runs from -10 to -5.
 - "Min" is minimum before a number, and minutes after one.
 - Digits are grouped in threes, or as in India. "1,5" and "1,2e3" are refused unless the decimal
   mark is a comma.

@@ -94,7 +94,10 @@ fn Parser.label(edit self) -> Label {
     or (not first.has_suffix and not @starts_prefix() and @skip_any(vocabulary.range_connectors))
   if not is_range { _ = @skip_any(vocabulary.conjunctions) }
 
+  // "18--24" is more often a dash that's typed as two hyphens than a range down to -24.
   refusal = @refusal()
+  if first.amount.number >= Number(0) and @is_within_double_dash() { fail refusal }
+
   second = @clause()
   if not is_range and second.comparison is none { fail refusal }
   two_sided(first, second)
@@ -316,8 +319,10 @@ fn Parser.skip(edit self, key: Str) -> Bool {
   is_next
 }
 
-// Returns true for a minus.
-fn Parser.skip_sign(edit self) -> Bool { not @skip("+") and @skip("-") }
+// Returns true for a minus. A dash with a space after it, as in "Below - 20", may be punctuation.
+fn Parser.skip_sign(edit self) -> Bool {
+  not @skip("+") and @tokens.get(@at + 1)?.is_attached == true and @skip("-")
+}
 
 fn Parser.is_at(self, words: [Text]) -> Bool {
   claim if result { words.size <= @tokens.size - @at }
@@ -328,6 +333,10 @@ fn Parser.is_at(self, words: [Text]) -> Bool {
 
 fn Parser.is_joined_to_word(self) -> Bool {
   @next()?.is_attached == true and @tokens.get(@at - 1)?.kind == :word
+}
+
+fn Parser.is_within_double_dash(self) -> Bool {
+  @next() is some(Token { key: "-", is_attached: true, .. }) and @tokens.get(@at - 1)?.key == "-"
 }
 
 fn Parser.next(self) -> Token? {

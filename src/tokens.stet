@@ -52,9 +52,15 @@ pub fn split(label: Str, mark: DecimalMark) -> List<Token> fails Problem {
 
 // Unicode's own compatibility form isn't used, since it turns 10³ into 103.
 pub fn simplify(label: Str) -> Text {
-  var plain = ""
+  var plain = "", follows_minus = false
   for char in label.chars {
-    if not unicode.is_default_ignorable(char) { plain.push_char(plain_char(char)) }
+    // Unlike a dash, the sign of "− 5" can't be punctuation, so it's moved up to its number.
+    if unicode.is_default_ignorable(char) or (follows_minus and plain_char(char) == ' ') {
+      continue
+    }
+
+    plain.push_char(plain_char(char))
+    follows_minus = char == '−'
   }
 
   plain
