@@ -129,3 +129,11 @@ test "a dash that may be just punctuation isn't taken for a minus" {
   text = each("18--24", "18 -- 24", "Below - 20", "Age - 18 to 24", "- 18–24")
   expect sketch(text) fails :unexpected("-")
 }
+
+test "a number in words isn't lost in a unit" {
+  expect sketch("500 and under a thousand") == "500..1 thousand)"
+  expect sketch("$500k–a million") == "$500 k..1 million"
+  expect sketch("ten and under fifteen") fails :unexpected("fifteen")
+  expect sketch("under one hundred fifty") fails :unexpected("fifty")
+  expect sketch("less than one-half") fails :unexpected("half")
+}
