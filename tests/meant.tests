@@ -41,3 +41,46 @@ test "a minus is read wherever it can't be anything else" (low: Value, width: Wi
   expect intervals(["{second} to {first}"]) == "[{low}, {low + width}]"
   expect intervals(["< {first}", "over {second}"]) == "(-∞, {low}) ({low + width}, ∞)"
 }
+
+// Returns numbers in words, in ascending order, with their values.
+fn numbers_in_words() -> List<(Text, Int)> {
+  small = "zero one two three four five six seven eight nine ten eleven twelve thirteen fourteen "
+    + "fifteen sixteen seventeen eighteen nineteen"
+  tens = "twenty thirty forty fifty sixty seventy eighty ninety"
+
+  var numbers = List<(Text, Int)>()
+  for value, name in small.words().list() { numbers.push((name, value)) }
+  for at, name in tens.words().list() {
+    numbers.extend([(name, at * 10 + 20), ("{name}-five", at * 10 + 25)])
+  }
+
+  numbers + [
+    ("a hundred", 100),
+    ("one hundred fifty", 150),
+    ("two hundred and ten", 210),
+    ("a thousand", 1000),
+    ("two thousand twenty", 2020),
+    ("a million", 1_000_000),
+    ("a billion", 1_000_000_000),
+  ]
+}
+
+test "a number in words has its whole value, wherever it stands" {
+  (joint, closing) = each(("–", "]"), ("-", "]"), (" to ", "]"), (" and under ", ")"), (" < ", ")"))
+  for (words, value) in numbers_in_words() {
+    expect_meant_or_refused("under {words}", "(-∞, {value})")
+    if value > 0 {
+      expect_meant_or_refused("0{joint}{words}", "[0, {value}{closing}")
+    }
+
+    if value > 2000 {
+      expect_meant_or_refused("2k{joint}{words}", "[2000, {value}{closing}")
+    }
+  }
+}
+
+test "a fraction in words is refused" {
+  part = each("half", "third", "quarter", "fourth", "fifth", "eighth", "tenth", "hundredth")
+  fraction = each("one {part}", "one-{part}", "three {part}s", "a {part}", "two and a {part}")
+  expect intervals([each("under {fraction}", "0 to {fraction}", "{fraction} or more")]) fails _
+}
