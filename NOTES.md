@@ -44,6 +44,8 @@
 - "65-", "50–100+", "5+ to 10" and "1 or 2" are refused, since each has two readings.
 - A dash is a minus only if it touches its number, so "Below - 20" is refused. A true "−" needn't
   touch. "18--24" is refused too, but "-10--5" runs from -10 to -5.
+- Numbers in words are read up to twelve, and "a million" is always a number, never "per million". A
+  label with "fifteen", "fifty" or "three quarters" is refused.
 - "Min" is minimum before a number, and minutes after one.
 - Digits are grouped in threes, or as in India. "1,5" and "1,2e3" are refused unless the decimal
   mark is a comma.

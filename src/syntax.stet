@@ -214,6 +214,8 @@ fn Parser.amount(edit self) -> Amount {
 
   magnitude = @next_number() else fail @refusal()
   @at += 1
+  if @is_within_fraction() { fail @refusal() }
+
   number = if is_negative { Number { units: -magnitude.units } } else { magnitude }
   Amount { number, currency, words: @unit_words() }
 }
@@ -227,8 +229,22 @@ fn Parser.next_number(self) -> Number? {
 }
 
 fn Parser.starts_amount(self) -> Bool {
-  first = @tokens[@at..].first_where(token => token.kind != :currency and token.key != "-")
-  first?.kind is some(:number(_))
+  rest = @tokens[@at..]
+  start = rest.find_where(token => token.kind != :currency and token.key != "-") else return false
+  rest[start].kind is :number(_) or starts_large_number(rest[start..])
+}
+
+// "A day" may mean "per day", but "a million" is always a number.
+fn starts_large_number(rest: [Token]) -> Bool {
+  rest is [article, noun, ..] and article.key == "a" and vocabulary.is_large_number(noun.key)
+}
+
+// "Three quarters" is a fraction, but the last word of "3 quarters" is a unit.
+fn Parser.is_within_fraction(self) -> Bool {
+  @tokens[..@at].last() is some(numerator)
+    and numerator.text.bytes.all(byte => byte.is_letter())
+    and @next() is some(token)
+    and vocabulary.is_denominator(token.key)
 }
 
 fn Parser.unit_words(edit self) -> List<Token> {
@@ -238,7 +254,10 @@ fn Parser.unit_words(edit self) -> List<Token> {
   }
 
   // The second hyphen of "18-24-year-olds" only joins the unit to its number.
-  if @tokens.get(@at + 1) is some(token) and token.is_attached and is_plain_word(token) {
+  if @tokens.get(@at + 1) is some(token)
+      and token.is_attached
+      and is_plain_word(token)
+      and not starts_large_number(@tokens[@at + 1..]) {
     _ = @skip("-")
   }
 
@@ -247,7 +266,7 @@ fn Parser.unit_words(edit self) -> List<Token> {
     decreases @tokens.size - @at
 
     if @skip_any(vocabulary.fillers) { continue }
-    if not continues_unit(words, token) { break }
+    if not continues_unit(words, token) or starts_large_number(@tokens[@at..]) { break }
     words.push(token)
     @at += 1
   }

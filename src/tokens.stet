@@ -110,13 +110,21 @@ fn kind_of_word(word: Str) -> Kind {
   if currency_codes.words().has(key) { :currency } else { :word }
 }
 
-// Skips the period of "max." or "Rs.500", and the hyphen of "year-olds".
+// Skips the period of "max." or "Rs.500", and the hyphen of "year-olds" or "pack-a-day". The dash
+// of "500k–a million" stays.
 fn skip_punctuation(rest: Str, previous: Str) -> Str {
   from rest
 
   if not starts_with_letter(previous) or rest.starts_with("..") { return rest }
-  if rest.strip_prefix("-") is some(after) and starts_with_letter(after) { return after }
+  if rest.strip_prefix("-") is some(after) and starts_with_letter(after) {
+    return if starts_with_article(after) { rest } else { after }
+  }
+
   rest.trim_prefix(".")
+}
+
+fn starts_with_article(text: Str) -> Bool {
+  text.first_bytes(3).lower_ascii().cut(' ') is ("a" | "an", some(_))
 }
 
 fn starts_with_letter(text: Str) -> Bool { text.first_chars(1).char_list().any(unicode.is_letter) }

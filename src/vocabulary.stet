@@ -62,11 +62,16 @@ const grammar_words: Set<Text> = Set.of(
   (prefixes + suffixes).flat_map(phrase => phrase.words)
     + ["no", "never", "between", "inclusive", "exclusive", "incl", "excl", "except"]
     + unread_words.words().map(word => "{word}")
+    + unread_numbers.words().map(word => "{word}")
 )
 
 // These state or deny a bound in ways that aren't read, as in "1–5 non-inclusive".
 const unread_words = "cannot neither non nor nothing unless "
   + "inc included inclusively noninclusive exc excluded exclusively"
+
+// These aren't read either, and would pass for the unit of "one hundred fifty".
+const unread_numbers = "thirteen fourteen fifteen sixteen seventeen eighteen nineteen "
+  + "twenty thirty forty fifty sixty seventy eighty ninety"
 
 // A word of the grammar is never taken for a unit, since the bound that it states would be lost.
 internal fn is_reserved(word: Str) -> Bool {
@@ -75,9 +80,17 @@ internal fn is_reserved(word: Str) -> Bool {
 
 // "A" means 1 before these, as it doesn't in "a few" or "a quarter".
 internal fn is_counted(word: Str) -> Bool {
-  word is "minute" | "hour" | "day" | "week" | "month" | "year" | "mile"
-    or word is "hundred" | "thousand" | "million" | "billion"
+  word is "minute" | "hour" | "day" | "week" | "month" | "year" | "mile" or is_large_number(word)
 }
+
+internal fn is_large_number(word: Str) -> Bool {
+  word is "hundred" | "thousand" | "million" | "billion"
+}
+
+internal fn is_denominator(word: Str) -> Bool { denominators.words().has(word.trim_suffix("s")) }
+
+const denominators =
+  "half third quarter fourth fifth sixth seventh eighth ninth tenth " + "hundredth thousandth"
 
 fn word_lists(list: Str) -> List<List<Text>> {
   list.split(',').map(phrase => phrase.words().map(word => "{word}"))
