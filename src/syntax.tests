@@ -137,3 +137,7 @@ test "a number in words isn't lost in a unit" {
   expect sketch("under one hundred fifty") fails :unexpected("fifty")
   expect sketch("less than one-half") fails :unexpected("half")
 }
+
+test "a range that ends in \"or less\" isn't read without those words" {
+  expect sketch(each("1–2 times a week or less", "18–24 and under")) fails :conflicting_bounds
+}
