@@ -2,6 +2,7 @@
 // else it may be refused, but it's never read as any other band.
 
 import bands { Bands, Number }
+import ./english { Relation }
 
 fn intervals(labels: [Text]) -> Text {
   Bands.read(labels, Number(1)).bands.map(band => band.text()).join(" ")
@@ -83,4 +84,20 @@ test "a fraction in words is refused" {
   part = each("half", "third", "quarter", "fourth", "fifth", "eighth", "tenth", "hundredth")
   fraction = each("one {part}", "one-{part}", "three {part}s", "a {part}", "two and a {part}")
   expect intervals([each("under {fraction}", "0 to {fraction}", "{fraction} or more")]) fails _
+}
+
+test "a range that's left open at its end never stops at its two numbers" {
+  (relation, beyond) = each((Relation.at_most, Number(0)), (Relation.at_least, Number(99)))
+  range = each("10–20", "10 to 20", "between 10 and 20", "$10–$20 a day")
+  for phrase in relation.suffixes() {
+    if not phrase.starts_with("_ or ") and not phrase.starts_with("_ and ") { continue }
+    label = phrase.replace("_", range)
+    found = Bands.read([label], Number(1)) catch _ { continue }
+    expect (label, found.classify(beyond)) == (label, :band(0))
+  }
+}
+
+test "a range may state its upper end after the number, where that can't leave it open" {
+  expect intervals([each("10–20 max", "10 to 20 at most", "from 10 to 20 or less")]) == "[10, 20]"
+  expect intervals([each("over 10 to 20 or less", "10 (excl.) to 20 or less")]) == "(10, 20]"
 }
