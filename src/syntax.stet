@@ -68,11 +68,12 @@ fn interval_end(text: Str, unit: [Token], is_included: Bool, mark: DecimalMark) 
 }
 
 // An amount with the comparison that's written beside it, as in "under 18" or "65+".
-// `remark` is an "inclusive" or "exclusive" after it.
+// `remark` is an "inclusive" or "exclusive" after it. An open-ended suffix is one like "or less".
 data Clause {
   amount: Amount,
   comparison: Comparison?,
   has_suffix: Bool = false,
+  is_open_ended: Bool = false,
   remark: Wording? = none,
 }
 
@@ -119,6 +120,7 @@ fn Parser.clause(edit self) -> Clause {
     return Clause { amount, comparison, has_suffix: true }
   }
 
+  is_open_ended = @next()?.key is some("or" | "and")
   suffix = @suffix() else return Clause { amount, comparison: prefix, remark: @remark() }
 
   // "From 65 onward" says one thing twice, but "over 65 or more" says two.
@@ -128,7 +130,7 @@ fn Parser.clause(edit self) -> Clause {
   }
 
   amount.words.append(@unit_words())
-  Clause { amount, comparison: suffix, has_suffix: true }
+  Clause { amount, comparison: suffix, has_suffix: true, is_open_ended }
 }
 
 // Skips the "BMI" of "BMI < 25".
@@ -386,6 +388,11 @@ fn one_sided(clause: Clause) -> Label {
 // In "from 10 up to 20", the words only join the numbers, and say no more than "10–20" does. A
 // remark at the end, as in "10–20 inclusive", covers both numbers.
 fn two_sided(first: Clause, second: Clause) -> Label {
+  // "1–2 times or less" may well take in 0, as "50–100+" may take in 200.
+  if second.is_open_ended and first.comparison is none and first.remark is none {
+    fail Problem.conflicting_bounds
+  }
+
   left = Limit {
     amount: first.amount,
     wording: stated_wording(first) else second.remark else :bare,

@@ -87,13 +87,11 @@ test "a fraction in words is refused" {
 }
 
 test "a range that's left open at its end never stops at its two numbers" {
-  (relation, beyond) = each((Relation.at_most, Number(0)), (Relation.at_least, Number(99)))
   range = each("10–20", "10 to 20", "between 10 and 20", "$10–$20 a day")
-  for phrase in relation.suffixes() {
-    if not phrase.starts_with("_ or ") and not phrase.starts_with("_ and ") { continue }
-    label = phrase.replace("_", range)
-    found = Bands.read([label], Number(1)) catch _ { continue }
-    expect (label, found.classify(beyond)) == (label, :band(0))
+  for phrase in Relation.all.flat_map(relation => relation.suffixes()) {
+    if phrase.starts_with("_ or ") or phrase.starts_with("_ and ") {
+      expect intervals([phrase.replace("_", range)]) fails _
+    }
   }
 }
 
