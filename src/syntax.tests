@@ -141,3 +141,7 @@ test "a number in words isn't lost in a unit" {
 test "a range that ends in \"or less\" isn't read without those words" {
   expect sketch(each("1–2 times a week or less", "18–24 and under")) fails :conflicting_bounds
 }
+
+test "bounds on two different things aren't made into one range" {
+  expect sketch(each("age > 18 and BMI < 25", "over 18 years, BMI < 25")) fails :unexpected("BMI")
+}
