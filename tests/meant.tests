@@ -99,3 +99,16 @@ test "a range may state its upper end after the number, where that can't leave i
   expect intervals([each("10–20 max", "10 to 20 at most", "from 10 to 20 or less")]) == "[10, 20]"
   expect intervals([each("over 10 to 20 or less", "10 (excl.) to 20 or less")]) == "(10, 20]"
 }
+
+test "two inequalities are one range exactly when they name the same thing" {
+  names: List<Text> = ["x", "age", "BMI", "systolic BP", "diastolic BP"]
+  (one, other) = (each(names), each(names))
+  for lower in ["{one} > 18", "18 < {one}"] {
+    for upper in ["{other} ≤ 25", "25 ≥ {other.upper_ascii()}"] {
+      for label in ["{lower} and {upper}", "{upper}, {lower}"] {
+        found = intervals([label]) catch _ { "refused" }
+        expect (label, found) == (label, if one == other { "(18, 25]" } else { "refused" })
+      }
+    }
+  }
+}
