@@ -46,6 +46,9 @@
   touch. "18--24" is refused too, but "-10--5" runs from -10 to -5.
 - Numbers in words are read up to twelve, and "a million" is always a number, never "per million". A
   label with "fifteen", "fifty" or "three quarters" is refused.
+- A name in an inequality, as in "BMI < 25", is ignored. But a label whose second bound names
+  something new is refused, as "age > 18 and BMI < 25" and "18+ and BMI < 25" are. "18+ and x < 25" is
+  one range.
 - "Min" is minimum before a number, and minutes after one.
 - Digits are grouped in threes, or as in India. "1,5" and "1,2e3" are refused unless the decimal
   mark is a comma.

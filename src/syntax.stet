@@ -72,6 +72,7 @@ fn interval_end(text: Str, unit: [Token], is_included: Bool, mark: DecimalMark) 
 data Clause {
   amount: Amount,
   comparison: Comparison?,
+  variable: List<Token>,
   has_suffix: Bool = false,
   is_open_ended: Bool = false,
   remark: Wording? = none,
@@ -85,7 +86,7 @@ fn Parser.label(edit self) -> Label {
     every Parser.clause returned clause { carries(result, clause) }
   }
 
-  _ = @skip_any(vocabulary.fillers)
+  if @leading_variable().is_empty() { _ = @skip_any(vocabulary.fillers) }
   is_between = @skip("between")
   first = @clause()
   if @next() is none and not is_between { return one_sided(first) }
@@ -101,7 +102,16 @@ fn Parser.label(edit self) -> Label {
 
   second = @clause()
   if not is_range and second.comparison is none { fail refusal }
+  if other_variable(first, second) is some(name) { fail Problem.unexpected(name) }
   two_sided(first, second)
+}
+
+// Returns the "BMI" of "age > 18 and BMI < 25" or "18+ and BMI < 25", which bound two things. The
+// letter in "18+ and x < 25" only stands for the value.
+fn other_variable(first: Clause, second: Clause) -> Text? {
+  (named, renamed) = (first.variable.map(word => word.key), second.variable.map(word => word.key))
+  is_placeholder = named.is_empty() and renamed is [letter] and letter.char_count() == 1
+  if named == renamed or is_placeholder { none } else { second.variable.first()?.text }
 }
 
 fn Parser.clause(edit self) -> Clause {
@@ -113,15 +123,18 @@ fn Parser.clause(edit self) -> Clause {
       and every Parser.amount returned found { result.amount.number == found.number }
   }
 
-  @skip_variable()
+  variable = @leading_variable()
+  @at += variable.size
   prefix = @prefix()
   var amount = @amount()
   if prefix is none and @comparison_to_variable() is some(comparison) {
-    return Clause { amount, comparison, has_suffix: true }
+    trailing = @next_words()
+    @at += trailing.size
+    return Clause { amount, comparison, variable: trailing, has_suffix: true }
   }
 
   is_open_ended = @next()?.key is some("or" | "and")
-  suffix = @suffix() else return Clause { amount, comparison: prefix, remark: @remark() }
+  suffix = @suffix() else return Clause { amount, comparison: prefix, variable, remark: @remark() }
 
   // "From 65 onward" says one thing twice, but "over 65 or more" says two.
   if prefix is some(said)
@@ -130,23 +143,35 @@ fn Parser.clause(edit self) -> Clause {
   }
 
   amount.words.append(@unit_words())
-  Clause { amount, comparison: suffix, has_suffix: true, is_open_ended }
+  Clause { amount, comparison: suffix, variable, has_suffix: true, is_open_ended }
 }
 
-// Skips the "BMI" of "BMI < 25".
-fn Parser.skip_variable(edit self) {
-  size = @tokens[@at..].find_where(token => not is_plain_word(token)) else return
-  if inequality(@tokens[@at + size]) is not none { @at += size }
+// Returns the "BMI" of "BMI < 25", if that comes next.
+fn Parser.leading_variable(self) -> List<Token> {
+  claim result.size <= @tokens.size - @at
+
+  words = @next_words()
+  if @tokens.get(@at + words.size) is some(symbol) and inequality(symbol) is not none {
+    words
+  } else {
+    []
+  }
 }
 
-// Reads the "≤ x" of "18 ≤ x", where the symbol faces the other way from that of "≤ 18".
+fn Parser.next_words(self) -> List<Token> {
+  claim result.size <= @tokens.size - @at
+
+  rest = @tokens[@at..]
+  copy rest[..rest.find_where(token => not is_plain_word(token)) else rest.size]
+}
+
+// Reads the "≤" of "18 ≤ x", where the symbol faces the other way from that of "≤ 18".
 fn Parser.comparison_to_variable(edit self) -> Comparison? {
   [symbol, name, ..] = @tokens[@at..] else return none
   written = try inequality(symbol)
   if not is_plain_word(name) or name.key is "a" | "an" { return none }
 
   @at += 1
-  while @next() is some(token) and is_plain_word(token) { @at += 1 }
   Comparison { ..written, edge: opposite(written.edge) }
 }
 
