@@ -145,3 +145,6 @@ test "a range that ends in \"or less\" isn't read without those words" {
 test "bounds on two different things aren't made into one range" {
   expect sketch(each("age > 18 and BMI < 25", "over 18 years, BMI < 25")) fails :unexpected("BMI")
 }
+
+expect sketch("12–3pm") fails :unexpected("pm")
+expect sketch("9.30 a.m.–10.30 a.m.") fails :unexpected("a")
