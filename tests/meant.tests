@@ -112,3 +112,14 @@ test "two inequalities are one range exactly when they name the same thing" {
     }
   }
 }
+
+test "a time of day is refused, however it's written" {
+  mark =
+    each("am", "pm", " AM", " PM", " a.m.", " P.M.", " noon", " midday", " midnight", " o'clock")
+  shape = each("12–3_", "12_–3_", "12_ to 3", "before 9.30_", "5_ or later", "[9, 11)_")
+  expect intervals([shape.replace("_", mark)]) fails _
+}
+
+test "pm is per month after money or a multiplier" {
+  expect intervals([each("under £5000 pm", "under 5k p.m.")]) == "(-∞, 5000)"
+}
