@@ -49,6 +49,8 @@
 - A name in an inequality, as in "BMI < 25", is ignored. But a label whose second bound names
   something new is refused, as "age > 18 and BMI < 25" and "18+ and BMI < 25" are. "18+ and x < 25" is
   one range.
+- "Pm" straight after a number makes it a time of day, which is refused. In "£500 pm" or "5k pm", it's
+  a unit.
 - "Min" is minimum before a number, and minutes after one.
 - Digits are grouped in threes, or as in India. "1,5" and "1,2e3" are refused unless the decimal
   mark is a comma.

@@ -21,9 +21,25 @@ pub fn Label.amounts(self) -> List<Amount> { [@low, @high].filter_map(limit => l
 pub fn parse(text: Str, mark: DecimalMark) -> Label fails Problem {
   simplified = tokens.simplify(text)
   plain = simplified.trim()
-  if plain.get(0) is some('[' | '(' | ']') { return interval(plain, mark) }
+  is_interval = plain.get(0) is some('[' | '(' | ']')
+  label = if is_interval { interval(plain, mark) } else { worded(plain, mark) }
+  for amount in label.amounts() {
+    if clock_word(amount) is some(word) { fail :unexpected(word) }
+  }
 
-  var parser = Parser { tokens: tokens.split(plain, mark) }
+  label
+}
+
+// Returns the word that makes an amount a time of day, which isn't a plain number: 12 pm comes
+// before 3 pm, and 9.30 isn't 9.3. After money, "pm" means per month.
+fn clock_word(amount: Amount) -> Text? {
+  keys = amount.words.first_items(2).map(word => word.key)
+  is_time = keys is ["am" | "pm" | "noon" | "midday" | "midnight", ..] | ["a" | "p", "m"]
+  if is_time and amount.currency is none { amount.words.first()?.text } else { none }
+}
+
+fn worded(text: Str, mark: DecimalMark) -> Label fails Problem {
+  var parser = Parser { tokens: tokens.split(text, mark) }
   label = parser.label()
   parser.finish()
   label
