@@ -172,9 +172,16 @@ pub spec fn is_read_as(label: Label, range: Range, is_reversed: Bool, scales: Sc
     and if range.low is some(low) and range.high is some(high) and not is_single {
       low.value < high.value
         and not (is_reversed and (low.wording.is_stated or high.wording.is_stated))
+        and not (is_reversed and may_end_higher(label, scales))
     } else {
       not is_reversed
     }
+}
+
+// Whether the second number may stand for a larger one, since only the first has a multiplier.
+spec fn may_end_higher(label: Label, scales: Scales) -> Bool {
+  (some(first), some(second)) = (label.low?.amount, label.high?.amount) else return false
+  scales.zeros(first) > 0 and scales.zeros(second) == 0 and second.number.units != 0
 }
 
 // A limit keeps its wording, except that both ends of a single value, such as "5–5", are included.
