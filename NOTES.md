@@ -39,8 +39,9 @@
   "Through" includes its end.
 - A label is refused if it states or denies a bound with a word that isn't read, as "1–5 excluded",
   "1–5 non-inclusive" and "cannot be < 5" do. Only a fixed list of such words is noticed.
-- "100–90" is turned around, and that's listed. It's refused if an end is stated, or if it looks like
-  shortened years, as "2010–15" does. "5–5" is the single value 5.
+- "100–90" is turned around, and that's listed. It's refused if an end is stated, or if its second
+  number may be short for a larger one, as in "2010–15", "100k–90" and "500k–1 mil". "5–5" is the
+  single value 5.
 - "65-", "50–100+", "1–2 or less", "5+ to 10" and "1 or 2" are refused, since each has two readings.
 - A dash is a minus only if it touches its number, so "Below - 20" is refused. A true "−" needn't
   touch. "18--24" is refused too, but "-10--5" runs from -10 to -5.

@@ -112,7 +112,10 @@ fn in_order(range: Range, edit choices: List<Choice>) -> Range fails Problem {
   }
 
   if low.wording.is_stated or high.wording.is_stated { fail :holds_nothing }
-  if may_be_shortened(low.value, high.value) { fail :shortened_number }
+
+  // The 1 of "500k–1 mil" only looks smaller because it got no multiplier.
+  lacks_multiplier = choices.any(choice => choice is :scale(_, value) and value == high.value)
+  if lacks_multiplier or may_be_shortened(low.value, high.value) { fail :shortened_number }
   choices.push(:reversed)
   Range { low: high, high: low }
 }
