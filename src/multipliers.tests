@@ -70,3 +70,7 @@ test listed {
 
 expect alone("2 hundred thousand") fails :unexpected("thousand")
 expect alone("1e10 trillion") fails :too_many_digits
+
+test "a number that's only near the band below still takes its own range's multiplier" {
+  expect numbers(["0", "0.5–1M"]) == "500000 1000000"
+}
