@@ -123,3 +123,30 @@ test "a time of day is refused, however it's written" {
 test "pm is per month after money or a multiplier" {
   expect intervals([each("under £5000 pm", "under 5k p.m.")]) == "(-∞, 5000)"
 }
+
+type Tenths = Int where 2 <= it <= 400
+
+test "a range keeps its multiplier when it doesn't follow on from the band below" (tenths: Tenths) {
+  // "1–50k" does follow on from "0".
+  if tenths == 10 { return }
+
+  start = Number.parse("{tenths}e-1")
+  for step in [Number.parse("0.01"), Number(1), Number(100), Number(1000)] {
+    found = Bands.read(["0", "{start}–50k"], step)
+    written_out = Bands.read(["0", "{tenths}00–50000"], step)
+    expect found.bands == written_out.bands and found.gaps == written_out.gaps
+  }
+}
+
+test "a range that starts on the next number follows on from the band below" {
+  (below, label, step, start) = each(
+    ("0", "0.01–10k", "1", "0.01"),
+    ("0", "1–10k", "100", "1"),
+    ("0–95", "100–500k", "5", "100"),
+    ("0–9.5", "10–20k", "0.01", "10"),
+    ("0–250.5k", "251–1M", "1", "251000"),
+    ("0–1.5k", "1.6–2M", "1", "1600"),
+  )
+  found = Bands.read(["{below}", "{label}"], Number.parse(step))
+  expect found.bands[1].low?.value == Number.parse(start)
+}
