@@ -26,7 +26,8 @@
 
 ## Other rules
 - In a range such as "500–1M", the first number takes whichever multiplier in the set, or none, makes
-  it start where the band below ends. That may be up to a step later, or one more as in "501–1M".
+  it start where the band below ends. It may also start on the next multiple of the step, or on the
+  next round number, as "501–1M" does after 500k and "0.01–10k" does after 0. "0.5–1M" doesn't.
 - Failing that, it takes the second number's multiplier, unless that puts it out of order ("500–1k").
 - A multiplier spreads forward only to put a range in order: "10k–20", but not "10k–19,999".
 - k, K and M are multipliers. So are m, mm, b and t if the set has a currency or another multiplier,

@@ -1,6 +1,6 @@
 // Applies multipliers such as k and million, and spreads one across a range, as in "10–20k".
 
-import ./grid { Step }
+import ./grid { Step, is_on_step }
 import ./inference { Choice }
 import ./number { Number }
 import ./problem { Problem }
@@ -207,12 +207,22 @@ fn Scales.reading_that_meets_neighbor(self, written: Number, end: Number) -> Num
   previous = try @upper_ends.filter(other => other < end).max()
   readings = @zeros_in_use.filter_map(zeros => {
     start = try written.times_ten_to(zeros)
-    slack = max(@step.units, (try Number(1).times_ten_to(zeros)).units)
-    distance = try start.units.checked_sub(previous.units)
-    if start < end and 0 <= distance <= slack { some(start) } else { none }
+    if start < end and @follows_on(previous, start, zeros) { some(start) } else { none }
   })
 
   readings.min()
+}
+
+// Whether `start` is `previous` or the next number after it, counting in steps or in any power of
+// ten up to its multiplier. So 1 and 0.01 follow on from 0, but 0.5 does only if that's the step.
+fn Scales.follows_on(self, previous: Number, start: Number, zeros: Zeros) -> Bool {
+  distance = start.units.checked_sub(previous.units) else return false
+  var strides: List<Step> = [@step]
+  for exponent in 0..=number.places + zeros {
+    if Number { units: 1 }.times_ten_to(exponent) is some(power) { strides.push(power) }
+  }
+
+  strides.any(stride => is_on_step(start, stride) and 0 <= distance <= stride.units)
 }
 
 // A number is multiplied by exactly its own multiplier. One that has none can only gain zeros, and

@@ -4,7 +4,7 @@ part proofs/number
 
 import decimal
 
-const places = 18
+internal const places = 18
 const max_digits = 38
 const units_in_one: i128 = 1_000_000_000_000_000_000
 internal const max_units: i128 = 99_999_999_999_999_999_999_999_999_999_999_999_999
