@@ -61,3 +61,6 @@ test "two spellings match exactly when they're of the same unit" {
     }
   }
 }
+
+expect common(["1 glass", "2–3 glasses"]) == "glass"
+expect common(["1 country", "2–5 countries"]) == "country"
