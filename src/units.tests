@@ -50,6 +50,26 @@ const spellings: List<Text> = [
   "child children",
   "person persons people",
   "time times",
+  // These have each kind of regular plural, and some look like each other.
+  "box boxes",
+  "glass glasses",
+  "bus buses",
+  "dose doses",
+  "match matches",
+  "dish dishes",
+  "waltz waltzes",
+  "potato potatoes",
+  "photo photos",
+  "shoe shoes",
+  "copy copies",
+  "calorie calories",
+  "key keys",
+  "CPU CPUs",
+  "mil mils",
+  "car cars",
+  "care cares",
+  "m",
+  "ms",
 ]
 
 test "two spellings match exactly when they're of the same unit" {
