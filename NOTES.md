@@ -33,7 +33,9 @@
 - k, K and M are multipliers. So are m, mm, b and t if the set has a currency or another multiplier,
   and otherwise they're units. Either reading of those four is listed. They have to come straight
   after the number, so "5 €m" is 5, in the unit "€m".
-- Units match whatever their case or plural, but MW isn't mW. "$" matches "$ per hour" and "$ CAD".
+- Units match their regular plurals, and children, people and feet match too. Case is ignored, except
+  in a unit of up to three letters that starts with M and a capital, so MW isn't mW, and MPH isn't mph.
+- "$" matches "$ per hour" and "$ CAD".
 - Unknown words after a number are its unit. If only one label has any, and it's a single value, as
   "65 und älter" is, it's refused.
 - "Inclusive" or "exclusive" after a range covers both ends, apart from one that's already stated.

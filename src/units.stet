@@ -77,7 +77,17 @@ fn standard_spelling(word: Token) -> Text {
 
   // Case is ignored, except where it tells MW from mW, or MB from Mb.
   if word.text.size <= 3 and word.text.bytes is ['M', 'A'..='Z', ..] { return word.text }
-  if word.key.size > 2 { word.key.trim_suffix("s") } else { word.key }
+  if word.key.size > 2 { stem(word.key) } else { word.key }
+}
+
+// Returns what a noun and its regular plural have in common. That needn't be a word, since nothing
+// shows that "buses" is "bus" but "doses" is "dose".
+fn stem(noun: Str) -> Text {
+  base = noun.trim_suffix("s")
+  if base.strip_suffix("ie") is some(start) { return "{start}y" }
+
+  may_add_e = ["se", "xe", "ze", "che", "she", "oe"].any(ending => base.ends_with(ending))
+  (if may_add_e { base.trim_suffix("e") } else { base }).trim_suffix("ss").trim_suffix("s")
 }
 
 fn synonym(key: Str) -> Text? {
