@@ -10,7 +10,24 @@
 - **Should units be converted, as in "500 g–1 kg"?** The spec only speaks of spreading them, and the
   step has no unit, so labels in different units are refused.
 - **Does a multiplier spread to labels that have none, as in "0–10, 10–20, 20–30k"?** It doesn't,
-  since "1–10, 11–999, 1k+" means what it says. A unit does spread to every label.
+  since "1–10, 11–999, 1k+" means what it says. So after "under 10", "10–20k" starts at 10, and after
+  "0", "0.1–0.5M" starts at 0.1. A unit does spread to every label.
+- **Should a multiplier spread to a stated bound?** It does, and that's listed. That's right for "at
+  least 1 but less than 5 million", but "at least $1 but less than $10k" starts at $1,000. Both could
+  be refused instead, unless the band below decides.
+- **What should a multiplier do in a range that may run downward, or that starts below zero?** It
+  keeps the range ascending, and that's listed. So "100–90k" is 100 to 90,000, "1k–500" is 1,000 to
+  500,000, and "-500 to 1k" starts at -500,000. Refusing those would also refuse "500–1k", "10k–20" and
+  "-5 to 5k", unless a neighbor decides.
+- **Should an unknown word be taken for a unit?** It is, since "2–3 rooms" has to be read. But then
+  "1–5 mil" is 1 to 5 even beside "under 500k", the decade "20s" is exactly 20, and "up to 5 strictly"
+  includes 5. Only `unit` shows it. The caller could be made to name the unit instead.
+- **Should a unit match the same unit "per" something?** It does, for the sake of "under $10, $10–20 a
+  day". But then "mg" matches "mg/kg", and "30 minutes and under an hour" is at most 30 minutes an hour.
+  It could be allowed for money alone.
+- **Does "at least 2–3 times a week" stop at 3?** It does, as "≥2 to 3" does. It could be refused, as
+  "2–3 or more" is.
+- **Should the number of labels be limited?** It isn't, and 10,000 that all overlap take 1.3 GB.
 - **Is reading "5–5" as the single value 5 an inferred choice?** It's taken to state 5, as "5" does,
   since it would otherwise hold nothing. So it isn't listed, and it overlaps "5+".
 
@@ -36,12 +53,13 @@
 - Units match their regular plurals, and children, people and feet match too. Case is ignored, except
   in a unit of up to three letters that starts with M and a capital, so MW isn't mW, and MPH isn't mph.
 - "$" matches "$ per hour" and "$ CAD".
-- Unknown words after a number are its unit. If only one label has any, and it's a single value, as
-  "65 und älter" is, it's refused.
+- Unknown words after a number are its unit. If only one of several labels has any, and it's a single
+  value, as "65 und älter" is, it's refused.
 - "Inclusive" or "exclusive" after a range covers both ends, apart from one that's already stated.
   "Through" includes its end.
 - A label is refused if it states or denies a bound with a word that isn't read, as "1–5 excluded",
-  "1–5 non-inclusive" and "cannot be < 5" do. Only a fixed list of such words is noticed.
+  "1–5 non-inclusive" and "cannot be < 5" do. Only a fixed list of such words is noticed, and it also
+  catches "under £10 inc VAT".
 - "100–90" is turned around, and that's listed. It's refused if an end is stated, or if its second
   number may be short for a larger one, as in "2010–15", "100k–90" and "500k–1 mil". "5–5" is the
   single value 5.

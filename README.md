@@ -71,8 +71,8 @@ from outside with `Step.of(number)`.
 | Multipliers | `10–20k`, `750k–1.5M`, `1 to 2 billion`, `₹5–10 lakh` |
 | Units | `$10–20 a day`, `10–20%`, `18-24 years old`, `3 or more times a week` |
 
-The words have to be English. It refuses fractions, times of day, a name beside the range as in
-`A: 90–100`, and a mix of units, which it never converts.
+The words have to be English. It refuses fractions, times of day such as `9:00` and `3pm`, a name
+beside the range as in `A: 90–100`, and a mix of units, which it never converts.
 
 ## Who owns an endpoint
 1. A bound that's stated stands, even if that leaves a gap or an overlap.
@@ -91,16 +91,17 @@ These hold for any labels, step and options.
 - **No label crashes or hangs the caller,** short of running out of memory. A program that says
   `must not panic` and `must terminate` can use the package.
 - **A stated bound stands.** Once the parser has found that a label states one, no neighbor,
-  multiplier or reversal changes which end it is, or whether it's included.
+  multiplier or reversal changes which end it is, or whether it's included. Its number can still take
+  the other end's multiplier, so `at least 1 but under 10k` starts at 1,000.
 - **Numbers aren't rounded.** `Number.parse`, and each numeral in a label, gives exactly what its
   digits say, or fails. A multiplier adds exactly its zeros. A number that has none can only gain
   zeros, and only if the other number in its label has one.
 - **Endpoints go by the five rules above,** and each gives the right reason. Unless both ends are
   stated, two bands that meet don't both keep the endpoint, and some band does.
-- **`inferences` has each choice that was made, and no other.** Those are an end that isn't stated, a
+- **`inferences` has each choice of these kinds, and no other:** an end that isn't stated, a
   multiplier that's spread or withheld, an m, mm, b or t straight after a number (unless `letters`
-  says what it is), a unit that's spread, and a range that's turned around. Two readings don't count
-  as choices: the 0 of `0–20k`, and `5–5` as the stated value 5.
+  says what it is), a unit that's spread, and a range that's turned around. It doesn't list taking K
+  or M for a multiplier, the 0 of `0–20k`, or `5–5` as the stated value 5.
 - **`classify`** gives a multiple of the step to a band exactly when that band alone holds it. If
   several do, it names them all.
 - **Gaps and overlaps are exact.** A multiple of the step is in a listed overlap exactly when two bands
@@ -121,12 +122,13 @@ These are only tested:
   from the package's own, and each stated phrase with units, multipliers and negations.
 - Splitting a label into words and numerals, minus signs, interval notation, and telling a comparison
   after one number from one before the next.
+- That a label with two readings, a fraction or a time of day is refused.
 - Whether m, mm, b or t is a multiplier, and which multiplier a number without one takes.
 - Which spellings are the same unit, and that a mix of units is refused.
 - That `inferences` is in order with no repeats, printing, and converting to and from Decimals.
 
 Nothing shows that a word which the package doesn't know is really a unit, so look at `unit` if your
-labels are unusual.
+labels are unusual. `1–5 mil` is read as 1 to 5, in the unit "mil".
 
 That a step is above zero is checked at run time in your own code, which panics if it isn't. `Step.of`
 returns none instead.
