@@ -89,8 +89,8 @@ internal fn is_large_number(word: Str) -> Bool {
 
 internal fn is_denominator(word: Str) -> Bool { denominators.words().has(word.trim_suffix("s")) }
 
-const denominators =
-  "half third quarter fourth fifth sixth seventh eighth ninth tenth " + "hundredth thousandth"
+const denominators = "half third quarter fourth fifth sixth seventh eighth ninth tenth "
+  + "eleventh twelfth sixteenth twentieth hundredth thousandth millionth"
 
 fn word_lists(list: Str) -> List<List<Text>> {
   list.split(',').map(phrase => phrase.words().map(word => "{word}"))

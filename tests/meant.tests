@@ -43,7 +43,7 @@ test "a minus is read wherever it can't be anything else" (low: Value, width: Wi
   expect intervals(["< {first}", "over {second}"]) == "(-∞, {low}) ({low + width}, ∞)"
 }
 
-// Returns numbers in words, in ascending order, with their values.
+// Returns numbers in words, with their values.
 fn numbers_in_words() -> List<(Text, Int)> {
   small = "zero one two three four five six seven eight nine ten eleven twelve thirteen fourteen "
     + "fifteen sixteen seventeen eighteen nineteen"
@@ -81,7 +81,18 @@ test "a number in words has its whole value, wherever it stands" {
 }
 
 test "a fraction in words is refused" {
-  part = each("half", "third", "quarter", "fourth", "fifth", "eighth", "tenth", "hundredth")
+  part = each(
+    "half",
+    "third",
+    "quarter",
+    "fourth",
+    "fifth",
+    "eighth",
+    "tenth",
+    "twelfth",
+    "sixteenth",
+    "hundredth",
+  )
   fraction = each("one {part}", "one-{part}", "three {part}s", "a {part}", "two and a {part}")
   expect intervals([each("under {fraction}", "0 to {fraction}", "{fraction} or more")]) fails _
 }
