@@ -219,7 +219,12 @@ fn Scales.follows_on(self, previous: Number, start: Number, zeros: Zeros) -> Boo
   distance = start.units.checked_sub(previous.units) else return false
   var strides: List<Step> = [@step]
   for exponent in 0..=number.places + zeros {
-    if Number { units: 1 }.times_ten_to(exponent) is some(power) { strides.push(power) }
+    // A guard that the power is above zero would take an importer's `stet prove` a minute to
+    // remove.
+    if Number { units: 1 }.times_ten_to(exponent) is some(power)
+        and Step.of(power) is some(stride) {
+      strides.push(stride)
+    }
   }
 
   strides.any(stride => is_on_step(start, stride) and 0 <= distance <= stride.units)
