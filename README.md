@@ -126,6 +126,7 @@ These are only tested:
 - Whether m, mm, b or t is a multiplier, and which multiplier a number without one takes.
 - Which spellings are the same unit, and that a mix of units is refused.
 - That `inferences` is in order with no repeats, printing, and converting to and from Decimals.
+- That a program which says `must not panic` needn't prove any of the package's claims again.
 
 Nothing shows that a word which the package doesn't know is really a unit, so look at `unit` if your
 labels are unusual. `1–5 mil` is read as 1 to 5, in the unit "mil".
