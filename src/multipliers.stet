@@ -87,6 +87,10 @@ pub fn Scales.apply(self, edit label: Label) -> List<Choice> fails Problem {
       and @is_rewritten(written, written.high, label.high)
   }
 
+  claim if succeeds {
+    @keeps_stated_start(written, label.low?.amount.number, label.high?.amount.number)
+  }
+
   // A choice is listed exactly when it was made.
   claim if succeeds {
     every choice: Choice {
@@ -244,6 +248,34 @@ pub spec fn Scales.may_read(self, label: Label, amount: Amount, value: Number) -
 
 pub spec fn has_zeros_added(written: Number, value: Number) -> Bool {
   any zeros: Zeros { value.units == written.units * 10.power(zeros) }
+}
+
+// A lower bound that's stated with no multiplier keeps its number, unless the range ascends only
+// with one, or the band below shows which it has.
+pub spec fn Scales.keeps_stated_start(self, label: Label, low: Number?, high: Number?) -> Bool {
+  limit = label.low else return true
+  written = limit.amount.number
+  if limit.wording is :included | :excluded and @zeros(limit.amount) == 0 and low != written {
+    low is some(start)
+      and high is some(end)
+      and start < end
+      and (written >= end or @is_shown_by_band_below(written, start, end))
+  }
+}
+
+spec fn Scales.is_shown_by_band_below(self, written: Number, start: Number, end: Number) -> Bool {
+  any previous in @upper_ends {
+    @starts_just_after(previous, written, start)
+      and every other in @upper_ends { other <= previous or other >= end }
+  }
+}
+
+// It's later by at most a step, or by 1 in the number as it's written, as 501k is after 500k.
+spec fn Scales.starts_just_after(self, previous: Number, written: Number, start: Number) -> Bool {
+  any zeros: Zeros {
+    start.units == written.units * 10.power(zeros)
+      and 0 <= start.units - previous.units <= max(@step.units, 10.power(18 + zeros))
+  }
 }
 
 spec fn Scales.is_multiplied(self, label: Label) -> Bool {

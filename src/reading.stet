@@ -172,6 +172,7 @@ pub spec fn is_read_as(label: Label, range: Range, is_reversed: Bool, scales: Sc
   (first, second) = if is_reversed { (range.high, range.low) } else { (range.low, range.high) }
   becomes(label, label.low, first, is_single, scales)
     and becomes(label, label.high, second, is_single, scales)
+    and scales.keeps_stated_start(label, range.low?.value, range.high?.value)
     and if range.low is some(low) and range.high is some(high) and not is_single {
       low.value < high.value
         and not (is_reversed and (low.wording.is_stated or high.wording.is_stated))

@@ -2,6 +2,7 @@
 // them are still read.
 
 import bands { Bands, Number, Options }
+import ./english { Relation }
 
 fn outcome(labels: [Text], options: Options = Options {}) -> Text {
   found = Bands.read(labels, Number(1), options) catch error {
@@ -40,4 +41,41 @@ test "a lower end is read if it isn't stated, or has just one reading" {
   expect outcome(["at least 500 but less than 1k"]) == "[500, 1000)"
   expect outcome(["over 0 but under 10k"]) == "(0, 10000)"
   expect outcome(["At least $1 but less than $10,000"]) == "[1, 10000)"
+}
+
+// Returns every way to state a range's lower end.
+fn with_stated_start(low: Str, high: Str) -> List<Text> {
+  bounds =
+    (Relation.at_least.phrases() + Relation.more.phrases()).map(phrase => phrase.replace("_", low))
+  bounds.map(bound => "{bound} but under {high}")
+    + bounds.map(bound => "under {high} but {bound}")
+    + [">{low}–{high}", "[{low}, {high})", "{low}–{high} inclusive", "{low}–{high} exclusive"]
+}
+
+test "a stated lower bound is read only if its range ascends in just one way" {
+  (multiplier, factor) = each(("k", 1000), (" million", 1_000_000))
+  (low, high) = (each(-6000, -5, -1, 0, 1, 5, 500, 6000), each(-5, 5))
+  end = high * factor
+  starts = Set.of([low, low * factor].filter(start => start < end)).keys()
+  for label in with_stated_start("{low}", "{high}{multiplier}") {
+    if starts is [start] {
+      found = Bands.read([label], Number(1)).bands[0]
+      expect (label, found.low?.value) == (label, some(Number(start)))
+    } else {
+      expect_refused(label, ["{end}+"])
+    }
+  }
+}
+
+type Start = Int where 1 <= it <= 999
+
+test "a stated lower bound starts where the band below ends, with a multiplier or without" (
+  low: Start,
+) {
+  start = low * each(1, 1000)
+  label = "at least {low} but under {low + 1}k"
+  (below, band) = ("(-∞, {start})", "[{start}, {low + 1}000)")
+  expect outcome(["under {start}", label]) == "{below} {band}"
+  expect outcome([label, "under {start}"]) == "{band} {below}"
+  expect_refused(label, ["under -5k"])
 }
