@@ -12,9 +12,6 @@
 - **Does a multiplier spread to labels that have none, as in "0–10, 10–20, 20–30k"?** It doesn't,
   since "1–10, 11–999, 1k+" means what it says. So after "under 10", "10–20k" starts at 10, and after
   "0", "0.1–0.5M" starts at 0.1. A unit does spread to every label.
-- **Should a multiplier spread to a stated bound?** It does, and that's listed. That's right for "at
-  least 1 but less than 5 million", but "at least $1 but less than $10k" starts at $1,000. Both could
-  be refused instead, unless the band below decides.
 - **What should a multiplier do in a range that may run downward, or that starts below zero?** It
   keeps the range ascending, and that's listed. So "100–90k" is 100 to 90,000, "1k–500" is 1,000 to
   500,000, and "-500 to 1k" starts at -500,000. Refusing those would also refuse "500–1k", "10k–20" and
@@ -40,12 +37,16 @@
 5. Every choice that was inferred for me is listed.
 6. My numbers are never rounded, and a label that can't be understood is refused.
 7. No label crashes or hangs my program.
+8. A lower bound that I state keeps the number that I wrote, unless the band below shows its
+   multiplier, or the range ascends only with one.
 
 ## Other rules
 - In a range such as "500–1M", the first number takes whichever multiplier in the set, or none, makes
   it start where the band below ends. It may also start on the next multiple of the step, or on the
   next round number, as "501–1M" does after 500k and "0.01–10k" does after 0. "0.5–1M" doesn't.
 - Failing that, it takes the second number's multiplier, unless that puts it out of order ("500–1k").
+  But if it's a stated bound other than 0, and the range ascends either way, the label is refused.
+  That covers "at least 1 but under 10k", "[1, 10k)" and "1–10k inclusive".
 - A multiplier spreads forward only to put a range in order: "10k–20", but not "10k–19,999".
 - k, K and M are multipliers. So are m, mm, b and t if the set has a currency or another multiplier,
   and otherwise they're units. Either reading of those four is listed. They have to come straight

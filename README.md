@@ -91,8 +91,11 @@ These hold for any labels, step and options.
 - **No label crashes or hangs the caller,** short of running out of memory. A program that says
   `must not panic` and `must terminate` can use the package.
 - **A stated bound stands.** Once the parser has found that a label states one, no neighbor,
-  multiplier or reversal changes which end it is, or whether it's included. Its number can still take
-  the other end's multiplier, so `at least 1 but under 10k` starts at 1,000.
+  multiplier or reversal changes which end it is, or whether it's included.
+- **A stated lower bound keeps its number.** If it has no multiplier, it gains one only where its range
+  wouldn't ascend without, or where it then starts just after the band below. That means within a step,
+  or within 1 as it's written, so `at least 1 but under 10k` starts at 1,000 after `under 500`. An
+  upper bound can still take the lower one's multiplier, as in `10k to under 20`.
 - **Numbers aren't rounded.** `Number.parse`, and each numeral in a label, gives exactly what its
   digits say, or fails. A multiplier adds exactly its zeros. A number that has none can only gain
   zeros, and only if the other number in its label has one.
@@ -123,7 +126,8 @@ These are only tested:
 - Splitting a label into words and numerals, minus signs, interval notation, and telling a comparison
   after one number from one before the next.
 - That a label with two readings, a fraction or a time of day is refused.
-- Whether m, mm, b or t is a multiplier, and which multiplier a number without one takes.
+- Whether m, mm, b or t is a multiplier, where the band below ends, and which multiplier a number
+  without one takes.
 - Which spellings are the same unit, and that a mix of units is refused.
 - That `inferences` is in order with no repeats, printing, and converting to and from Decimals.
 - That a program which says `must not panic` needn't prove any of the package's claims again.

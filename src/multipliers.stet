@@ -186,16 +186,25 @@ fn Scales.upper_end(self, label: Label) -> Number? {
 // A multiplier spreads backward unless the band below shows otherwise, or the range would be out of
 // order, as "500–1k" would.
 fn Scales.lower_end(self, label: Label) -> Number? {
-  claim if result is some(value) {
+  claim if succeeds and result is some(value) {
     label.low is some(low) and @may_read(label, low.amount, value)
   }
 
-  low = (try label.low).amount
+  claim if succeeds and result is not none { @keeps_stated_start(label, result, @upper_end(label)) }
+
+  Limit { amount: low, wording } = try label.low
   shared_zeros = label.high.map(high => @zeros(high.amount)) else 0
   if @zeros(low) > 0 or shared_zeros == 0 { return @own_value(low) }
 
   end = try @upper_end(label)
   if @reading_that_meets_neighbor(low.number, end) is some(start) { return start }
+
+  // "At least 1 but under 10k" ascends from 1 and from 1,000, and a wrong guess would override it.
+  ascends_either_way = low.number < end and low.number < (try label.high).amount.number
+  if wording.is_stated and low.number != Number(0) and ascends_either_way {
+    fail Problem.doubtful_lower_bound
+  }
+
   if low.number.times_ten_to(shared_zeros) is some(spread) and spread < end {
     spread
   } else {
@@ -207,6 +216,7 @@ fn Scales.lower_end(self, label: Label) -> Number? {
 // after "250–500k", both "500–1M" and "501–1M" start in the thousands.
 fn Scales.reading_that_meets_neighbor(self, written: Number, end: Number) -> Number? {
   claim if result is some(value) { has_zeros_added(written, value) }
+  claim if result is some(start) { start < end and @is_shown_by_band_below(written, start, end) }
 
   previous = try @upper_ends.filter(other => other < end).max()
   readings = @zeros_in_use.filter_map(zeros => {
@@ -220,6 +230,10 @@ fn Scales.reading_that_meets_neighbor(self, written: Number, end: Number) -> Num
 // Whether `start` is `previous` or the next number after it, counting in steps or in any power of
 // ten up to its multiplier. So 1 and 0.01 follow on from 0, but 0.5 does only if that's the step.
 fn Scales.follows_on(self, previous: Number, start: Number, zeros: Zeros) -> Bool {
+  claim if result {
+    0 <= start.units - previous.units <= max(@step.units, 10.power(18 + zeros))
+  }
+
   distance = start.units.checked_sub(previous.units) else return false
   var strides: List<Step> = [@step]
   for exponent in 0..=number.places + zeros {

@@ -12,6 +12,7 @@ pub type Problem =
   | shortened_number
   | mixed_units(Text, Text)
   | doubtful_unit(Text)
+  | doubtful_lower_bound
 
 pub Problem is Shown {
   fn text(self) -> Text {
@@ -25,6 +26,8 @@ pub Problem is Shown {
       :shortened_number => "its second number may be short for a longer one"
       :mixed_units(one, other) => "\"{one}\" and \"{other}\" are different units"
       :doubtful_unit(words) => "no other label shows that \"{words}\" is a unit"
+      :doubtful_lower_bound =>
+        "its lower bound may or may not share the multiplier, so write both numbers in full"
     }
   }
 }

@@ -45,6 +45,8 @@ test complaint {
   "5 ff."    => `can't read the label "5 ff.": no other label shows that "ff" is a unit`
 }
 
+expect complaint("over 5 but under 9k").ends_with("write both numbers in full")
+
 test "a shortened year isn't taken for a range that's written downward" {
   expect complaint(each("2010–15", "1999–00")).ends_with("may be short for a longer one")
 }
