@@ -79,3 +79,15 @@ test "a stated lower bound starts where the band below ends, with a multiplier o
   expect outcome([label, "under {start}"]) == "{band} {below}"
   expect_refused(label, ["under -5k"])
 }
+
+test "\"and under an hour\" isn't taken to mean \"or less, per hour\"" {
+  expect_refused(
+    each("30 minutes and under an hour", "6 months and below a year", "500 yards and under a mile")
+  )
+}
+
+test "an article after a bound is read where it has one meaning" {
+  expect outcome(["30 minutes or less a day"]) == "(-∞, 30]"
+  expect outcome(["$10 and under an hour"]) == "(-∞, 10]"
+  expect outcome(["500 and under a thousand"]) == "[500, 1000)"
+}
