@@ -91,3 +91,23 @@ test "an article after a bound is read where it has one meaning" {
   expect outcome(["$10 and under an hour"]) == "(-∞, 10]"
   expect outcome(["500 and under a thousand"]) == "[500, 1000)"
 }
+
+test "a bound is a rate only if it can't be the start of a range" {
+  (money, others): (List<Text>, List<Text>) =
+    (["$30", "30 €", "USD 30", "0.03k GBP"], ["30", "30 min", "0.03k yards"])
+  amount = each(money + others)
+  rate = each(" an hour", " A Year", " a furlong", "-a day", "-a-day", " per hour", "/day")
+  for phrase in Relation.at_most.suffixes() + ["_ & under", "_ AND BELOW"] {
+    label = phrase.replace("_", amount) + rate
+
+    // These are the phrases that can go on to an upper end, as in "30 and under 60".
+    starts_range = outcome([phrase.replace("_", "30") + " 60"]) == "[30, 60)"
+    if starts_range and rate is not " per hour" | "/day" and not money.has(amount) {
+      expect_refused(label, ["40–50", "over 50"])
+    } else {
+      expect (label, outcome([label])) == (label, "(-∞, 30]")
+    }
+  }
+}
+
+expect outcome(["5 and under A"]) == "(-∞, 5]"
