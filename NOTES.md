@@ -20,8 +20,7 @@
   "1–5 mil" is 1 to 5 even beside "under 500k", the decade "20s" is exactly 20, and "up to 5 strictly"
   includes 5. Only `unit` shows it. The caller could be made to name the unit instead.
 - **Should a unit match the same unit "per" something?** It does, for the sake of "under $10, $10–20 a
-  day". But then "mg" matches "mg/kg", and "30 minutes and under an hour" is at most 30 minutes an hour.
-  It could be allowed for money alone.
+  day". But then "mg" matches "mg/kg". It could be allowed for money alone.
 - **Does "at least 2–3 times a week" stop at 3?** It does, as "≥2 to 3" does. It could be refused, as
   "2–3 or more" is.
 - **Should the number of labels be limited?** It isn't, and 10,000 that all overlap take 1.3 GB.
@@ -65,6 +64,9 @@
   number may be short for a larger one, as in "2010–15", "100k–90" and "500k–1 mil". "5–5" is the
   single value 5.
 - "65-", "50–100+", "1–2 or less", "5+ to 10" and "1 or 2" are refused, since each has two readings.
+- "And under" or "and below" before "a" or "an" and a unit is refused, as in "30 minutes and under an
+  hour", unless the number is money. That takes a currency sign or code in the same label, so "$10 and
+  under an hour" is at most $10, and "10 dollars and under an hour" is refused.
 - A dash is a minus only if it touches its number, so "Below - 20" is refused. A true "−" needn't
   touch. "18--24" is refused too, but "-10--5" runs from -10 to -5.
 - Numbers in words are read up to twelve, and "a million" is always a number, never "per million". A

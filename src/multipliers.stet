@@ -66,9 +66,7 @@ pub fn Scales.new(labels: [Label], step: Step, letters: Letters) -> Scales {
 
 // Money and other multipliers suggest that m is million, unless it follows one, as in "5k m".
 fn hints_at_multipliers(amounts: [Amount]) -> Bool {
-  is_money = amounts.any(
-    amount => amount.currency is not none or amount.words.any(word => word.kind == :currency)
-  )
+  is_money = amounts.any(amount => amount.is_money())
   scaled = amounts.filter(amount => spelling_at(amount, 0) is some(:word | :letter))
   (is_money or not scaled.is_empty())
     and scaled.all(amount => spelling_at(amount, 1) != :doubtful_letter)

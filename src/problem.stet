@@ -13,6 +13,7 @@ pub type Problem =
   | mixed_units(Text, Text)
   | doubtful_unit(Text)
   | doubtful_lower_bound
+  | range_or_rate
 
 pub Problem is Shown {
   fn text(self) -> Text {
@@ -28,6 +29,7 @@ pub Problem is Shown {
       :doubtful_unit(words) => "no other label shows that \"{words}\" is a unit"
       :doubtful_lower_bound =>
         "its lower bound may or may not share the multiplier, so write both numbers in full"
+      :range_or_rate => "its \"a\" or \"an\" may mean \"one\" or \"per\""
     }
   }
 }

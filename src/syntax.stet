@@ -11,6 +11,10 @@ import ./vocabulary { Comparison, Edge, Phrase }
 // A number, with the currency before it and the words after it.
 pub data Amount { number: Number, currency: Token?, words: List<Token> }
 
+pub fn Amount.is_money(self) -> Bool {
+  @currency is not none or @words.any(word => word.kind == :currency)
+}
+
 pub data Limit { amount: Amount, wording: Wording }
 
 // A single value, such as "3", is both limits.
@@ -42,7 +46,20 @@ fn worded(text: Str, mark: DecimalMark) -> Label fails Problem {
   var parser = Parser { tokens: tokens.split(text, mark) }
   label = parser.label()
   parser.finish()
+  is_money = label.amounts().any(amount => amount.is_money())
+  if not is_money and may_end_at_one_unit(parser.tokens) { fail :range_or_rate }
   label
+}
+
+// "30 minutes and under an hour" may end at one hour, or be at most 30 minutes per hour.
+fn may_end_at_one_unit(written: [Token]) -> Bool {
+  words = written.filter(token => token.key != "-")
+  any at in 0..words.size {
+    words[at..] is [joint, comparison, article, noun, ..]
+      and (joint.key, comparison.key, article.key) is ("and", "under" | "below", "a" | "an")
+      and continues_unit([article], noun)
+      and not starts_large_number([article, noun])
+  }
 }
 
 // Reads "[10, 20)", or "]10; 20]" as the French write it. It's cut in two before its numbers are
