@@ -111,3 +111,14 @@ test "a bound is a rate only if it can't be the start of a range" {
 }
 
 expect outcome(["5 and under A"]) == "(-∞, 5]"
+
+test "a decade isn't taken for a number of seconds" {
+  expect outcome(["under 20", "20s", "30s", "40+"]) == "refused 1: 20s"
+  expect_refused("20s", ["under 20", "30+"])
+  expect_refused("1990s")
+}
+
+test "seconds are read where they aren't written as a lone decade is" {
+  expect outcome(["under 30s", "30s–60s", "over 60s"]) == "(-∞, 30) [30, 60] (60, ∞)"
+  expect outcome(["15s", "30 s"]) == "[15, 15] [30, 30]"
+}
