@@ -122,3 +122,20 @@ test "seconds are read where they aren't written as a lone decade is" {
   expect outcome(["under 30s", "30s–60s", "over 60s"]) == "(-∞, 30) [30, 60] (60, ∞)"
   expect outcome(["15s", "30 s"]) == "[15, 15] [30, 30]"
 }
+
+test "a single value with an s is read only if it can't name a decade" (tens: u16) {
+  number = Number.parse("{tens}{each("0", "1", "5", "0.5", "000000000000000")}")
+  shape = each("_s", "_S", "aged _s", "$_s", "_s cohort", "_s–_s")
+  label = shape.replace("_", number.text())
+  if number.text().ends_with("0") {
+    expect_refused(label, ["under 10 years", "10–19 years"])
+  } else {
+    expect outcome([label]) == "[{number}, {number}]"
+  }
+
+  for seconds in [" s", "sec", "secs"] {
+    expect outcome(["{number}{seconds}"]) == "[{number}, {number}]"
+  }
+
+  expect outcome(["{number}s+"]) == "[{number}, ∞)"
+}
