@@ -17,7 +17,7 @@
   500,000, and "-500 to 1k" starts at -500,000. Refusing those would also refuse "500–1k", "10k–20" and
   "-5 to 5k", unless a neighbor decides.
 - **Should an unknown word be taken for a unit?** It is, since "2–3 rooms" has to be read. But then
-  "1–5 mil" is 1 to 5 even beside "under 500k", the decade "20s" is exactly 20, and "up to 5 strictly"
+  "1–5 mil" is 1 to 5 even beside "under 500k", and "up to 5 strictly"
   includes 5. Only `unit` shows it. The caller could be made to name the unit instead.
 - **Should a unit match the same unit "per" something?** It does, for the sake of "under $10, $10–20 a
   day". But then "mg" matches "mg/kg". It could be allowed for money alone.
@@ -55,6 +55,8 @@
 - "$" matches "$ per hour" and "$ CAD".
 - Unknown words after a number are its unit. If only one of several labels has any, and it's a single
   value, as "65 und älter" is, it's refused.
+- A single value that's a multiple of ten with an s or S attached, such as "20s" or "1990s cohort", is
+  refused. "15s", "30 s" and "under 30s" are read.
 - "Inclusive" or "exclusive" after a range covers both ends, apart from one that's already stated.
   "Through" includes its end.
 - A label is refused if it states or denies a bound with a word that isn't read, as "1–5 excluded",

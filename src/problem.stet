@@ -14,6 +14,7 @@ pub type Problem =
   | doubtful_unit(Text)
   | doubtful_lower_bound
   | range_or_rate
+  | decade_or_seconds
 
 pub Problem is Shown {
   fn text(self) -> Text {
@@ -30,6 +31,7 @@ pub Problem is Shown {
       :doubtful_lower_bound =>
         "its lower bound may or may not share the multiplier, so write both numbers in full"
       :range_or_rate => "its \"a\" or \"an\" may mean \"one\" or \"per\""
+      :decade_or_seconds => "it may be a decade or a number of seconds"
     }
   }
 }

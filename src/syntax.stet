@@ -2,6 +2,7 @@
 // their meaning can depend on the other labels.
 
 import ./endpoints { Wording }
+import ./grid { Step, is_on_step }
 import ./number { Number }
 import ./numerals { DecimalMark }
 import ./problem { Problem }
@@ -31,7 +32,18 @@ pub fn parse(text: Str, mark: DecimalMark) -> Label fails Problem {
     if clock_word(amount) is some(word) { fail :unexpected(word) }
   }
 
+  if may_be_decade(label) { fail :decade_or_seconds }
   label
+}
+
+const decade: Step = Number(10)
+
+// "20s" may be all of 20 to 29, or exactly 20 seconds.
+fn may_be_decade(label: Label) -> Bool {
+  label.low?.amount.number == label.high?.amount.number and label.amounts().any(amount => {
+    is_on_step(amount.number, decade)
+      and amount.words.first() is some(Token { key: "s", is_attached: true, .. })
+  })
 }
 
 // Returns the word that makes an amount a time of day, which isn't a plain number: 12 pm comes
