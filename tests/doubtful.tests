@@ -139,3 +139,13 @@ test "a single value with an s is read only if it can't name a decade" (tens: u1
 
   expect outcome(["{number}s+"]) == "[{number}, ∞)"
 }
+
+test "mil isn't taken for a unit beside a multiplier" {
+  expect_refused("1–5 mil", ["under 500k"])
+  expect_refused("10–20 Grand", ["under 10k"])
+}
+
+test "mil is a unit where no label has a multiplier" {
+  expect outcome(["1–5 mil", "5–10 mil"]) == "[1, 5) [5, 10]"
+  expect Bands.read(["1–5 mil", "5–10 mil"], Number(1)).unit == "mil"
+}
