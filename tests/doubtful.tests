@@ -149,3 +149,24 @@ test "mil is a unit where no label has a multiplier" {
   expect outcome(["1–5 mil", "5–10 mil"]) == "[1, 5) [5, 10]"
   expect Bands.read(["1–5 mil", "5–10 mil"], Number(1)).unit == "mil"
 }
+
+test "slang for a multiplier is a unit only in a set that has no multiplier" {
+  word = each("mil", "mill", "bil", "thou", "grand")
+  shape = each("1–5 _", "1_–5", "over 5 _.", "5+ _", "[1, 5) _", "two _ a year or more")
+  label = shape.replace("_", each("{word}", word.upper_ascii()))
+  for other in ["under 500k", "2 million+", "under $1m", "0.5–1M people"] {
+    expect_refused(label, ["{other}", "0"])
+  }
+
+  expect outcome(["under 1m", label], Options { letters: :multipliers }) == "refused 1: {label}"
+  expect outcome([label, "0"]) == outcome([shape.replace("_", "kg"), "0"])
+  expect outcome(["under 1k", "1–5k per {word}"]) == "(-∞, 1000) [1000, 5000]"
+}
+
+test "slang is refused beside a multiplier in its own label" {
+  expect_refused(each("500k–1 mil", "1 thou–5k", "over a hundred grand", "1k+ per 100 thou"))
+}
+
+test "slang isn't blamed on a label whose band below it hides" {
+  expect_refused("$10–20 grand", ["under $5", "at least $5 but less than $10k"])
+}
