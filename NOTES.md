@@ -17,7 +17,7 @@
   500,000, and "-500 to 1k" starts at -500,000. Refusing those would also refuse "500–1k", "10k–20" and
   "-5 to 5k", unless a neighbor decides.
 - **Should an unknown word be taken for a unit?** It is, since "2–3 rooms" has to be read. But then
-  "1–5 mil" is 1 to 5 even beside "under 500k", and "up to 5 strictly"
+  "up to 5 strictly"
   includes 5. Only `unit` shows it. The caller could be made to name the unit instead.
 - **Should a unit match the same unit "per" something?** It does, for the sake of "under $10, $10–20 a
   day". But then "mg" matches "mg/kg". It could be allowed for money alone.
@@ -50,6 +50,8 @@
 - k, K and M are multipliers. So are m, mm, b and t if the set has a currency or another multiplier,
   and otherwise they're units. Either reading of those four is listed. They have to come straight
   after the number, so "5 €m" is 5, in the unit "€m".
+- "Mil", "mill", "bil", "thou" and "grand" are units, in any letter case. But if any label in the set
+  has a multiplier, one that follows a number is refused, even in "5+ mil" or "a hundred grand".
 - Units match their regular plurals, and children, people and feet match too. Case is ignored, except
   in a unit of up to three letters that starts with M and a capital, so MW isn't mW, and MPH isn't mph.
 - "$" matches "$ per hour" and "$ CAD".
@@ -63,7 +65,7 @@
   "1–5 non-inclusive" and "cannot be < 5" do. Only a fixed list of such words is noticed, and it also
   catches "under £10 inc VAT".
 - "100–90" is turned around, and that's listed. It's refused if an end is stated, or if its second
-  number may be short for a larger one, as in "2010–15", "100k–90" and "500k–1 mil". "5–5" is the
+  number may be short for a larger one, as in "2010–15", "100k–90" and "50 lakh–1 Cr". "5–5" is the
   single value 5.
 - "65-", "50–100+", "1–2 or less", "5+ to 10" and "1 or 2" are refused, since each has two readings.
 - "And under" or "and below" before "a" or "an" and a unit is refused, as in "30 minutes and under an

@@ -133,7 +133,7 @@ These are only tested:
 - That a program which says `must not panic` needn't prove any of the package's claims again.
 
 Nothing shows that a word which the package doesn't know is really a unit, so look at `unit` if your
-labels are unusual. `1–5 mil` is read as 1 to 5, in the unit "mil".
+labels are unusual. Where no label has a multiplier, `1–5 mil` is read as 1 to 5, in the unit "mil".
 
 That a step is above zero is checked at run time in your own code, which panics if it isn't. `Step.of`
 returns none instead.

@@ -76,6 +76,21 @@ fn spelling_at(amount: Amount, at: Int) -> Spelling? {
   multiplier_of(try amount.words.get(at))?.spelling
 }
 
+// Fails if a word that would pass for the amount's unit may change what its number is.
+pub fn Scales.check_unit(self, amount: Amount) fails Problem {
+  uses_multipliers = @zeros_in_use.any(zeros => zeros > 0)
+  unit = amount.words[min(@zeros(amount), 1)..]
+  for at, word in unit {
+    follows_number = at == 0 or unit[at - 1].kind is :number(_)
+    if uses_multipliers and follows_number and is_slang(word) {
+      fail :multiplier_or_unit(word.text)
+    }
+  }
+}
+
+// These are never read as multipliers, since a mil or a thou is also a length.
+fn is_slang(word: Token) -> Bool { word.key is "mil" | "mill" | "bil" | "thou" | "grand" }
+
 // Multiplies out the label's numbers, so that the words that are left are its unit.
 pub fn Scales.apply(self, edit label: Label) -> List<Choice> fails Problem {
   spec written = old label

@@ -15,6 +15,7 @@ pub type Problem =
   | doubtful_lower_bound
   | range_or_rate
   | decade_or_seconds
+  | multiplier_or_unit(Text)
 
 pub Problem is Shown {
   fn text(self) -> Text {
@@ -32,6 +33,7 @@ pub Problem is Shown {
         "its lower bound may or may not share the multiplier, so write both numbers in full"
       :range_or_rate => "its \"a\" or \"an\" may mean \"one\" or \"per\""
       :decade_or_seconds => "it may be a decade or a number of seconds"
+      :multiplier_or_unit(word) => "\"{word}\" may be a multiplier or a unit"
     }
   }
 }

@@ -61,6 +61,14 @@ fn read_together(texts: [Text], labels: [Label], scales: Scales) -> Reading {
     every at, label in labels { keeps_stated_limits(result.ranges[at], label) }
   }
 
+  // This comes first, since a misread number could pass for the band below another label, and get
+  // that one refused.
+  for at, label in labels {
+    for amount in label.amounts() {
+      scales.check_unit(amount) catch problem { fail blame(texts, at, problem) }
+    }
+  }
+
   var drafts = List<Draft>(), unit = Unit {}
   for at, label in labels {
     invariant drafts.size == at

@@ -58,7 +58,8 @@ expect read_plainly(["1 kg", "2", "3+ lb"]) fails LabelError {
 }
 
 test "a range whose second multiplier isn't known isn't turned around" {
-  label = each("500k–1 mil", "50 lakh–1 Cr", "100k–90")
+  label = each("500k–1 mils", "50 lakh–1 Cr", "100k–90")
   expect read_plainly([label]) fails LabelError { problem: :shortened_number, .. }
+  expect read_plainly(["500k–1 mil"]) fails LabelError { problem: :multiplier_or_unit("mil"), .. }
   expect read_plainly([each("1M–500k", "1k–0", "1,500–1k")]).choices[0].has(:reversed)
 }
