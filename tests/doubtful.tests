@@ -170,3 +170,10 @@ test "slang is refused beside a multiplier in its own label" {
 test "slang isn't blamed on a label whose band below it hides" {
   expect_refused("$10–20 grand", ["under $5", "at least $5 but less than $10k"])
 }
+
+test "the abbreviation \"No.\" doesn't negate a bound" {
+  expect_refused(each("No. < 5", "no. over 5"))
+  expect outcome(["no more than 5"]) == "(-∞, 5]"
+}
+
+test "\"strictly\" isn't taken for a unit" { expect_refused("up to 5 strictly") }
