@@ -177,3 +177,32 @@ test "the abbreviation \"No.\" doesn't negate a bound" {
 }
 
 test "\"strictly\" isn't taken for a unit" { expect_refused("up to 5 strictly") }
+
+test "\"no\" negates a comparison only if it has no period" {
+  (relation, no) = (each(Relation.all), each("no", "No", "NO"))
+  for phrase in relation.prefixes() {
+    bound = phrase.replace("_", "5")
+    other = if relation.is_upper_bound() { "under 9" } else { "over 1" }
+    for lead in ["", "{other} but "] {
+      found = Bands.read(["{lead}{no} {bound}"], Number(1)).bands[0]
+      for value in 4..=6 {
+        expect found.holds(Number(value)) != relation.holds(value, 5)
+      }
+
+      for period in [".", ". ", "．"] {
+        expect_refused("{lead}{no}{period}{bound}", ["10–20", "20+"])
+      }
+    }
+  }
+}
+
+test "\"strictly\" is refused wherever it stands in a label" {
+  word = each("strictly", "Strictly", "(strictly)")
+  phrases = Relation.all.flat_map(relation => relation.phrases())
+  for phrase in ["up to _", "from _", "1 to _", "_", "[1, _ ]"] + phrases {
+    parts = phrase.replace("_", "5 kg").words().list()
+    for at in 0..=parts.size {
+      expect_refused((parts[..at] + [word] + parts[at..]).join(" "), ["10–20 kg"])
+    }
+  }
+}
