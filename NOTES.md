@@ -16,9 +16,8 @@
   keeps the range ascending, and that's listed. So "100–90k" is 100 to 90,000, "1k–500" is 1,000 to
   500,000, and "-500 to 1k" starts at -500,000. Refusing those would also refuse "500–1k", "10k–20" and
   "-5 to 5k", unless a neighbor decides.
-- **Should an unknown word be taken for a unit?** It is, since "2–3 rooms" has to be read. But then
-  "up to 5 strictly"
-  includes 5. Only `unit` shows it. The caller could be made to name the unit instead.
+- **Should an unknown word be taken for a unit?** It is, since "2–3 rooms" has to be read.
+  Only `unit` shows it. The caller could be made to name the unit instead.
 - **Should a unit match the same unit "per" something?** It does, for the sake of "under $10, $10–20 a
   day". But then "mg" matches "mg/kg". It could be allowed for money alone.
 - **Does "at least 2–3 times a week" stop at 3?** It does, as "≥2 to 3" does. It could be refused, as
@@ -63,7 +62,8 @@
   "Through" includes its end.
 - A label is refused if it states or denies a bound with a word that isn't read, as "1–5 excluded",
   "1–5 non-inclusive" and "cannot be < 5" do. Only a fixed list of such words is noticed, and it also
-  catches "under £10 inc VAT".
+  catches "under £10 inc VAT". "Strictly" is refused anywhere.
+- "No." with its period is refused, as in "No. < 5". Without one, "no" negates a comparison.
 - "100–90" is turned around, and that's listed. It's refused if an end is stated, or if its second
   number may be short for a larger one, as in "2010–15", "100k–90" and "50 lakh–1 Cr". "5–5" is the
   single value 5.

@@ -120,7 +120,8 @@ fn skip_punctuation(rest: Str, previous: Str) -> Str {
     return if starts_with_article(after) { rest } else { after }
   }
 
-  rest.trim_prefix(".")
+  // "No." is short for "number". Without its period, it would negate the "< 5" that follows it.
+  if key_of(previous) == "no" { rest } else { rest.trim_prefix(".") }
 }
 
 fn starts_with_article(text: Str) -> Bool {

@@ -66,7 +66,7 @@ const grammar_words: Set<Text> = Set.of(
 )
 
 // These state or deny a bound in ways that aren't read, as in "1–5 non-inclusive".
-const unread_words = "cannot neither non nor nothing unless "
+const unread_words = "cannot neither non nor nothing strictly unless "
   + "inc included inclusively noninclusive exc excluded exclusively"
 
 // These aren't read either, and would pass for the unit of "one hundred fifty".
