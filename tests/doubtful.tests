@@ -206,3 +206,8 @@ test "\"strictly\" is refused wherever it stands in a label" {
     }
   }
 }
+
+test "a range of euros isn't taken for an exponent" {
+  expect_refused("5e-10e")
+  expect outcome(["1e3–2e3"]) == "[1000, 2000]"
+}
