@@ -211,3 +211,22 @@ test "a range of euros isn't taken for an exponent" {
   expect_refused("5e-10e")
   expect outcome(["1e3–2e3"]) == "[1000, 2000]"
 }
+
+type Exponent = Int where 1 <= it <= 12
+
+test "an exponent is read before any unit but e" (low: Start, high: Exponent) {
+  (e, sign) = (each("e", "E"), each("-", "–", "+", ""))
+  numeral = "{low}{e}{sign}{high}"
+  for shape in [
+    "_e", "_ E", "_e a day", "_e/h", "_k e", "under _e", "_+ e", "0 to _e", "[0, _] e",
+  ] {
+    expect_refused(shape.replace("_", numeral), ["under 5 €", "at least 5 but under 10k €"])
+  }
+
+  value = Number.parse(numeral.replace("–", "-"))
+  for unit in ["", "eV", " €", " each"] { expect outcome([numeral + unit]) == "[{value}, {value}]" }
+}
+
+test "e is a unit after a number that has no exponent" {
+  expect outcome([each("5-10e", "5e - 10e", "5e to 10e", "five e to ten e")]) == "[5, 10]"
+}
