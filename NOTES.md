@@ -83,4 +83,5 @@
 - "Min" is minimum before a number, and minutes after one.
 - Digits are grouped in threes, or as in India. "1,5" and "1,2e3" are refused unless the decimal
   mark is a comma.
+- A number with an exponent is refused if its unit starts with the word "e", as in "5e-10e a day".
 - A period straight after a word belongs to the word, so "max.5" and "under.5" both have a 5.

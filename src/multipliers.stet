@@ -78,8 +78,12 @@ fn spelling_at(amount: Amount, at: Int) -> Spelling? {
 
 // Fails if a word that would pass for the amount's unit may change what its number is.
 pub fn Scales.check_unit(self, amount: Amount) fails Problem {
-  uses_multipliers = @zeros_in_use.any(zeros => zeros > 0)
   unit = amount.words[min(@zeros(amount), 1)..]
+
+  // "5e-10e" may be 5 to 10 euros.
+  if amount.has_exponent and unit.first()?.key == "e" { fail :exponent_or_unit }
+
+  uses_multipliers = @zeros_in_use.any(zeros => zeros > 0)
   for at, word in unit {
     follows_number = at == 0 or unit[at - 1].kind is :number(_)
     if uses_multipliers and follows_number and is_slang(word) {

@@ -47,6 +47,10 @@ fn exponent_size(text: [u8]) -> Size {
   }
 }
 
+internal fn has_exponent(text: [u8]) -> Bool {
+  text.find_in(exponent_marks) is some(at) and exponent_size(text[at..]) > 0
+}
+
 fn is_digit_at(text: [u8], at: Int) -> Bool { text.get(at) is some('0'..='9') }
 
 internal fn value_of(numeral: Str, mark: DecimalMark) -> Number fails Problem {

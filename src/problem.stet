@@ -16,6 +16,7 @@ pub type Problem =
   | range_or_rate
   | decade_or_seconds
   | multiplier_or_unit(Text)
+  | exponent_or_unit
 
 pub Problem is Shown {
   fn text(self) -> Text {
@@ -34,6 +35,7 @@ pub Problem is Shown {
       :range_or_rate => "its \"a\" or \"an\" may mean \"one\" or \"per\""
       :decade_or_seconds => "it may be a decade or a number of seconds"
       :multiplier_or_unit(word) => "\"{word}\" may be a multiplier or a unit"
+      :exponent_or_unit => "an \"e\" within a number may be an exponent or a unit"
     }
   }
 }

@@ -10,7 +10,7 @@ import ./tokens { Token }
 import ./vocabulary { Comparison, Edge, Phrase }
 
 // A number, with the currency before it and the words after it.
-pub data Amount { number: Number, currency: Token?, words: List<Token> }
+pub data Amount { number: Number, has_exponent: Bool, currency: Token?, words: List<Token> }
 
 pub fn Amount.is_money(self) -> Bool {
   @currency is not none or @words.any(word => word.kind == :currency)
@@ -285,11 +285,12 @@ fn Parser.amount(edit self) -> Amount {
   is_negative = has_outer_minus or (currency is not none and @skip_sign())
 
   magnitude = @next_number() else fail @refusal()
+  has_exponent = @next() is some(token) and numerals.has_exponent(token.text)
   @at += 1
   if @is_within_fraction() { fail @refusal() }
 
   number = if is_negative { Number { units: -magnitude.units } } else { magnitude }
-  Amount { number, currency, words: @unit_words() }
+  Amount { number, has_exponent, currency, words: @unit_words() }
 }
 
 fn Parser.next_number(self) -> Number? {
