@@ -74,6 +74,32 @@ from outside with `Step.of(number)`.
 The words have to be English. It refuses fractions, times of day such as `9:00` and `3pm`, a name
 beside the range as in `A: 90–100`, and a mix of units, which it never converts.
 
+It also refuses these, since their text can't settle what they mean:
+
+| Refused | Write instead |
+|-|-|
+| `at least $1 but less than $10k`, unless the band below decides | `at least $1 but less than $10,000` |
+| `30 minutes and under an hour` | `30 to under 60 minutes` |
+| `20s`, `1990s` | `20–29`, or `20 s` for seconds |
+| `1–5 mil` or `10–20 grand`, if any label has a multiplier | `1–5 million`, `10–20k` |
+| `No. < 5`, `up to 5 strictly` | `< 5` |
+| `5e-10e` | `5–10 €` |
+
+### Limits
+These are accepted, and may not be read as you meant them.
+
+| Label | Reads as |
+|-|-|
+| `100–90k` | 100 to 90,000 |
+| `1k–500` | 1,000 to 500,000 |
+| `-500 to 1k` | -500,000 to 1,000 |
+| `at least 2–3 times` | 2 to 3, so 4 is outside |
+| `20s–30s` | 20 to 30 in the unit "s", so 35 is outside |
+| `1–2 100ml glasses` | 1 to 2,100 in the unit "ml glasses" |
+| Any other unknown word, as in `1–5 dozen` | A unit, so that's 1 to 5 in the unit "dozen" |
+
+Look at `inferences` and `unit` if your labels are unusual.
+
 ## Who owns an endpoint
 1. A bound that's stated stands, even if that leaves a gap or an overlap.
 2. An end that no other label meets is included. So `18–24` and `25–34` leave no gap for a step of 1,
@@ -125,15 +151,13 @@ These are only tested:
   from the package's own, and each stated phrase with units, multipliers and negations.
 - Splitting a label into words and numerals, minus signs, interval notation, and telling a comparison
   after one number from one before the next.
-- That a label with two readings, a fraction or a time of day is refused.
+- That a label with two readings, a fraction or a time of day is refused, and that the error names
+  the label at fault.
 - Whether m, mm, b or t is a multiplier, where the band below ends, and which multiplier a number
   without one takes.
 - Which spellings are the same unit, and that a mix of units is refused.
 - That `inferences` is in order with no repeats, printing, and converting to and from Decimals.
 - That a program which says `must not panic` needn't prove any of the package's claims again.
-
-Nothing shows that a word which the package doesn't know is really a unit, so look at `unit` if your
-labels are unusual. Where no label has a multiplier, `1–5 mil` is read as 1 to 5, in the unit "mil".
 
 That a step is above zero is checked at run time in your own code, which panics if it isn't. `Step.of`
 returns none instead.

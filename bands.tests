@@ -113,4 +113,19 @@ test alone {
   "3 or more times a week"  => "[3, ∞)"
 }
 
+fn with_unit(label: Str) -> Text {
+  "{alone(label)} {Bands.read([label], Number(1)).unit else "with no unit"}"
+}
+
+// These are the README's limits.
+test with_unit {
+  "100–90k"            => "[100, 90000] with no unit"
+  "1k–500"             => "[1000, 500000] with no unit"
+  "-500 to 1k"         => "[-500000, 1000] with no unit"
+  "at least 2–3 times" => "[2, 3] times"
+  "20s–30s"            => "[20, 30] s"
+  "1–2 100ml glasses"  => "[1, 2100] ml glasses"
+  "1–5 dozen"          => "[1, 5] dozen"
+}
+
 expect Step.of(Number(0)) is none and Step.of(Number(5)) == Number(5)
