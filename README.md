@@ -119,9 +119,9 @@ These hold for any labels, step and options.
 - **A stated bound stands.** Once the parser has found that a label states one, no neighbor,
   multiplier or reversal changes which end it is, or whether it's included.
 - **A stated lower bound keeps its number.** If it has no multiplier, it gains one only where its range
-  wouldn't ascend without, or where it then starts just after the band below. That means within a step,
-  or within 1 as it's written, so `at least 1 but under 10k` starts at 1,000 after `under 500`. An
-  upper bound can still take the lower one's multiplier, as in `10k to under 20`.
+  wouldn't ascend without, or where it then starts at or just after the end of the band below. That
+  means within a step, or within one of that multiplier, so `at least 1 but under 10k` can start at 1k
+  after `under 500`. An upper bound can still take the lower one's multiplier, as in `10k to under 20`.
 - **Numbers aren't rounded.** `Number.parse`, and each numeral in a label, gives exactly what its
   digits say, or fails. A multiplier adds exactly its zeros. A number that has none can only gain
   zeros, and only if the other number in its label has one.
