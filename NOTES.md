@@ -1,11 +1,10 @@
 # Notes
 
 ## Open questions
-- **Does "under $5" show that "at least $1 but less than $10k" starts at $1,000?** It's taken to, since
-  1k is the next round number after 5, and that's listed. But the two labels may just overlap. For a
-  stated bound, the band below could be made to end within a step of it.
-- **Should "50¢ and under a dollar" and "$500 and under a grand" be refused?** Their numbers are money,
-  so they're at most 50 and at most 500, as "$10 and under an hour" is at most 10.
+- **Should "6 months to 1 year ago" be read?** It's refused, as "1 year to 2 years ago" always was, since
+  only "per" words may be left off a unit. "6 months ago to 1 year ago" and "6–12 months ago" are read.
+- **Should "5 ft-6 in" be refused when I name a length?** It's turned around as "2 kg–500 g" is, so it
+  runs from 6 inches to 5 feet, and that's listed. But it may be one height.
 
 ## Rules that must always hold
 1. A bound that my label states outright, such as "at least" or "less than", is never overridden.
@@ -17,9 +16,14 @@
 6. My numbers are never rounded, and a label that can't be understood is refused.
 7. No label crashes or hangs my program.
 8. A lower bound that I state keeps the number that I wrote, unless the band below shows its
-   multiplier, or the range ascends only with one.
+   multiplier, or the range ascends only with one. It's then converted, if I name another unit.
 9. A refusal names the label at fault, whatever the order of my labels. Where several are, as when two
    units differ, it names one of them.
+10. A converted bound is exactly the quantity that was written, and a stated one stays included or
+    excluded.
+11. If my labels have units, which band holds a quantity never depends on the unit that I name, so long
+    as the set is read and my step is the same quantity.
+12. Every conversion is listed.
 
 ## Other rules
 - Labels are never read as tiers, so "up to 1 kg" and "up to 2 kg" overlap.
@@ -36,13 +40,15 @@
 - k, K and M are multipliers. So are m, mm, b and t if the set has a currency or another multiplier,
   and otherwise they're units. Either reading of those four is listed. They have to come straight
   after the number, so "5 €m" is 5, in the unit "€m".
+- But m, M and mm are units if mine is a length, and t is if mine is a mass, unless I ask for letters as
+  multipliers. That reading is listed too.
 - "Mil", "mill", "bil", "thou" and "grand" are units, in any letter case. But if any label in the set
   has a multiplier, one that follows a number is refused, even in "5+ mil" or "a hundred grand".
 - Units match their regular plurals, and children, people and feet match too. Case is ignored, except
   in a unit of up to three letters that starts with M and a capital, so MW isn't mW, and MPH isn't mph.
 - A unit matches the same unit "per" something, so "mg" matches "mg/kg". "$" also matches "$ CAD".
 - Unknown words after a number are its unit. If only one of several labels has any, and it's a single
-  value, as "65 und älter" is, it's refused.
+  value, as "65 und älter" is, it's refused, unless it matches a unit that I name.
 - A single value that's a multiple of ten with an s or S attached, such as "20s" or "1990s cohort", is
   refused. "15s", "30 s" and "under 30s" are read.
 - "Inclusive" or "exclusive" after a range covers both ends, apart from one that's already stated.
@@ -57,7 +63,8 @@
 - "65-", "50–100+", "1–2 or less", "5+ to 10" and "1 or 2" are refused, since each has two readings.
 - "And under" or "and below" before "a" or "an" and a unit is refused, as in "30 minutes and under an
   hour", unless the number is money. That takes a currency sign or code in the same label, so "$10 and
-  under an hour" is at most $10, and "10 dollars and under an hour" is refused.
+  under an hour" is at most $10, and "10 dollars and under an hour" is refused. Before "dollar",
+  "euro" or "grand", it's refused even after money.
 - A dash is a minus only if it touches its number, so "Below - 20" is refused. A true "−" needn't
   touch. "18--24" is refused too, but "-10--5" runs from -10 to -5.
 - Numbers in words are read up to twelve, and "a million" is always a number, never "per million". A
@@ -72,3 +79,19 @@
   mark is a comma.
 - A number with an exponent is refused if its unit starts with the word "e", as in "5e-10e a day".
 - A period straight after a word belongs to the word, so "max.5" and "under.5" both have a 5.
+
+### When I name my unit
+- Labels are converted to it within mass, length, volume, time or the calendar, and between the last two
+  if I give the days in a year. A bound that it can't hold exactly is refused.
+- My unit is read as a label's is, so "years old" is "years". A blank one names nothing. One that no
+  label could have, such as "kg (net)", is unlisted, and suits only labels without units.
+- Two spellings of a listed unit are one unit, so "kilos" to "kg" isn't a conversion. "MG", "ML" and "MS"
+  are unlisted, since their M may be mega.
+- A number with no unit takes that of the other number in its label, or the one that the other labels
+  use, or mine. That's listed, with the unit that it took.
+- Among several units, a label with none is refused if it has any number but zero. So is a range that
+  has a unit on only one number and would be turned around.
+- A conversion is listed with its multiplier applied, and only once for a single value. A zero is
+  listed like any other number, unless it has no unit and stands among several.
+- Whether a number is round, or short for a longer one, is judged in its own unit. So "2010–15 g" is
+  refused in kg, and "2.01–0.015 kg" is turned around in grams.
