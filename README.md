@@ -80,6 +80,7 @@ It also refuses these, since their text can't settle what they mean:
 |-|-|
 | `at least $1 but less than $10k`, unless the band below decides | `at least $1 but less than $10,000` |
 | `30 minutes and under an hour` | `30 to under 60 minutes` |
+| `50¢ and under a dollar`, `$500 and under a grand` | `$0.50 to under $1`, `$500 to under $1,000` |
 | `20s`, `1990s` | `20–29`, or `20 s` for seconds |
 | `1–5 mil` or `10–20 grand`, if any label has a multiplier | `1–5 million`, `10–20k` |
 | `No. < 5`, `up to 5 strictly` | `< 5` |
@@ -93,6 +94,7 @@ These are accepted, and may not be read as you meant them.
 | `100–90k` | 100 to 90,000 |
 | `1k–500` | 1,000 to 500,000 |
 | `-500 to 1k` | -500,000 to 1,000 |
+| `at least $1 but less than $10k`, after `under $5` | From 1,000, since 1k is the next round number after 5 |
 | `at least 2–3 times` | 2 to 3, so 4 is outside |
 | `20s–30s` | 20 to 30 in the unit "s", so 35 is outside |
 | `1–2 100ml glasses` | 1 to 2,100 in the unit "ml glasses" |

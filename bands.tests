@@ -128,4 +128,6 @@ test with_unit {
   "1–5 dozen"          => "[1, 5] dozen"
 }
 
+expect intervals(["under $5", "at least $1 but less than $10k"]) == "(-∞, 5) [1000, 10000)"
+
 expect Step.of(Number(0)) is none and Step.of(Number(5)) == Number(5)

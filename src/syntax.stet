@@ -59,18 +59,20 @@ fn worded(text: Str, mark: DecimalMark) -> Label fails Problem {
   label = parser.label()
   parser.finish()
   is_money = label.amounts().any(amount => amount.is_money())
-  if not is_money and may_end_at_one_unit(parser.tokens) { fail :range_or_rate }
+  if may_end_at_one_unit(parser.tokens, is_money) { fail :range_or_rate }
   label
 }
 
-// "30 minutes and under an hour" may end at one hour, or be at most 30 minutes per hour.
-fn may_end_at_one_unit(written: [Token]) -> Bool {
+// "30 minutes and under an hour" may end at one hour, or be at most 30 minutes per hour. A sum of
+// money can only end at another, as in "50¢ and under a dollar".
+fn may_end_at_one_unit(written: [Token], is_money: Bool) -> Bool {
   words = written.filter(token => token.key != "-")
   any at in 0..words.size {
     words[at..] is [joint, comparison, article, noun, ..]
       and (joint.key, comparison.key, article.key) is ("and", "under" | "below", "a" | "an")
       and continues_unit([article], noun)
       and not starts_large_number([article, noun])
+      and (not is_money or noun.key is "dollar" | "euro" | "grand")
   }
 }
 

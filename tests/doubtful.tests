@@ -110,6 +110,14 @@ test "a bound is a rate only if it can't be the start of a range" {
   }
 }
 
+test "money isn't taken for a rate per dollar, euro or grand" {
+  expect_refused(each("50¢ and under a dollar", "$500 and under a grand"))
+
+  (amount, noun) = (each("$30", "30 €", "USD 30", "30"), each("dollar", "Euro", "grand a month"))
+  expect_refused("{amount} {each("and under", "and below", "& under")} a {noun}", ["over 50"])
+  expect outcome(["{amount} or under a {noun}"]) == "(-∞, 30]"
+}
+
 expect outcome(["5 and under A"]) == "(-∞, 5]"
 
 test "a decade isn't taken for a number of seconds" {
