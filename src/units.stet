@@ -74,10 +74,13 @@ fn names_a_dollar(key: Str) -> Bool { key is "usd" | "cad" | "aud" | "nzd" | "hk
 
 fn standard_spelling(word: Token) -> Text {
   if synonym(word.key) is some(standard) { return standard }
-
-  // Case is ignored, except where it tells MW from mW, or MB from Mb.
-  if word.text.size <= 3 and word.text.bytes is ['M', 'A'..='Z', ..] { return word.text }
+  if may_be_mega(word) { return word.text }
   if word.key.size > 2 { stem(word.key) } else { word.key }
+}
+
+// Case is ignored, except where it tells MW from mW, or MB from Mb.
+pub fn may_be_mega(word: Token) -> Bool {
+  word.text.size <= 3 and word.text.bytes is ['M', 'A'..='Z', ..]
 }
 
 // Returns what a noun and its regular plural have in common. That needn't be a word, since nothing
