@@ -13,6 +13,7 @@ must not panic
 must terminate
 
 import ./src/band
+import ./src/conversion
 import ./src/coverage
 import ./src/endpoints
 import ./src/grid { is_on_step }
@@ -23,6 +24,7 @@ import ./src/numerals
 import ./src/problem
 import ./src/reading
 import ./src/syntax
+import ./src/target { Target }
 
 pub type Number = number.Number
 pub type NumberError = number.NumberError
@@ -43,6 +45,7 @@ pub type Problem = problem.Problem
 pub type Side = endpoints.Side
 pub type DecimalMark = numerals.DecimalMark
 pub type Letters = multipliers.Letters
+pub type DaysInYear = conversion.DaysInYear
 
 pub data Options {
   // The band that gets a shared endpoint when nothing in the labels decides.
@@ -50,7 +53,13 @@ pub data Options {
   decimal_mark: DecimalMark = :point,
   // Whether k, m, b and t after a number are multipliers or units.
   letters: Letters = :inferred,
+  // The unit of the values and the step, such as "kg". Labels in other units are converted to it.
+  unit: Text? = none,
+  // With this, months and years convert to and from weeks, days and shorter times.
+  days_in_year: DaysInYear? = none,
 }
+
+fn Options.target(self) -> Target { Target(@unit, @days_in_year, @decimal_mark) }
 
 // Where a value falls.
 pub type Placement =
@@ -64,7 +73,7 @@ pub type Bands {
   pub readonly labels: List<Text>,
   pub readonly bands: List<Band>,
   pub readonly step: Step,
-  // The unit that the labels share, such as "kg" or "$ per hour".
+  // The unit of every bound, gap and overlap, such as "kg" or "$ per hour".
   pub readonly unit: Text?,
   pub readonly inferences: List<Inference>,
   // The gaps and the overlaps are each in ascending order.
@@ -97,7 +106,13 @@ pub fn Bands.read(labels: [Text], step: Step, options: Options = Options {}) -> 
 
   // So what's proved of reading labels and settling endpoints holds for these bands.
   claim if succeeds {
-    reading.read_all(labels, step, options.decimal_mark, options.letters) returns parsed
+    reading.read_all(
+      labels,
+      step,
+      options.decimal_mark,
+      options.letters,
+      options.target(),
+    ) returns parsed
       and result.bands == endpoints.settle(parsed.ranges, options.tie_break)
       and (result.unit else "") == parsed.unit.text
       and every made: Inference {
@@ -105,7 +120,7 @@ pub fn Bands.read(labels: [Text], step: Step, options: Options = Options {}) -> 
       }
   }
 
-  written = reading.read_all(labels, step, options.decimal_mark, options.letters)
+  written = reading.read_all(labels, step, options.decimal_mark, options.letters, options.target())
   bands = endpoints.settle(written.ranges, options.tie_break)
   found = coverage.survey(bands, step)
   Bands {

@@ -9,8 +9,9 @@ pub type Choice =
   | scale(Number, Number)  // a number beside one with a multiplier, as written and as it was read
   | letter_as_multiplier(Text)  // the m of "$5m"
   | letter_as_unit(Text)  // the m of "5m"
-  | unit(Text)  // the shared unit, given to a number that was written without it
+  | unit(Text)  // the unit that was given to a number that was written without it
   | reversed  // "100–90"
+  | converted(Number, Text, Number)  // a number, its unit, and what it is in the caller's unit
 
 pub Choice is Shown {
   fn text(self) -> Text {
@@ -25,6 +26,7 @@ pub Choice is Shown {
       :letter_as_unit(letter) => "reads {letter} as a unit, and not as a multiplier"
       :unit(name) => "takes {name} as the unit of all its numbers"
       :reversed => "is read from its second number up to its first"
+      :converted(written, unit, value) => "converts {written} {unit} to {value}"
     }
   }
 }

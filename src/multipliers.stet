@@ -1,10 +1,15 @@
 // Applies multipliers such as k and million, and spreads one across a range, as in "10–20k".
 
+part sources
+
+import ./conversion { Conversion }
 import ./grid { Step, is_on_step }
 import ./inference { Choice }
+import ./measures { Named }
 import ./number { Number }
 import ./problem { Problem }
 import ./syntax { Amount, Label, Limit }
+import ./target { Target }
 import ./tokens { Token }
 
 // What a letter after a number stands for, as m may be million or meters.
@@ -39,17 +44,25 @@ fn multiplier_of(token: Token) -> Multiplier? {
   Multiplier { zeros, spelling }
 }
 
-// What the whole set of labels says about multipliers.
+// What the whole set of labels says about multipliers, and about the units that follow them.
 pub type Scales {
   step: Step,
+  pub readonly target: Target,
   accepted: List<Spelling>,
   zeros_in_use: List<Zeros> = [0],
+  measures_in_use: List<Named> = [],
   upper_ends: List<Number> = [],
   lists_letters: Bool,
 }
 
-pub fn Scales.new(labels: [Label], step: Step, letters: Letters) -> Scales {
+pub fn Scales.new(
+  labels: [Label],
+  step: Step,
+  letters: Letters,
+  take target: Target = Target {},
+) -> Scales {
   claim result.lists_letters == (letters == :inferred)
+  claim result.target == old target
 
   amounts = labels.flat_map(label => label.amounts())
   accepted: List<Spelling> = match letters {
@@ -58,8 +71,9 @@ pub fn Scales.new(labels: [Label], step: Step, letters: Letters) -> Scales {
     :inferred | :multipliers => [:word, :letter, :doubtful_letter]
   }
 
-  var scales = Scales { step, accepted, lists_letters: letters == :inferred }
+  var scales = Scales { step, target, accepted, lists_letters: letters == :inferred }
   for amount in amounts { scales.zeros_in_use.push_unique(scales.zeros(amount)) }
+  scales.measures_in_use = scales.distinct_measures(amounts)
   scales.upper_ends = labels.filter_map(label => scales.upper_end(label))
   scales
 }
@@ -76,7 +90,8 @@ fn spelling_at(amount: Amount, at: Int) -> Spelling? {
   multiplier_of(try amount.words.get(at))?.spelling
 }
 
-// Fails if a word that would pass for the amount's unit may change what its number is.
+// Fails if a word that would pass for the amount's unit may change what its number is, or if its
+// unit can't be converted.
 pub fn Scales.check_unit(self, amount: Amount) fails Problem {
   unit = amount.words[min(@zeros(amount), 1)..]
 
@@ -90,6 +105,8 @@ pub fn Scales.check_unit(self, amount: Amount) fails Problem {
       fail :multiplier_or_unit(word.text)
     }
   }
+
+  @target.check_converts(amount.currency, unit)
 }
 
 // These are never read as multipliers, since a mil or a thou is also a length.
@@ -333,7 +350,7 @@ pub spec fn Scales.chose(
       and not has_own
     :letter_as_multiplier(letter) => @is_in_doubt(amount, letter) and has_own
     :letter_as_unit(letter) => @is_in_doubt(amount, letter) and not has_own
-    :low(_) | :high(_) | :unit(_) | :reversed => false
+    :low(_) | :high(_) | :unit(_) | :reversed | :converted(_, _, _) => false
   }
 }
 

@@ -1,6 +1,6 @@
 // Why a label is refused.
 
-import ./number { NumberError }
+import ./number { Number, NumberError }
 
 pub type Problem =
   | unexpected(Text)
@@ -17,6 +17,10 @@ pub type Problem =
   | decade_or_seconds
   | multiplier_or_unit(Text)
   | exponent_or_unit
+  | unconvertible(Text, Text)       // the label's unit, and the caller's
+  | needs_days_in_year(Text, Text)  // the same two
+  | inexact(Number, Text, Text)     // a number, its unit, and the caller's
+  | missing_unit
 
 pub Problem is Shown {
   fn text(self) -> Text {
@@ -36,6 +40,11 @@ pub Problem is Shown {
       :decade_or_seconds => "it may be a decade or a number of seconds"
       :multiplier_or_unit(word) => "\"{word}\" may be a multiplier or a unit"
       :exponent_or_unit => "an \"e\" within a number may be an exponent or a unit"
+      :unconvertible(unit, target) => "\"{unit}\" doesn't convert to \"{target}\""
+      :needs_days_in_year(unit, target) =>
+        "\"{unit}\" doesn't convert to \"{target}\" without the days in a year"
+      :inexact(written, unit, target) => "{written} {unit} can't be written exactly in \"{target}\", since {NumberError.too_many_digits}"
+      :missing_unit => "it has no unit, and the other labels use several"
     }
   }
 }

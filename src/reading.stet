@@ -2,6 +2,7 @@
 
 part proofs/reading
 
+import ./conversion { Conversion }
 import ./endpoints { End, Range }
 import ./grid { Step }
 import ./inference { Choice }
@@ -9,6 +10,7 @@ import ./multipliers { Letters, Scales }
 import ./numerals { DecimalMark }
 import ./problem { LabelError, Problem }
 import ./syntax { Label, Limit }
+import ./target { Target }
 import ./units { Unit }
 import ./number { Number }
 
@@ -16,14 +18,21 @@ import ./number { Number }
 pub data Reading { ranges: List<Range>, choices: List<List<Choice>>, unit: Unit }
   where choices.size == ranges.size
 
-data Draft { label: Label, range: Range, unit: Unit, choices: List<Choice> }
+// `label` has its multipliers applied, and `range` and `unit` are converted too. `source` names the
+// unit that they were converted from, if there's just one.
+data Draft { label: Label, range: Range, unit: Unit, source: Text?, choices: List<Choice> }
 
-pub fn read_all(texts: [Text], step: Step, mark: DecimalMark, letters: Letters) -> Reading
-    fails LabelError {
+pub fn read_all(
+  texts: [Text],
+  step: Step,
+  mark: DecimalMark,
+  letters: Letters,
+  target: Target = Target {},
+) -> Reading fails LabelError {
   claim if succeeds { result.ranges.size == texts.size }
   claim if succeeds { parse_all(texts, mark) succeeds }
   claim if succeeds and parse_all(texts, mark) returns parsed {
-    result.is_true_to(parsed, Scales(parsed, step, letters))
+    result.is_true_to(parsed, Scales(parsed, step, letters, target))
   }
 
   claim if succeeds {
@@ -33,7 +42,7 @@ pub fn read_all(texts: [Text], step: Step, mark: DecimalMark, letters: Letters) 
   }
 
   labels = parse_all(texts, mark)
-  read_together(texts, labels, Scales(labels, step, letters))
+  read_together(texts, labels, Scales(labels, step, letters, target))
 }
 
 pub fn parse_all(texts: [Text], mark: DecimalMark) -> List<Label> fails LabelError {
@@ -69,7 +78,11 @@ fn read_together(texts: [Text], labels: [Label], scales: Scales) -> Reading {
     }
   }
 
-  var drafts = List<Draft>(), unit = Unit {}
+  if labels.find_where(label => scales.is_missing_unit(label)) is some(at) {
+    fail blame(texts, at, :missing_unit)
+  }
+
+  var drafts = List<Draft>(), unit = scales.target.unit_to_match()
   for at, label in labels {
     invariant drafts.size == at
     invariant every done, draft in drafts { draft.is_true_to(labels[done], scales) }
@@ -79,11 +92,16 @@ fn read_together(texts: [Text], labels: [Label], scales: Scales) -> Reading {
     drafts.push(draft)
   }
 
-  if find_doubtful_unit(drafts) is some(at) { fail blame(texts, at, :doubtful_unit(unit.text)) }
+  // Words that agree with the caller's unit aren't in doubt.
+  if scales.target.unit.keys.is_empty() and find_doubtful_unit(drafts) is some(at) {
+    fail blame(texts, at, :doubtful_unit(unit.text))
+  }
+
+  if unit.keys.is_empty() { unit = scales.target.unit }
 
   Reading {
     ranges: drafts.map(draft => draft.range),
-    choices: drafts.map(draft => draft.choices_under(unit)),
+    choices: drafts.map(draft => draft.choices_under(unit, scales.target)),
     unit,
   }
 }
@@ -97,13 +115,27 @@ fn blame(texts: [Text], index: Int, take problem: Problem) -> LabelError {
 fn draft_of(take label: Label, scales: Scales) -> Draft fails Problem {
   claim if succeeds { result.is_true_to(old label, scales) }
 
+  (of_low, of_high) = (scales.conversion(label, label.low), scales.conversion(label, label.high))
+  source = if scales.mixes_units(label) { none } else { (of_high else of_low)?.name }
+
   var choices = scales.apply(edit label)
-  unit = units.of_label(label)
-  range = in_order(Range { low: label.low.map(end_of), high: label.high.map(end_of) }, edit choices)
-  Draft { label, range, unit, choices }
+  unit = scales.target.unit_of(label)
+  low = end_of(label.low, of_low, scales.target, edit choices)
+  high = end_of(label.high, of_high, scales.target, edit choices)
+  range = in_order(Range { low, high }, edit choices)
+  Draft { label, range, unit, source, choices }
 }
 
-fn end_of(limit: Limit) -> End { End { value: limit.amount.number, wording: limit.wording } }
+// Returns a limit in the caller's unit, and lists its conversion if it takes one.
+fn end_of(limit: Limit?, needed: Conversion?, target: Target, edit choices: List<Choice>) -> End?
+    fails Problem {
+  Limit { amount, wording } = try limit
+  change = needed else return End { value: amount.number, wording }
+  value =
+    change.apply(amount.number) else fail :inexact(amount.number, change.name, target.unit.text)
+  choices.push_unique(:converted(amount.number, change.name, value))
+  End { value, wording }
+}
 
 // Grading tables write "100–90". But turning "over 100 to 90" around would override what it states.
 fn in_order(range: Range, edit choices: List<Choice>) -> Range fails Problem {
@@ -142,11 +174,19 @@ fn find_doubtful_unit(drafts: [Draft]) -> Int? {
   drafts.find_where(draft => not draft.unit.is_familiar and draft.range.low == draft.range.high)
 }
 
-fn Draft.choices_under(self, unit: Unit) -> List<Choice> {
-  claim result == if lacks(@label, unit) { @choices + [:unit(unit.text)] } else { @choices }
+fn Draft.choices_under(self, unit: Unit, target: Target) -> List<Choice> {
+  claim result
+    == if lacks(@label, unit, target) {
+      @choices + [:unit(target.as_written(unit, @source))]
+    } else {
+      @choices
+    }
 
-  is_written_out = @label.amounts().all(amount => units.of_amount(amount).keys == unit.keys)
-  if is_written_out { @choices } else { @choices + [:unit(unit.text)] }
+  is_written_out = @label.amounts().all(amount => {
+    units.of_words(amount.currency, target.renamed(amount.words)).keys == unit.keys
+  })
+
+  if is_written_out { @choices } else { @choices + [:unit(target.as_written(unit, @source))] }
 }
 
 pub spec fn keeps_stated_limits(range: Range, label: Label) -> Bool {

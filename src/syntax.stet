@@ -36,6 +36,14 @@ pub fn parse(text: Str, mark: DecimalMark) -> Label fails Problem {
   label
 }
 
+// Returns the words of a unit that stands alone, as they'd be read after a number.
+pub fn parse_unit(text: Str, mark: DecimalMark) -> List<Token> fails Problem {
+  var parser = Parser { tokens: tokens.split(text, mark) }
+  words = parser.unit_words()
+  parser.finish()
+  words
+}
+
 const decade: Step = Number(10)
 
 // "20s" may be all of 20 to 29, or exactly 20 seconds.
@@ -82,9 +90,7 @@ fn interval(text: Str, mark: DecimalMark) -> Label fails Problem {
   opening = text.first_bytes(1)
   body = text.trim_prefix(opening)
   (inside, after) = body.cut_in(closing_brackets)
-  var tail = Parser { tokens: tokens.split(after else fail :unexpected(opening), mark) }
-  unit = tail.unit_words()
-  tail.finish()
+  unit = parse_unit(after else fail :unexpected(opening), mark)
 
   separator = if inside.has(';') { ";" } else if inside.contains(", ") { ", " } else { "," }
   [low, high] = inside.split_text(separator) else fail :unexpected(opening)

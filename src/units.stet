@@ -1,4 +1,4 @@
-// Finds the one unit that a set of labels shares. Units are compared, and never converted.
+// Finds the one unit that a set of labels shares. Any that convert have been renamed by then.
 
 import ./problem { Problem }
 import ./syntax { Amount, Label }

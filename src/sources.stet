@@ -1,0 +1,45 @@
+// Decides which unit each number is converted from. It's named after the multiplier, if there's
+// one.
+
+part of multipliers
+
+// Returns the conversion that one of a label's limits takes, or none if it's in the caller's unit.
+pub fn Scales.conversion(self, label: Label, limit: Limit?) -> Conversion? {
+  of_the_set = if @measures_in_use is [only] { some(only) } else { none }
+  source =
+    @measure_at(try limit) else @measure_at(label.low) else @measure_at(label.high) else of_the_set
+  @target.conversion_from(try source)
+}
+
+// Whether the label's two numbers are written in different units.
+pub fn Scales.mixes_units(self, label: Label) -> Bool {
+  @measure_at(label.low) is some(low)
+    and @measure_at(label.high) is some(high)
+    and low.measure != high.measure
+}
+
+// Whether the label could be in any of several units. Zero is the same in all of them.
+pub fn Scales.is_missing_unit(self, label: Label) -> Bool {
+  @measures_in_use.size > 1
+    and label.amounts().all(amount => @measure_of(amount) is none)
+    and label.amounts().any(amount => amount.number != Number(0))
+}
+
+// Returns the first spelling of each.
+fn Scales.distinct_measures(self, amounts: [Amount]) -> List<Named> {
+  var found = List<Named>()
+  for amount in amounts {
+    named = @measure_of(amount) else continue
+    if not found.any(other => other.measure == named.measure) { found.push(named) }
+  }
+
+  found
+}
+
+fn Scales.measure_at(self, limit: Limit?) -> Named? { @measure_of((try limit).amount) }
+
+// Units are only words, unless the caller's is a listed one.
+fn Scales.measure_of(self, amount: Amount) -> Named? {
+  if @target.measure is none { return none }
+  measures.named_by(amount.words[min(@zeros(amount), 1)..])
+}

@@ -1,0 +1,98 @@
+// The caller's own unit, and how a label's unit has to agree with it.
+
+import ./conversion { Conversion, DaysInYear }
+import ./measures { Measure, Named }
+import ./numerals { DecimalMark }
+import ./problem { Problem }
+import ./syntax { Amount, Label }
+import ./tokens { Token }
+import ./units { Unit }
+
+// `unit` is empty if the caller names none. If it's a listed one, `name` has the words that name
+// its measure, as "minutes" does in "minutes a day". Otherwise nothing is converted.
+pub data Target {
+  unit: Unit = Unit {},
+  measure: Measure? = none,
+  name: List<Token> = [],
+  days_in_year: DaysInYear? = none,
+}
+
+pub fn Target.new(named: Text?, days_in_year: DaysInYear?, mark: DecimalMark) -> Target {
+  claim if named is none { result.measure is none and result.unit.keys.is_empty() }
+
+  text = named else return Target {}
+
+  // No label can be in "kg (net)", but labels that have no unit can still take it.
+  words = syntax.parse_unit(text, mark) catch _ {
+    return Target { unit: Unit { text, keys: [text] } }
+  }
+
+  listed = measures.named_by(words) else return Target { unit: units.of_words(none, words) }
+  unit = units.of_words(none, as_plain_words(words))
+  Target { unit, measure: listed.measure, name: words.first_items(listed.word_count), days_in_year }
+}
+
+// Fails unless a number with this currency and these words can be converted, if any are to be.
+pub fn Target.check_converts(self, currency: Token?, words: [Token]) fails Problem {
+  wanted = @measure?.dimension else return
+  if currency is none and words.is_empty() { return }
+
+  written = units.of_words(currency, words).text
+  refusal = Problem.unconvertible(written, @unit.text)
+  if currency is not none { fail refusal }
+
+  found = measures.named_by(words)?.measure.dimension else fail refusal
+  if (found, wanted) is (:time, :calendar) | (:calendar, :time) {
+    if @days_in_year is none { fail :needs_days_in_year(written, @unit.text) }
+  } else if found != wanted {
+    fail refusal
+  }
+
+  _ = @unit_to_match().merge(units.of_words(none, @renamed(words))) catch _ { fail refusal }
+}
+
+// A measure alone, such as "years", leaves any further words, such as "ago", to the labels.
+pub fn Target.unit_to_match(self) -> Unit {
+  if @unit.keys.size > @name.size { @unit } else { Unit {} }
+}
+
+// Returns the unit that a label is in once it's converted. Its multipliers have been applied.
+pub fn Target.unit_of(self, take label: Label) -> Unit fails Problem {
+  if edit label.low is some(low) { low.amount.words = @renamed(low.amount.words) }
+  if edit label.high is some(high) { high.amount.words = @renamed(high.amount.words) }
+  unit = units.of_label(label)
+  _ = @unit_to_match().merge(unit) catch _ { fail :unconvertible(unit.text, @unit.text) }
+  unit
+}
+
+// For a caller in minutes, "hours a day" becomes "minutes a day".
+pub fn Target.renamed(self, words: [Token]) -> List<Token> {
+  claim if @measure is none { result == words }
+
+  if @measure is not none and measures.named_by(words) is some(named) {
+    @name + as_plain_words(words[named.word_count..])
+  } else {
+    words
+  }
+}
+
+// Undoes that, since the 1 of "1–2 hours a day" is taken as hours a day, whatever the caller's
+// unit.
+pub fn Target.as_written(self, unit: Unit, source: Text?) -> Text {
+  claim if source is none { result == unit.text }
+
+  name = source else return unit.text
+  name + unit.text.trim_prefix(units.of_words(none, @name).text)
+}
+
+// Returns none if there's nothing to convert.
+pub fn Target.conversion_from(self, source: Named) -> Conversion? {
+  target = try @measure
+  if source.measure == target { return none }
+  Conversion { name: source.name, source: source.measure, target, days_in_year: @days_in_year }
+}
+
+// A currency would be moved to the front of its unit, and that of "miles per $" has to stay.
+fn as_plain_words(words: [Token]) -> List<Token> {
+  words.map(word => Token { ..word, kind: :word })
+}

@@ -1,0 +1,178 @@
+// Labels that are read in a unit which the caller names.
+
+import bands { Bands, LabelError, Number, Options }
+
+fn read_in(unit: Str, labels: [Text], step: Str = "1") -> Bands {
+  Bands.read(labels, Number.parse(step), Options { unit })
+}
+
+// Prints the bands, and then any gaps and overlaps.
+fn summary(found: Bands) -> Text {
+  gaps = found.gaps.map(gap => "gap {gap.first}..{gap.last}")
+  overlaps = found.overlaps.map(overlap => "overlap {end(overlap.first)}..{end(overlap.last)}")
+  (found.bands.map(band => band.text()) + gaps + overlaps).join(" ")
+}
+
+fn end(value: Number?) -> Text { value.map(number => number.text()) else "" }
+
+fn bands_in(unit: Str, labels: [Text]) -> Text { summary(read_in(unit, labels)) }
+
+// Returns what was inferred, apart from the endpoints.
+fn choices_in(unit: Str, labels: [Text]) -> List<Text> {
+  read_in(unit, labels).inferences
+    .filter(made => made.choice is not :low(_) | :high(_))
+    .map(made => "{made.band} {made.choice}")
+}
+
+// Returns why the label is refused. It has to be the one that's blamed, wherever it stands.
+fn refusal(unit: Str, label: Str, others: [Text] = []) -> Text {
+  var reasons = List<Text>()
+  for order in [copy others, others.reversed()] {
+    for at in 0..=order.size {
+      var labels = copy order
+      labels.insert(at, label)
+      reasons.push_unique(bands_in(unit, labels) catch LabelError(error) {
+        expect (labels, error.index) == (labels, at)
+        error.problem.text()
+      })
+    }
+  }
+
+  reasons.join(", or ")
+}
+
+test "a survey in months and years" {
+  labels: List<Text> = [
+    "Less than 6 months", "6 months to 1 year", "1–2 years", "More than 2 years",
+  ]
+  expect bands_in("months", labels) == "(-∞, 6) [6, 12) [12, 24] (24, ∞)"
+  expect read_in("months", labels).classify(Number(18)) == :band(2)
+  expect choices_in("months", labels) == [
+    "1 converts 1 year to 12",
+    "2 converts 1 years to 12",
+    "2 converts 2 years to 24",
+    "2 takes years as the unit of all its numbers",
+    "3 converts 2 years to 24",
+  ]
+
+  expect summary(read_in("years", labels, step: "0.5")) == "(-∞, 0.5) [0.5, 1) [1, 2] (2, ∞)"
+  expect Bands.read(labels, Number(1)) fails LabelError {
+    index: 1,
+    problem: :mixed_units(_, _),
+    ..,
+  }
+}
+
+test "parcel rates" {
+  expect bands_in("grams", ["up to 500 g", "500 g–1 kg", "1–2 kg", "over 2 kilograms"])
+    == "(-∞, 500] (500, 1000] (1000, 2000] (2000, ∞)"
+  expect bands_in("grams", ["under 1 lb", "450 g or more"])
+    == "(-∞, 453.59237) [450, ∞) overlap 450..453"
+}
+
+test "a label with no unit takes the one that the others use, or else mine" {
+  expect bands_in("months", ["under 1", "1–2 years"]) == "(-∞, 12) [12, 24]"
+  expect bands_in("months", ["under 1", "1 yr–2 years"]) == "(-∞, 12) [12, 24]"
+  expect bands_in("months", ["under 6", "6+"]) == "(-∞, 6) [6, ∞)"
+  expect choices_in("months", ["6+"]) == ["0 takes months as the unit of all its numbers"]
+  expect choices_in("g", ["0", "1 kg"]) == [
+    "0 converts 0 kg to 0",
+    "0 takes kg as the unit of all its numbers",
+    "1 converts 1 kg to 1000",
+  ]
+}
+
+test "among several units, only a zero may have none" {
+  expect bands_in("months", ["None", "1–11 months", "1–2 years", "3–5 years"])
+    == "[0, 0] [1, 11] [12, 24] [36, 60] gap 25..35"
+  others: List<Text> = each(["under 6 months", "over 1 year"], ["18 months to 2 years"])
+  expect refusal("months", each("6–12", "0–6", "6"), others)
+    == "it has no unit, and the other labels use several"
+}
+
+test "a label is refused if its unit doesn't convert to mine" {
+  others: List<Text> = ["under 1", "1–2 kg"]
+  expect refusal("grams", "1–2 litres", others) == `"litres" doesn't convert to "grams"`
+  expect refusal("grams", "$5–10", others) == `"$" doesn't convert to "grams"`
+  expect refusal("grams", "$5 kg", others) == `"$ kg" doesn't convert to "grams"`
+  expect read_in("grams", [each("1–2 litres", "$5–10")]) fails LabelError { index: 0, .. }
+  expect refusal("inches", "10–20 feet squared") == `"feet squared" doesn't convert to "inches"`
+  expect refusal("m", "10–20 m²") == `"m²" doesn't convert to "m"`
+  expect refusal("m²", "10–20 cm²") == `"cm²" doesn't convert to "m²"`
+  expect refusal("$", "€5+", ["under $5"]) == `"€" doesn't convert to "$"`
+  expect refusal("kg (net)", "5 kg") == `"kg" doesn't convert to "kg (net)"`
+}
+
+test "a label is refused if my unit can't hold a bound exactly" {
+  expect refusal("hours", "under 20 minutes", ["1 hour or more"])
+    .starts_with(`20 minutes can't be written exactly in "hours"`)
+  expect read_in("mg", ["1e11 tonnes+"]) fails LabelError {
+    problem: :inexact(_, "tonnes", "mg"),
+    ..,
+  }
+}
+
+test "the words after a unit aren't converted" {
+  labels: List<Text> = [
+    "under 20 minutes a day",
+    "20 minutes to under 1 hour a day",
+    "1 hour or more a day",
+  ]
+  expect bands_in("minutes", labels) == "(-∞, 20) [20, 60) [60, ∞)"
+  expect read_in("minutes", labels).unit == "minutes a day"
+  expect choices_in("min", ["1–2 hours a day"]).last()
+    == "0 takes hours a day as the unit of all its numbers"
+}
+
+fn unit_of(unit: Str, labels: [Text]) -> Text {
+  found = read_in(unit, labels) catch LabelError(error) { return "{error.index}: {error.problem}" }
+  found.unit else "no unit"
+}
+
+test unit_of {
+  "kg", []                                       => "kg"
+  "kg", ["1 kilo", "2+"]                         => "kg"
+  "kg", ["5 metric tons/day"]                    => "kg/day"
+  "km", ["5 miles per $"]                        => "km per $"
+  "g", ["1 lb of flour"]                         => "g of flour"
+  "months", ["1–2 years ago"]                    => "months ago"
+  "months old", ["1 year old", "2 years of age"] => "months"
+  "min a day", ["1 hour", "2 hours per day"]     => "min a day"
+  "$", ["$10–20 a day"]                          => "$ a day"
+  "rooms", ["1 room", "2+"]                      => "rooms"
+  "kg (net)", ["1–2"]                            => "kg (net)"
+  " ", ["1–2"]                                   => "no unit"
+}
+
+test "the words after a unit have to agree" {
+  expect unit_of("h", ["1 h a day", "60 min a week"])
+    == `1: "h a day" and "h a week" are different units`
+  expect unit_of("mo", ["6 months", "1 year ago"]) == `1: "mo" and "mo ago" are different units`
+  expect unit_of("mo", ["6 months to 1 year ago"]) == `0: "mo" and "mo ago" are different units`
+  expect refusal("km/h", "5 m/s", ["1 km/h"]) == `"m/s" doesn't convert to "km/h"`
+  expect refusal("months ago", "1 year") == `"year" doesn't convert to "months ago"`
+}
+
+expect bands_in("°C", ["10–20°C"]) == "[10, 20]"
+
+fn in_days(days_in_year: Str, labels: [Text]) -> Text {
+  summary(Bands.read(labels, Number(1), Options {
+    unit: "days",
+    days_in_year: Number.parse(days_in_year),
+  }))
+}
+
+test "time and the calendar convert only by my days in a year" {
+  labels: List<Text> = ["less than a week", "1–4 weeks", "1–6 months"]
+  expect refusal("days", labels[2], labels[..2])
+    == `"months" doesn't convert to "days" without the days in a year`
+  expect read_in("years", labels) fails LabelError {
+    problem: :needs_days_in_year("week", "years"),
+    ..,
+  }
+
+  expect in_days("360", labels) == "(-∞, 7) [7, 28] [30, 180] gap 29..29"
+  expect in_days("365.25", labels) == "(-∞, 7) [7, 28] [30.4375, 182.625] gap 29..30"
+  expect in_days("365", labels) fails LabelError { index: 2, problem: :inexact(_, _, _), .. }
+  expect in_days("360", ["1 kg"]) fails LabelError { problem: :unconvertible("kg", "days"), .. }
+}
