@@ -19,6 +19,15 @@ pub fn Conversion.apply(self, written: Number) -> Number? {
   Number { units: try Units.of(try division.quotient.to_i128()) }
 }
 
+// Whether `written` is the same quantity as `value`, or is above it by no more than `stride`. Only
+// `value` is in the target measure.
+pub fn Conversion.is_just_above(self, written: Number, value: Number, stride: Number) -> Bool {
+  claim result == (0 <= @excess(written, value) <= stride.units * @size_of(@source))
+
+  excess = @quantity(written.units, @source).sub(@quantity(value.units, @target))
+  excess.sign() >= 0 and excess.compare(@quantity(stride.units, @source)) <= 0
+}
+
 // Returns a count of a measure, on a scale that's fine enough for every quantity to be whole. That
 // can take over 80 digits.
 fn Conversion.quantity(self, count: i128, measure: Measure) -> Integer {
@@ -35,6 +44,10 @@ fn Conversion.quantity(self, count: i128, measure: Measure) -> Integer {
 
 pub spec fn Conversion.is_same_quantity(self, written: Number, value: Number) -> Bool {
   written.units * @size_of(@source) == value.units * @size_of(@target)
+}
+
+spec fn Conversion.excess(self, written: Number, value: Number) -> Int {
+  written.units * @size_of(@source) - value.units * @size_of(@target)
 }
 
 // A month is a twelfth of the year's days. So that nothing is divided, the other measures are

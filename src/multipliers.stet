@@ -51,7 +51,7 @@ pub type Scales {
   accepted: List<Spelling>,
   zeros_in_use: List<Zeros> = [0],
   measures_in_use: List<Named> = [],
-  upper_ends: List<Number> = [],
+  upper_ends: List<Number> = [],  // in the caller's unit
   lists_letters: Bool,
 }
 
@@ -74,7 +74,10 @@ pub fn Scales.new(
   var scales = Scales { step, target, accepted, lists_letters: letters == :inferred }
   for amount in amounts { scales.zeros_in_use.push_unique(scales.zeros(amount)) }
   scales.measures_in_use = scales.distinct_measures(amounts)
-  scales.upper_ends = labels.filter_map(label => scales.upper_end(label))
+  scales.upper_ends = labels.filter_map(label => {
+    converted(try scales.upper_end(label), scales.conversion(label, label.high))
+  })
+
   scales
 }
 
@@ -208,6 +211,7 @@ fn Scales.upper_end(self, label: Label) -> Number? {
   own = try @own_value(high)
   if label.low is some(low)
       and @zeros(high) == 0
+      and not @mixes_units(label)
       and @own_value(low.amount) is some(start)
       and high.number.times_ten_to(@zeros(low.amount)) is some(spread)
       and own < start < spread {
@@ -228,10 +232,11 @@ fn Scales.lower_end(self, label: Label) -> Number? {
 
   Limit { amount: low, wording } = try label.low
   shared_zeros = label.high.map(high => @zeros(high.amount)) else 0
-  if @zeros(low) > 0 or shared_zeros == 0 { return @own_value(low) }
+  if @zeros(low) > 0 or shared_zeros == 0 or @mixes_units(label) { return @own_value(low) }
 
   end = try @upper_end(label)
-  if @reading_that_meets_neighbor(low.number, end) is some(start) { return start }
+  needed = @conversion(label, label.high)
+  if @reading_that_meets_neighbor(low.number, end, needed) is some(start) { return start }
 
   // "At least 1 but under 10k" ascends from 1 and from 1,000, and a wrong guess would override it.
   ascends_either_way = low.number < end and low.number < (try label.high).amount.number
@@ -248,14 +253,20 @@ fn Scales.lower_end(self, label: Label) -> Number? {
 
 // Finds the multiplier with which a range starts where the band below it ends, or just after. So
 // after "250–500k", both "500–1M" and "501–1M" start in the thousands.
-fn Scales.reading_that_meets_neighbor(self, written: Number, end: Number) -> Number? {
+fn Scales.reading_that_meets_neighbor(
+  self,
+  written: Number,
+  end: Number,
+  needed: Conversion?,
+) -> Number? {
   claim if result is some(value) { has_zeros_added(written, value) }
   claim if result is some(start) { start < end and @is_shown_by_band_below(written, start, end) }
 
-  previous = try @upper_ends.filter(other => other < end).max()
+  top = try converted(end, needed)
+  previous = try @upper_ends.filter(other => other < top).max()
   readings = @zeros_in_use.filter_map(zeros => {
     start = try written.times_ten_to(zeros)
-    if start < end and @follows_on(previous, start, zeros) { some(start) } else { none }
+    if start < end and @follows_on(previous, start, zeros, needed) { some(start) } else { none }
   })
 
   readings.min()
@@ -263,13 +274,24 @@ fn Scales.reading_that_meets_neighbor(self, written: Number, end: Number) -> Num
 
 // Whether `start` is `previous` or the next number after it, counting in steps or in any power of
 // ten up to its multiplier. So 1 and 0.01 follow on from 0, but 0.5 does only if that's the step.
-fn Scales.follows_on(self, previous: Number, start: Number, zeros: Zeros) -> Bool {
+// Steps are in the caller's unit, as `previous` is. The powers of ten are in that of `start`, or
+// else the reading would depend on which unit the caller names.
+fn Scales.follows_on(
+  self,
+  previous: Number,
+  start: Number,
+  zeros: Zeros,
+  needed: Conversion?,
+) -> Bool {
   claim if result {
     0 <= start.units - previous.units <= max(@step.units, 10.power(18 + zeros))
   }
 
-  distance = start.units.checked_sub(previous.units) else return false
-  var strides: List<Step> = [@step]
+  if converted(start, needed) is some(value) and is_next(previous, value, @step, none) {
+    return true
+  }
+
+  var strides = List<Step>()
   for exponent in 0..=number.places + zeros {
     // A guard that the power is above zero would take an importer's `stet prove` a minute to
     // remove.
@@ -279,7 +301,13 @@ fn Scales.follows_on(self, previous: Number, start: Number, zeros: Zeros) -> Boo
     }
   }
 
-  strides.any(stride => is_on_step(start, stride) and 0 <= distance <= stride.units)
+  strides.any(stride => is_next(previous, start, stride, needed))
+}
+
+fn is_next(previous: Number, start: Number, stride: Step, needed: Conversion?) -> Bool {
+  if not is_on_step(start, stride) { return false }
+  if needed is some(change) { return change.is_just_above(start, previous, stride) }
+  start.units.checked_sub(previous.units) is some(distance) and 0 <= distance <= stride.units
 }
 
 // A number is multiplied by exactly its own multiplier. One that has none can only gain zeros, and

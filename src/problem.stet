@@ -21,6 +21,7 @@ pub type Problem =
   | needs_days_in_year(Text, Text)  // the same two
   | inexact(Number, Text, Text)     // a number, its unit, and the caller's
   | missing_unit
+  | doubtful_direction
 
 pub Problem is Shown {
   fn text(self) -> Text {
@@ -45,6 +46,7 @@ pub Problem is Shown {
         "\"{unit}\" doesn't convert to \"{target}\" without the days in a year"
       :inexact(written, unit, target) => "{written} {unit} can't be written exactly in \"{target}\", since {NumberError.too_many_digits}"
       :missing_unit => "it has no unit, and the other labels use several"
+      :doubtful_direction => "it may run downward, or its numbers may be in different units"
     }
   }
 }

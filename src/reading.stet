@@ -70,16 +70,17 @@ fn read_together(texts: [Text], labels: [Label], scales: Scales) -> Reading {
     every at, label in labels { keeps_stated_limits(result.ranges[at], label) }
   }
 
-  // This comes first, since a misread number could pass for the band below another label, and get
-  // that one refused.
+  // These checks come first, since a number that's misread or left out could change which band is
+  // below another label, and get that one refused.
   for at, label in labels {
     for amount in label.amounts() {
       scales.check_unit(amount) catch problem { fail blame(texts, at, problem) }
     }
   }
 
-  if labels.find_where(label => scales.is_missing_unit(label)) is some(at) {
-    fail blame(texts, at, :missing_unit)
+  for at, label in labels {
+    if scales.is_missing_unit(label) { fail blame(texts, at, :missing_unit) }
+    scales.check_upper_end(label) catch problem { fail blame(texts, at, problem) }
   }
 
   var drafts = List<Draft>(), unit = scales.target.unit_to_match()
@@ -112,18 +113,17 @@ fn blame(texts: [Text], index: Int, take problem: Problem) -> LabelError {
   LabelError { index, label: texts[index], problem }
 }
 
-fn draft_of(take label: Label, scales: Scales) -> Draft fails Problem {
-  claim if succeeds { result.is_true_to(old label, scales) }
+fn draft_of(written: Label, scales: Scales) -> Draft fails Problem {
+  claim if succeeds { result.is_true_to(written, scales) }
 
-  (of_low, of_high) = (scales.conversion(label, label.low), scales.conversion(label, label.high))
-  source = if scales.mixes_units(label) { none } else { (of_high else of_low)?.name }
-
+  var label = written
   var choices = scales.apply(edit label)
   unit = scales.target.unit_of(label)
-  low = end_of(label.low, of_low, scales.target, edit choices)
-  high = end_of(label.high, of_high, scales.target, edit choices)
-  range = in_order(Range { low, high }, edit choices)
-  Draft { label, range, unit, source, choices }
+  low = end_of(label.low, scales.conversion(written, written.low), scales.target, edit choices)
+  high = end_of(label.high, scales.conversion(written, written.high), scales.target, edit choices)
+  doubt = doubt_of_turning(written, label, choices, scales)
+  range = in_order(Range { low, high }, doubt, edit choices)
+  Draft { label, range, unit, source: scales.source_of(written), choices }
 }
 
 // Returns a limit in the caller's unit, and lists its conversion if it takes one.
@@ -131,14 +131,13 @@ fn end_of(limit: Limit?, needed: Conversion?, target: Target, edit choices: List
     fails Problem {
   Limit { amount, wording } = try limit
   change = needed else return End { value: amount.number, wording }
-  value =
-    change.apply(amount.number) else fail :inexact(amount.number, change.name, target.unit.text)
+  value = target.convert(amount.number, change)
   choices.push_unique(:converted(amount.number, change.name, value))
   End { value, wording }
 }
 
 // Grading tables write "100–90". But turning "over 100 to 90" around would override what it states.
-fn in_order(range: Range, edit choices: List<Choice>) -> Range fails Problem {
+fn in_order(range: Range, doubt: Problem?, edit choices: List<Choice>) -> Range fails Problem {
   claim if succeeds and range.low is some(end) and end.wording.is_stated { result.low == end }
   claim if succeeds and range.high is some(end) and end.wording.is_stated { result.high == end }
 
@@ -152,12 +151,21 @@ fn in_order(range: Range, edit choices: List<Choice>) -> Range fails Problem {
   }
 
   if low.wording.is_stated or high.wording.is_stated { fail :holds_nothing }
-
-  // The 1 of "500k–1 mil" only looks smaller because it got no multiplier.
-  lacks_multiplier = choices.any(choice => choice is :scale(_, value) and value == high.value)
-  if lacks_multiplier or may_be_shortened(low.value, high.value) { fail :shortened_number }
+  if doubt is some(problem) { fail problem }
   choices.push(:reversed)
   Range { low: high, high: low }
+}
+
+// Returns why a range that seems to descend may not. `scaled` has its multipliers applied, but is
+// still in its own unit, so that the answer doesn't depend on the caller's.
+fn doubt_of_turning(written: Label, scaled: Label, choices: [Choice], scales: Scales) -> Problem? {
+  if scales.mixes_units(written) { return none }
+  if scales.may_mix_units(written) { return :doubtful_direction }
+
+  // The 1 of "500k–1 mil" only looks smaller because it got no multiplier.
+  (first, second) = (try scaled.low?.amount.number, try scaled.high?.amount.number)
+  lacks_multiplier = choices.any(choice => choice is :scale(_, value) and value == second)
+  if lacks_multiplier or may_be_shortened(first, second) { :shortened_number } else { none }
 }
 
 // "2010–15" is far more likely to be a span of years than to run from 15 up to 2010.

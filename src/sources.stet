@@ -11,6 +11,23 @@ pub fn Scales.conversion(self, label: Label, limit: Limit?) -> Conversion? {
   @target.conversion_from(try source)
 }
 
+// Returns the name of the unit that a label is converted from, if there's just one.
+pub fn Scales.source_of(self, label: Label) -> Text? {
+  if @mixes_units(label) { none } else { @conversion(label, label.high else label.low)?.name }
+}
+
+// Returns a number in the caller's unit, or none if that can't hold it.
+fn converted(written: Number, needed: Conversion?) -> Number? {
+  if needed is some(change) { change.apply(written) } else { written }
+}
+
+// Fails if the caller's unit can't hold the label's upper end, so that it's not in `upper_ends`.
+pub fn Scales.check_upper_end(self, label: Label) fails Problem {
+  if @conversion(label, label.high) is some(change) and @upper_end(label) is some(end) {
+    _ = @target.convert(end, change)
+  }
+}
+
 // Whether the label's two numbers are written in different units.
 pub fn Scales.mixes_units(self, label: Label) -> Bool {
   @measure_at(label.low) is some(low)
@@ -23,6 +40,11 @@ pub fn Scales.is_missing_unit(self, label: Label) -> Bool {
   @measures_in_use.size > 1
     and label.amounts().all(amount => @measure_of(amount) is none)
     and label.amounts().any(amount => amount.number != Number(0))
+}
+
+// Whether a number that has no unit may be in any of several, as the 30 of "30–1 hour" may.
+pub fn Scales.may_mix_units(self, label: Label) -> Bool {
+  @measures_in_use.size > 1 and (@measure_at(label.low) is none or @measure_at(label.high) is none)
 }
 
 // Returns the first spelling of each.

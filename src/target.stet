@@ -2,6 +2,7 @@
 
 import ./conversion { Conversion, DaysInYear }
 import ./measures { Measure, Named }
+import ./number { Number }
 import ./numerals { DecimalMark }
 import ./problem { Problem }
 import ./syntax { Amount, Label }
@@ -90,6 +91,10 @@ pub fn Target.conversion_from(self, source: Named) -> Conversion? {
   target = try @measure
   if source.measure == target { return none }
   Conversion { name: source.name, source: source.measure, target, days_in_year: @days_in_year }
+}
+
+pub fn Target.convert(self, written: Number, change: Conversion) -> Number fails Problem {
+  change.apply(written) else fail :inexact(written, change.name, @unit.text)
 }
 
 // A currency would be moved to the front of its unit, and that of "miles per $" has to stay.

@@ -176,3 +176,56 @@ test "time and the calendar convert only by my days in a year" {
   expect in_days("365", labels) fails LabelError { index: 2, problem: :inexact(_, _, _), .. }
   expect in_days("360", ["1 kg"]) fails LabelError { problem: :unconvertible("kg", "days"), .. }
 }
+
+test "a range's direction goes by its quantities" {
+  expect bands_in("grams", ["2 kg–500 g"]) == "[500, 2000]"
+  expect choices_in("grams", ["2 kg–500 g"])
+    == ["0 converts 2 kg to 2000", "0 is read from its second number up to its first"]
+  expect bands_in("grams", ["1000 g–1 kg"]) == "[1000, 1000]"
+  label = each("at least 2 kg but under 500 g", "1 kg to under 1000 g")
+  expect refusal("grams", label) == "no number is within both of its bounds"
+}
+
+test "among several units, a range with one unit isn't turned around" {
+  expect refusal("minutes", each("30–1 hour", "30 hours–1"), ["under 30 minutes"])
+    == "it may run downward, or its numbers may be in different units"
+  expect bands_in("minutes", ["30–1 hour"]) == "[60, 1800]"
+  expect bands_in("minutes", ["under 60 minutes", "30 hours–1 hour"]) == "(-∞, 60) [60, 1800]"
+}
+
+test "numbers in different units don't share a multiplier, and neither is shortened" {
+  expect bands_in("kg", ["500 g–2k kg"]) == "[0.5, 2000]"
+  expect bands_in("kg", [each("1 g–2k kg", "at least 1 g to 2k kg")]) == "[0.001, 2000]"
+  expect bands_in("kg", ["10k g–20 kg"]) == "[10, 20]"
+  expect bands_in("kg", ["100k g–90 kg"]) == "[90, 100]"
+  expect bands_in("g", [each("2010 g–1 kg", "2.01 kg–1000 g")]) == "[1000, 2010]"
+  expect bands_in("g", ["2 kg–50 g"]) == "[50, 2000]"
+  expect bands_in("kg", ["1 gram–2k g"]) == "[1, 2]"
+}
+
+test "a number may be shortened only as it's written" {
+  expect refusal(each("g", "kg"), each("2010–15 g", "100k–90 g"))
+    .ends_with("short for a longer one")
+  expect bands_in("g", ["2.01–0.015 kg"]) == "[15, 2010]"
+}
+
+test "the band below shows a multiplier, whatever its unit" {
+  expect bands_in("kg", ["under 2 tonnes", "2–5k kg"]) == "(-∞, 2000) [2000, 5000]"
+  expect bands_in("kg", ["under 2000 g", "2–5k kg"]) == "(-∞, 2) [2, 5000]"
+  expect bands_in("tonnes", ["under 2 tonnes", "at least 2 but under 5k kg"]) == "(-∞, 2) [2, 5)"
+}
+
+test "a number follows on from the band below by my step, or by a round number of its own unit" {
+  expect bands_in("months", ["under 13 months", "2–5k years"]).starts_with("(-∞, 13) [24, ")
+  expect bands_in("months", ["under 20 months", "2.5–5k years"]).starts_with("(-∞, 20) [30000, ")
+  expect bands_in("months", ["under 29 months", "2.5–5k years"]).starts_with("(-∞, 29) [30, ")
+}
+
+test "a number doesn't take a multiplier just because my unit can't hold it without" {
+  expect refusal("hours", "1–3k minutes", ["0"]).starts_with("1 minutes can't be written exactly")
+}
+
+test "an inexact bound isn't blamed on the label above it" {
+  expect refusal("hours", "under 29 minutes", ["at least 30 but under 60k minutes"])
+    .starts_with("29 minutes")
+}
