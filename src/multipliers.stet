@@ -5,7 +5,7 @@ part sources
 import ./conversion { Conversion }
 import ./grid { Step, is_on_step }
 import ./inference { Choice }
-import ./measures { Named }
+import ./measures { Dimension, Named }
 import ./number { Number }
 import ./problem { Problem }
 import ./syntax { Amount, Label, Limit }
@@ -24,8 +24,9 @@ pub type Zeros = Int where 0 <= it <= 12
 
 data Multiplier { zeros: Zeros, spelling: Spelling }
 
-fn multiplier_of(token: Token) -> Multiplier? {
-  if token.text == "M" { return Multiplier { zeros: 6, spelling: :letter } }
+// `wanted` is the dimension of the caller's unit.
+fn multiplier_of(token: Token, wanted: Dimension?) -> Multiplier? {
+  if token.text == "M" and wanted != :length { return Multiplier { zeros: 6, spelling: :letter } }
   (zeros, spelling): (Zeros, Spelling) = match token.key {
     "hundred" => (2, :word)
     "thousand" | "thousands" => (3, :word)
@@ -52,7 +53,7 @@ pub type Scales {
   zeros_in_use: List<Zeros> = [0],
   measures_in_use: List<Named> = [],
   upper_ends: List<Number> = [],  // in the caller's unit
-  lists_letters: Bool,
+  infers_letters: Bool,
 }
 
 pub fn Scales.new(
@@ -61,17 +62,17 @@ pub fn Scales.new(
   letters: Letters,
   take target: Target = Target {},
 ) -> Scales {
-  claim result.lists_letters == (letters == :inferred)
+  claim result.infers_letters == (letters == :inferred)
   claim result.target == old target
 
   amounts = labels.flat_map(label => label.amounts())
   accepted: List<Spelling> = match letters {
     :units => [:word]
-    :inferred if not hints_at_multipliers(amounts) => [:word, :letter]
+    :inferred if not hints_at_multipliers(amounts, target.dimension()) => [:word, :letter]
     :inferred | :multipliers => [:word, :letter, :doubtful_letter]
   }
 
-  var scales = Scales { step, target, accepted, lists_letters: letters == :inferred }
+  var scales = Scales { step, target, accepted, infers_letters: letters == :inferred }
   for amount in amounts { scales.zeros_in_use.push_unique(scales.zeros(amount)) }
   scales.measures_in_use = scales.distinct_measures(amounts)
   scales.upper_ends = labels.filter_map(label => {
@@ -82,15 +83,15 @@ pub fn Scales.new(
 }
 
 // Money and other multipliers suggest that m is million, unless it follows one, as in "5k m".
-fn hints_at_multipliers(amounts: [Amount]) -> Bool {
+fn hints_at_multipliers(amounts: [Amount], wanted: Dimension?) -> Bool {
   is_money = amounts.any(amount => amount.is_money())
-  scaled = amounts.filter(amount => spelling_at(amount, 0) is some(:word | :letter))
+  scaled = amounts.filter(amount => spelling_at(amount, 0, wanted) is some(:word | :letter))
   (is_money or not scaled.is_empty())
-    and scaled.all(amount => spelling_at(amount, 1) != :doubtful_letter)
+    and scaled.all(amount => spelling_at(amount, 1, wanted) != :doubtful_letter)
 }
 
-fn spelling_at(amount: Amount, at: Int) -> Spelling? {
-  multiplier_of(try amount.words.get(at))?.spelling
+fn spelling_at(amount: Amount, at: Int, wanted: Dimension?) -> Spelling? {
+  multiplier_of(try amount.words.get(at), wanted)?.spelling
 }
 
 // Fails if a word that would pass for the amount's unit may change what its number is, or if its
@@ -163,9 +164,9 @@ fn Scales.rewrite(
 ) {
   value = scaled else fail Problem.too_many_digits
   is_multiplied = @zeros(amount) > 0
-  if @lists_letters
+  if @infers_letters
       and amount.words.first() is some(letter)
-      and spelling_at(amount, 0) == :doubtful_letter {
+      and spelling_at(amount, 0, @target.dimension()) == :doubtful_letter {
     choices.push_unique(
       if is_multiplied { :letter_as_multiplier(letter.text) } else { :letter_as_unit(letter.text) }
     )
@@ -186,7 +187,11 @@ fn Scales.rewrite(
 }
 
 fn Scales.accept(self, token: Token) -> Multiplier? {
-  multiplier = try multiplier_of(token)
+  wanted = @target.dimension()
+  is_unit = (token.key, wanted) is ("m" | "mm", some(:length)) | ("t", some(:mass))
+  if is_unit and @infers_letters { return none }
+
+  multiplier = try multiplier_of(token, wanted)
   if @accepted.has(multiplier.spelling) { multiplier } else { none }
 }
 
@@ -383,11 +388,11 @@ pub spec fn Scales.chose(
 }
 
 spec fn Scales.is_in_doubt(self, amount: Amount, letter: Str) -> Bool {
-  @lists_letters
+  @infers_letters
     and amount.words.first() is some(word)
     and word.text == letter
     and word.key is "m" | "mm" | "b" | "t"
-    and letter != "M"
+    and (letter != "M" or @target.dimension() == :length)
 }
 
 // Only the number has changed, and its multiplier is gone.

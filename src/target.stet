@@ -1,7 +1,7 @@
 // The caller's own unit, and how a label's unit has to agree with it.
 
 import ./conversion { Conversion, DaysInYear }
-import ./measures { Measure, Named }
+import ./measures { Dimension, Measure, Named }
 import ./number { Number }
 import ./numerals { DecimalMark }
 import ./problem { Problem }
@@ -33,9 +33,11 @@ pub fn Target.new(named: Text?, days_in_year: DaysInYear?, mark: DecimalMark) ->
   Target { unit, measure: listed.measure, name: words.first_items(listed.word_count), days_in_year }
 }
 
+pub fn Target.dimension(self) -> Dimension? { @measure?.dimension }
+
 // Fails unless a number with this currency and these words can be converted, if any are to be.
 pub fn Target.check_converts(self, currency: Token?, words: [Token]) fails Problem {
-  wanted = @measure?.dimension else return
+  wanted = @dimension() else return
   if currency is none and words.is_empty() { return }
 
   written = units.of_words(currency, words).text

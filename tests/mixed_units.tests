@@ -229,3 +229,24 @@ test "an inexact bound isn't blamed on the label above it" {
   expect refusal("hours", "under 29 minutes", ["at least 30 but under 60k minutes"])
     .starts_with("29 minutes")
 }
+
+test "m and mm are units if mine is a length, and t is if mine is a mass" {
+  expect bands_in("metres", ["under 100m", "100–500m", "500m–1k", "over 1 km"])
+    == "(-∞, 100) [100, 500) [500, 1000] (1000, ∞)"
+  expect bands_in("cm", [each("10mm–1k m", "10MM–1k M", "10 Mm–1000M")]) == "[1, 100000]"
+  expect bands_in("kg", [each("1t–2k kg", "1T–2k kg")]) == "[1000, 2000]"
+  expect choices_in("m", ["5M+"]) == ["0 reads M as a unit, and not as a multiplier"]
+}
+
+test "other letters are read as they are without my unit" {
+  expect bands_in("kg", [each("1k–1m kg", "1000 kg–1000k", "1k–1M")]) == "[1000, 1000000]"
+  expect bands_in("m", ["1k–1t"]) == "[1000, 1000000000000]"
+  expect refusal("m", "1t", ["5M"]) == `"t" doesn't convert to "m"`
+  expect refusal(each("minutes", "months"), "6m").starts_with(`"m" doesn't convert`)
+}
+
+test "asking for letters as multipliers still wins" {
+  (unit, label) = each(("m", "5m"), ("km", "5M"), ("m", "5mm"), ("m", "5M m"), ("kg", "0.000005t"))
+  found = Bands.read(["{label}"], Number(1), Options { unit, letters: :multipliers })
+  expect summary(found) == "[5000000, 5000000]"
+}
