@@ -6,6 +6,7 @@ import ./conversion { Conversion }
 import ./endpoints { End, Range }
 import ./grid { Step }
 import ./inference { Choice }
+import ./measures
 import ./multipliers { Letters, Scales }
 import ./numerals { DecimalMark }
 import ./problem { LabelError, Problem }
@@ -30,8 +31,8 @@ pub fn read_all(
   target: Target = Target {},
 ) -> Reading fails LabelError {
   claim if succeeds { result.ranges.size == texts.size }
-  claim if succeeds { parse_all(texts, mark) succeeds }
-  claim if succeeds and parse_all(texts, mark) returns parsed {
+  claim if succeeds { parse_all(texts, mark, target) succeeds }
+  claim if succeeds and parse_all(texts, mark, target) returns parsed {
     result.is_true_to(parsed, Scales(parsed, step, letters, target))
   }
 
@@ -41,11 +42,11 @@ pub fn read_all(
     }
   }
 
-  labels = parse_all(texts, mark)
+  labels = parse_all(texts, mark, target)
   read_together(texts, labels, Scales(labels, step, letters, target))
 }
 
-pub fn parse_all(texts: [Text], mark: DecimalMark) -> List<Label> fails LabelError {
+pub fn parse_all(texts: [Text], mark: DecimalMark, target: Target) -> List<Label> fails LabelError {
   claim if succeeds { result.size == texts.size }
   claim if succeeds {
     every at, text in texts {
@@ -55,10 +56,22 @@ pub fn parse_all(texts: [Text], mark: DecimalMark) -> List<Label> fails LabelErr
 
   var labels = List<Label>()
   for at, text in texts {
-    labels.push(syntax.parse(text, mark) catch problem { fail blame(texts, at, problem) })
+    label = syntax.parse(text, mark) catch problem { fail blame(texts, at, problem) }
+    if syntax.may_be_decade(label) and not spans_two_times(label, target) {
+      fail blame(texts, at, :decade_or_seconds)
+    }
+
+    labels.push(label)
   }
 
   labels
+}
+
+// Once it's converted, "30s–30 min" isn't a single value.
+fn spans_two_times(label: Label, target: Target) -> Bool {
+  target.measure is not none and label.amounts().any(amount => {
+    measures.named_by(amount.words) is some(named) and named.measure != :second
+  })
 }
 
 fn read_together(texts: [Text], labels: [Label], scales: Scales) -> Reading {

@@ -32,7 +32,6 @@ pub fn parse(text: Str, mark: DecimalMark) -> Label fails Problem {
     if clock_word(amount) is some(word) { fail :unexpected(word) }
   }
 
-  if may_be_decade(label) { fail :decade_or_seconds }
   label
 }
 
@@ -47,7 +46,7 @@ pub fn parse_unit(text: Str, mark: DecimalMark) -> List<Token> fails Problem {
 const decade: Step = Number(10)
 
 // "20s" may be all of 20 to 29, or exactly 20 seconds.
-fn may_be_decade(label: Label) -> Bool {
+pub fn may_be_decade(label: Label) -> Bool {
   label.low?.amount.number == label.high?.amount.number and label.amounts().any(amount => {
     is_on_step(amount.number, decade)
       and amount.words.first() is some(Token { key: "s", is_attached: true, .. })

@@ -250,3 +250,18 @@ test "asking for letters as multipliers still wins" {
   found = Bands.read(["{label}"], Number(1), Options { unit, letters: :multipliers })
   expect summary(found) == "[5000000, 5000000]"
 }
+
+test "equal numbers in different units aren't taken for a decade" {
+  expect bands_in("seconds", ["30s–30 min"]) == "[30, 1800]"
+  expect refusal("seconds", each("30s", "30s–30", "30s–30 sec"))
+    == "it may be a decade or a number of seconds"
+  expect Bands.read(["30s–30 min"], Number(1)) fails LabelError { problem: :decade_or_seconds, .. }
+}
+
+test "other refusals stay" {
+  expect refusal("inches", "5 ft 6 in") == `"6" isn't understood there`
+  expect read_in("minutes", ["30 minutes and under an hour"]) fails LabelError {
+    problem: :range_or_rate,
+    ..,
+  }
+}
