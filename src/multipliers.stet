@@ -11,6 +11,7 @@ import ./problem { Problem }
 import ./syntax { Amount, Label, Limit }
 import ./target { Target }
 import ./tokens { Token }
+import ./units
 
 // What a letter after a number stands for, as m may be million or meters.
 pub type Letters = inferred | multipliers | units

@@ -92,8 +92,7 @@ fn read_together(texts: [Text], labels: [Label], scales: Scales) -> Reading {
   }
 
   for at, label in labels {
-    if scales.is_missing_unit(label) { fail blame(texts, at, :missing_unit) }
-    scales.check_upper_end(label) catch problem { fail blame(texts, at, problem) }
+    scales.check_comparable(label) catch problem { fail blame(texts, at, problem) }
   }
 
   var drafts = List<Draft>(), unit = scales.target.unit_to_match()
@@ -107,7 +106,7 @@ fn read_together(texts: [Text], labels: [Label], scales: Scales) -> Reading {
   }
 
   // Words that agree with the caller's unit aren't in doubt.
-  if scales.target.unit.keys.is_empty() and find_doubtful_unit(drafts) is some(at) {
+  if not scales.target.is_named() and find_doubtful_unit(drafts) is some(at) {
     fail blame(texts, at, :doubtful_unit(unit.text))
   }
 

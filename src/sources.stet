@@ -21,11 +21,23 @@ fn converted(written: Number, needed: Conversion?) -> Number? {
   if needed is some(change) { change.apply(written) } else { written }
 }
 
-// Fails if the caller's unit can't hold the label's upper end, so that it's not in `upper_ends`.
-pub fn Scales.check_upper_end(self, label: Label) fails Problem {
+// Fails unless the label's upper end can be put in the caller's unit, and so be compared with
+// others.
+pub fn Scales.check_comparable(self, label: Label) fails Problem {
+  if @target.is_named() and @target.measure is none {
+    @target.check_matches(units.of_label(@without_multipliers(label)))
+  }
+
+  if @is_missing_unit(label) { fail :missing_unit }
   if @conversion(label, label.high) is some(change) and @upper_end(label) is some(end) {
     _ = @target.convert(end, change)
   }
+}
+
+fn Scales.without_multipliers(self, take label: Label) -> Label {
+  if edit label.low is some(low) and @zeros(low.amount) > 0 { low.amount.words.remove(0) }
+  if edit label.high is some(high) and @zeros(high.amount) > 0 { high.amount.words.remove(0) }
+  label
 }
 
 // Whether the label's two numbers are written in different units.
@@ -36,7 +48,7 @@ pub fn Scales.mixes_units(self, label: Label) -> Bool {
 }
 
 // Whether the label could be in any of several units. Zero is the same in all of them.
-pub fn Scales.is_missing_unit(self, label: Label) -> Bool {
+fn Scales.is_missing_unit(self, label: Label) -> Bool {
   @measures_in_use.size > 1
     and label.amounts().all(amount => @measure_of(amount) is none)
     and label.amounts().any(amount => amount.number != Number(0))

@@ -33,6 +33,8 @@ pub fn Target.new(named: Text?, days_in_year: DaysInYear?, mark: DecimalMark) ->
   Target { unit, measure: listed.measure, name: words.first_items(listed.word_count), days_in_year }
 }
 
+pub fn Target.is_named(self) -> Bool { not @unit.keys.is_empty() }
+
 pub fn Target.dimension(self) -> Dimension? { @measure?.dimension }
 
 // Fails unless a number with this currency and these words can be converted, if any are to be.
@@ -54,6 +56,11 @@ pub fn Target.check_converts(self, currency: Token?, words: [Token]) fails Probl
   _ = @unit_to_match().merge(units.of_words(none, @renamed(words))) catch _ { fail refusal }
 }
 
+// An unlisted unit isn't converted, so a label's has to match it.
+pub fn Target.check_matches(self, written: Unit) fails Problem {
+  _ = @unit.merge(written) catch _ { fail :unconvertible(written.text, @unit.text) }
+}
+
 // A measure alone, such as "years", leaves any further words, such as "ago", to the labels.
 pub fn Target.unit_to_match(self) -> Unit {
   if @unit.keys.size > @name.size { @unit } else { Unit {} }
@@ -63,9 +70,7 @@ pub fn Target.unit_to_match(self) -> Unit {
 pub fn Target.unit_of(self, take label: Label) -> Unit fails Problem {
   if edit label.low is some(low) { low.amount.words = @renamed(low.amount.words) }
   if edit label.high is some(high) { high.amount.words = @renamed(high.amount.words) }
-  unit = units.of_label(label)
-  _ = @unit_to_match().merge(unit) catch _ { fail :unconvertible(unit.text, @unit.text) }
-  unit
+  units.of_label(label)
 }
 
 // For a caller in minutes, "hours a day" becomes "minutes a day".

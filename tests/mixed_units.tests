@@ -230,6 +230,13 @@ test "an inexact bound isn't blamed on the label above it" {
     .starts_with("29 minutes")
 }
 
+test "nor is a unit that doesn't match mine" {
+  expect refusal("$", "under €7", ["under $5", "at least $5 but under $10k"])
+    == `"€" doesn't convert to "$"`
+  expect refusal("g", "under 7 l", ["under 5 g", "at least 5 but under 10k g"])
+    == `"l" doesn't convert to "g"`
+}
+
 test "m and mm are units if mine is a length, and t is if mine is a mass" {
   expect bands_in("metres", ["under 100m", "100–500m", "500m–1k", "over 1 km"])
     == "(-∞, 100) [100, 500) [500, 1000] (1000, ∞)"
