@@ -59,7 +59,7 @@ pub data Options {
   days_in_year: DaysInYear? = none,
 }
 
-fn Options.target(self) -> Target { Target(@unit, @days_in_year, @decimal_mark) }
+internal fn Options.target(self) -> Target { Target(@unit, @days_in_year, @decimal_mark) }
 
 // Where a value falls.
 pub type Placement =
@@ -99,8 +99,8 @@ pub fn Bands.read(labels: [Text], step: Step, options: Options = Options {}) -> 
   claim if succeeds {
     every at, text in labels {
       syntax.parse(text, options.decimal_mark) returns label
-        and stands(label.low, result.bands[at].low)
-        and stands(label.high, result.bands[at].high)
+        and stands(label.low, result.bands[at].low, options)
+        and stands(label.high, result.bands[at].high, options)
     }
   }
 
@@ -178,12 +178,16 @@ pub fn Bands.is_seamless(self) -> Bool {
   @gaps.is_empty() and @overlaps.is_empty() and @empty_bands.is_empty()
 }
 
-// A stated bound stays included or excluded, and changes only by a multiplier's zeros.
-spec fn stands(written: syntax.Limit?, settled: Bound?) -> Bool {
+// A stated bound stays included or excluded, and changes only by a multiplier's zeros, unless the
+// caller names a unit to convert it to.
+spec fn stands(written: syntax.Limit?, settled: Bound?, options: Options) -> Bool {
   if written is some(limit) and limit.wording is :included | :excluded {
     settled is some(bound)
       and bound.reason == :stated
       and bound.is_included == (limit.wording == :included)
-      and multipliers.has_zeros_added(limit.amount.number, bound.value)
+      and reading.may_become(limit.amount.number, bound.value, options.target())
+      and if options.unit is none {
+        multipliers.has_zeros_added(limit.amount.number, bound.value)
+      }
   }
 }

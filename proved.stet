@@ -1,9 +1,14 @@
 // The spec's promises, proved of what `Bands.read` returns. They're worded apart from the rules
 // that the code follows, so that a mistake in a rule can't hide in both.
 
-import ./bands { Bands, Bound, Number, Options, Step }
+import ./bands { Bands, Bound, Choice, Inference, Number, Options, Step }
+import ./src/conversion { Conversion, excess }
 import ./src/coverage
 import ./src/grid { is_on_step }
+import ./src/measures { Measure }
+import ./src/multipliers { Scales }
+import ./src/reading { Scaled }
+import ./src/syntax { Label, Limit }
 
 // An end that's left to inference is included if no other band starts or stops across from it.
 pub proof fn lone_ends_are_included(labels: [Text], step: Step, options: Options, at: Int) {
@@ -50,4 +55,134 @@ pub proof fn only_finer_steps_leave_a_gap(found: Bands) {
 
 spec fn is_closed(settled: Bound?, whole: Int) -> Bool {
   settled is some(bound) and bound.is_included and bound.value.units == whole * 10.power(18)
+}
+
+// In a label with no multiplier, a stated bound is the quantity that's written there, whatever the
+// other labels say.
+pub proof fn stated_quantities_stand(labels: [Text], step: Step, options: Options, at: Int) {
+  require 0 <= at < labels.size
+
+  claim if Bands.read(labels, step, options) returns found
+      and options.target() returns target
+      and target.measure is some(mine)
+      and reading.parse_all(labels, options.decimal_mark, target) returns parsed
+      and Scales(parsed, step, options.letters, target) returns scales
+      and has_no_multiplier(parsed[at].low, scales)
+      and has_no_multiplier(parsed[at].high, scales) {
+    is_converted(parsed[at].low, found.bands[at].low, mine, found.inferences, at)
+      and is_converted(parsed[at].high, found.bands[at].high, mine, found.inferences, at)
+  }
+
+  if Bands.read(labels, step, options) returns found
+      and options.target() returns target
+      and target.measure is some(mine)
+      and reading.parse_all(labels, options.decimal_mark, target) returns parsed
+      and Scales(parsed, step, options.letters, target) returns scales
+      and has_no_multiplier(parsed[at].low, scales)
+      and has_no_multiplier(parsed[at].high, scales)
+      and reading.read_all(
+        labels, step, options.decimal_mark, options.letters, target,
+      ) returns written {
+    (label, band, choices) = (parsed[at], found.bands[at], written.choices[at])
+    prove written.is_true_to(parsed, scales)
+    prove every choice in choices { found.inferences.has(Inference { band: at, choice }) }
+    prove reading.lists_conversions(choices, label, written.scaled[at], scales)
+    prove written.scaled[at] == unscaled(label)
+    one_quantity_stands(scales, label, label.low, band.low, choices, found.inferences, at)
+    one_quantity_stands(scales, label, label.high, band.high, choices, found.inferences, at)
+  }
+}
+
+proof fn one_quantity_stands(
+  scales: Scales,
+  label: Label,
+  written: Limit?,
+  settled: Bound?,
+  choices: [Choice],
+  inferences: [Inference],
+  band: Int,
+) {
+  spec needed = scales.conversion(label, written)
+
+  require written == label.low or written == label.high, has_no_multiplier(written, scales)
+  require reading.lists_conversions(choices, label, unscaled(label), scales)
+  require every choice in choices { inferences.has(Inference { band, choice }) }
+  require if written is some(limit) and limit.wording is :included | :excluded {
+    settled is some(bound)
+      and bound.is_included == (limit.wording == :included)
+      and excess(needed, limit.amount.number, bound.value) == 0
+  }
+
+  claim if scales.target.measure is some(mine) {
+    is_converted(written, settled, mine, inferences, band)
+  }
+
+  if written?.amount is some(amount) {
+    prove amount.words[min(scales.zeros(amount), 1)..] == amount.words
+    prove if measures.named_by(amount.words) is some(theirs) {
+      needed == scales.target.conversion_from(theirs)
+    }
+
+    if settled is some(bound)
+        and needed is some(change)
+        and excess(needed, amount.number, bound.value) == 0 {
+      conversion.sizes_decide(change, amount.number, bound.value)
+      prove choices.has(:converted(amount.number, change.name, bound.value))
+    }
+  }
+}
+
+spec fn unscaled(label: Label) -> Scaled {
+  Scaled { low: label.low?.amount.number, high: label.high?.amount.number }
+}
+
+spec fn has_no_multiplier(written: Limit?, scales: Scales) -> Bool {
+  if written is some(limit) { scales.zeros(limit.amount) == 0 }
+}
+
+// It's as much as was written, it's included or excluded as stated, and a change of unit is listed.
+spec fn is_converted(
+  written: Limit?,
+  settled: Bound?,
+  mine: Measure,
+  inferences: [Inference],
+  band: Int,
+) -> Bool {
+  if written is some(Limit { amount, wording })
+      and wording is :included | :excluded
+      and measures.named_by(amount.words) is some(theirs)
+      and theirs.measure.dimension == mine.dimension {
+    settled is some(bound)
+      and bound.value.units * mine.size == amount.number.units * theirs.measure.size
+      and bound.is_included == (wording == :included)
+      and (theirs.measure == mine or inferences.has(Inference {
+        band,
+        choice: :converted(amount.number, theirs.name, bound.value),
+      }))
+  }
+}
+
+// A quantity is below, at or above a converted bound, whichever of two units they're both put in.
+pub proof fn comparisons_ignore_my_unit(
+  to_mine: Conversion,
+  other: Measure,
+  written: Number,
+  value: Number,
+) {
+  spec to_other = Conversion { ..to_mine, target: other }
+  spec between = Conversion { ..to_other, source: to_mine.target }
+
+  claim if to_mine.apply(written) is some(bound)
+      and to_other.apply(written) is some(other_bound)
+      and between.apply(value) is some(other_value) {
+    (value < bound) == (other_value < other_bound)
+      and (value == bound) == (other_value == other_bound)
+  }
+
+  if to_mine.apply(written) is some(bound)
+      and to_other.apply(written) is some(other_bound)
+      and between.apply(value) is some(other_value) {
+    prove excess(between, bound, other_bound) == 0
+    conversion.keeps_order(between, value, other_value, bound, other_bound)
+  }
 }

@@ -61,7 +61,7 @@ fn leading_name(words: [Token]) -> Named? {
   if first.key == "metric"
       and words.get(1) is some(ton)
       and ton.key.trim_suffix("s") is "ton" | "tonne" {
-    return Named { measure: :tonne, name: "{first.text} {ton.text}", word_count: 2 }
+    return Named { measure: :tonne, name: "metric tons", word_count: 2 }
   }
 
   measure = try by_spelling.get(first.key)

@@ -2,7 +2,7 @@
 
 part sources
 
-import ./conversion { Conversion }
+import ./conversion { Conversion, excess, source_size, target_size }
 import ./grid { Step, is_on_step }
 import ./inference { Choice }
 import ./measures { Dimension, Named }
@@ -266,7 +266,9 @@ fn Scales.reading_that_meets_neighbor(
   needed: Conversion?,
 ) -> Number? {
   claim if result is some(value) { has_zeros_added(written, value) }
-  claim if result is some(start) { start < end and @is_shown_by_band_below(written, start, end) }
+  claim if result is some(start) {
+    start < end and @is_shown_by_band_below(written, start, end, needed)
+  }
 
   top = try converted(end, needed)
   previous = try @upper_ends.filter(other => other < top).max()
@@ -289,16 +291,17 @@ fn Scales.follows_on(
   zeros: Zeros,
   needed: Conversion?,
 ) -> Bool {
-  claim if result {
-    0 <= start.units - previous.units <= max(@step.units, 10.power(18 + zeros))
-  }
+  claim if result { @is_near(previous, start, zeros, needed) }
 
   if converted(start, needed) is some(value) and is_next(previous, value, @step, none) {
+    prove excess(needed, start, previous) == (value.units - previous.units) * target_size(needed)
     return true
   }
 
   var strides = List<Step>()
   for exponent in 0..=number.places + zeros {
+    invariant every stride in strides { stride.units <= 10.power(18 + zeros) }
+
     // A guard that the power is above zero would take an importer's `stet prove` a minute to
     // remove.
     if Number { units: 1 }.times_ten_to(exponent) is some(power)
@@ -307,17 +310,25 @@ fn Scales.follows_on(
     }
   }
 
+  prove every stride in strides {
+    stride.units * source_size(needed) <= 10.power(18 + zeros) * source_size(needed)
+  }
+
   strides.any(stride => is_next(previous, start, stride, needed))
 }
 
 fn is_next(previous: Number, start: Number, stride: Step, needed: Conversion?) -> Bool {
+  claim if result {
+    0 <= excess(needed, start, previous) <= stride.units * source_size(needed)
+  }
+
   if not is_on_step(start, stride) { return false }
   if needed is some(change) { return change.is_just_above(start, previous, stride) }
   start.units.checked_sub(previous.units) is some(distance) and 0 <= distance <= stride.units
 }
 
 // A number is multiplied by exactly its own multiplier. One that has none can only gain zeros, and
-// only if the other number in its label has one.
+// only if the other number in its label has one, and isn't in another unit.
 pub spec fn Scales.may_read(self, label: Label, amount: Amount, value: Number) -> Bool {
   claim if result { has_zeros_added(amount.number, value) }
 
@@ -325,7 +336,11 @@ pub spec fn Scales.may_read(self, label: Label, amount: Amount, value: Number) -
     return value.units == amount.number.units * 10.power(@zeros(amount))
   }
 
-  if @is_multiplied(label) { has_zeros_added(amount.number, value) } else { value == amount.number }
+  if @is_multiplied(label) and not @mixes_units(label) {
+    has_zeros_added(amount.number, value)
+  } else {
+    value == amount.number
+  }
 }
 
 pub spec fn has_zeros_added(written: Number, value: Number) -> Bool {
@@ -341,23 +356,47 @@ pub spec fn Scales.keeps_stated_start(self, label: Label, low: Number?, high: Nu
     low is some(start)
       and high is some(end)
       and start < end
-      and (written >= end or @is_shown_by_band_below(written, start, end))
+      and (written >= end
+        or @is_shown_by_band_below(written, start, end, @conversion(label, label.high)))
   }
 }
 
-spec fn Scales.is_shown_by_band_below(self, written: Number, start: Number, end: Number) -> Bool {
+spec fn Scales.is_shown_by_band_below(
+  self,
+  written: Number,
+  start: Number,
+  end: Number,
+  needed: Conversion?,
+) -> Bool {
   any previous in @upper_ends {
-    @starts_just_after(previous, written, start)
-      and every other in @upper_ends { other <= previous or other >= end }
+    @starts_just_after(previous, written, start, needed)
+      and every other in @upper_ends { other <= previous or excess(needed, end, other) <= 0 }
+  }
+}
+
+spec fn Scales.starts_just_after(
+  self,
+  previous: Number,
+  written: Number,
+  start: Number,
+  needed: Conversion?,
+) -> Bool {
+  any zeros: Zeros {
+    start.units == written.units * 10.power(zeros) and @is_near(previous, start, zeros, needed)
   }
 }
 
 // It's later by at most a step, or by 1 in the number as it's written, as 501k is after 500k.
-spec fn Scales.starts_just_after(self, previous: Number, written: Number, start: Number) -> Bool {
-  any zeros: Zeros {
-    start.units == written.units * 10.power(zeros)
-      and 0 <= start.units - previous.units <= max(@step.units, 10.power(18 + zeros))
-  }
+spec fn Scales.is_near(
+  self,
+  previous: Number,
+  start: Number,
+  zeros: Zeros,
+  needed: Conversion?,
+) -> Bool {
+  0
+    <= excess(needed, start, previous)
+    <= max(@step.units * target_size(needed), 10.power(18 + zeros) * source_size(needed))
 }
 
 spec fn Scales.is_multiplied(self, label: Label) -> Bool {

@@ -2,7 +2,7 @@
 
 part proofs/reading
 
-import ./conversion { Conversion }
+import ./conversion { Conversion, excess }
 import ./endpoints { End, Range }
 import ./grid { Step }
 import ./inference { Choice }
@@ -15,9 +15,16 @@ import ./target { Target }
 import ./units { Unit }
 import ./number { Number }
 
+// A label's numbers once they have their multipliers, but before they're converted or put in order.
+pub data Scaled { low: Number?, high: Number? }
+
 // `choices` has a list for each range, of what was inferred in reading it.
-pub data Reading { ranges: List<Range>, choices: List<List<Choice>>, unit: Unit }
-  where choices.size == ranges.size
+pub data Reading {
+  ranges: List<Range>,
+  choices: List<List<Choice>>,
+  unit: Unit,
+  scaled: ProofOnly<List<Scaled>>,
+} where choices.size == ranges.size
 
 // `label` has its multipliers applied, and `range` and `unit` are converted too. `source` names the
 // unit that they were converted from, if there's just one.
@@ -38,7 +45,8 @@ pub fn read_all(
 
   claim if succeeds {
     every at, text in texts {
-      syntax.parse(text, mark) returns label and keeps_stated_limits(result.ranges[at], label)
+      syntax.parse(text, mark) returns label
+        and keeps_stated_limits(result.ranges[at], label, target)
     }
   }
 
@@ -80,7 +88,7 @@ fn read_together(texts: [Text], labels: [Label], scales: Scales) -> Reading {
   claim if succeeds { result.ranges.size == texts.size }
   claim if succeeds { result.is_true_to(labels, scales) }
   claim if succeeds {
-    every at, label in labels { keeps_stated_limits(result.ranges[at], label) }
+    every at, label in labels { keeps_stated_limits(result.ranges[at], label, scales.target) }
   }
 
   // These checks come first, since a number that's misread or left out could change which band is
@@ -116,6 +124,7 @@ fn read_together(texts: [Text], labels: [Label], scales: Scales) -> Reading {
     ranges: drafts.map(draft => draft.range),
     choices: drafts.map(draft => draft.choices_under(unit, scales.target)),
     unit,
+    scaled: proof_only(drafts.map(draft => draft.scaled())),
   }
 }
 
@@ -130,10 +139,15 @@ fn draft_of(written: Label, scales: Scales) -> Draft fails Problem {
 
   var label = written
   var choices = scales.apply(edit label)
+  prove every choice: Choice {
+    if choice is :converted(_, _, _) | :unit(_) | :reversed { not choices.has(choice) }
+  }
+
   unit = scales.target.unit_of(label)
+  doubt = doubt_of_turning(written, label, choices, scales)
+  prove if may_end_higher(written, scales) { doubt is not none }
   low = end_of(label.low, scales.conversion(written, written.low), scales.target, edit choices)
   high = end_of(label.high, scales.conversion(written, written.high), scales.target, edit choices)
-  doubt = doubt_of_turning(written, label, choices, scales)
   range = in_order(Range { low, high }, doubt, edit choices)
   Draft { label, range, unit, source: scales.source_of(written), choices }
 }
@@ -141,6 +155,18 @@ fn draft_of(written: Label, scales: Scales) -> Draft fails Problem {
 // Returns a limit in the caller's unit, and lists its conversion if it takes one.
 fn end_of(limit: Limit?, needed: Conversion?, target: Target, edit choices: List<Choice>) -> End?
     fails Problem {
+  claim if succeeds { result?.wording == limit?.wording }
+  claim if succeeds and limit is some(written) {
+    result is some(end) and excess(needed, written.amount.number, end.value) == 0
+  }
+
+  claim if succeeds {
+    every choice: Choice {
+      choices.has(choice)
+        == ((old choices).has(choice) or reports(choice, limit?.amount.number, needed))
+    }
+  }
+
   Limit { amount, wording } = try limit
   change = needed else return End { value: amount.number, wording }
   value = target.convert(amount.number, change)
@@ -209,38 +235,55 @@ fn Draft.choices_under(self, unit: Unit, target: Target) -> List<Choice> {
   if is_written_out { @choices } else { @choices + [:unit(target.as_written(unit, @source))] }
 }
 
-pub spec fn keeps_stated_limits(range: Range, label: Label) -> Bool {
-  keeps_if_stated(range.low, label.low) and keeps_if_stated(range.high, label.high)
+pub spec fn keeps_stated_limits(range: Range, label: Label, target: Target) -> Bool {
+  keeps_if_stated(range.low, label.low, target) and keeps_if_stated(range.high, label.high, target)
 }
 
-spec fn keeps_if_stated(found: End?, written: Limit?) -> Bool {
+spec fn keeps_if_stated(found: End?, written: Limit?, target: Target) -> Bool {
   if written is some(limit) and limit.wording is :included | :excluded {
     found is some(end)
       and end.wording == limit.wording
-      and multipliers.has_zeros_added(limit.amount.number, end.value)
+      and may_become(limit.amount.number, end.value, target)
+  }
+}
+
+// A number changes only by a multiplier's zeros, and then by an exact conversion to the caller's
+// unit.
+pub spec fn may_become(written: Number, value: Number, target: Target) -> Bool {
+  any scaled: Number {
+    multipliers.has_zeros_added(written, scaled) and any needed: Conversion? {
+      target.may_use(needed) and excess(needed, scaled, value) == 0
+    }
   }
 }
 
 // Each range is what its label says, and its choices are exactly those that it took to read it so.
 pub spec fn Reading.is_true_to(self, labels: [Label], scales: Scales) -> Bool {
-  @ranges.size == labels.size and every at, label in labels {
-    is_read_as(label, @ranges[at], @choices[at].has(:reversed), scales)
-      and lists_scaling(@choices[at], label, @ranges[at], scales)
+  @ranges.size == labels.size and @scaled.size == labels.size and every at, label in labels {
+    is_read_as(label, @scaled[at], @ranges[at], @choices[at].has(:reversed), scales)
+      and lists_scaling(@choices[at], label, @scaled[at], scales)
+      and lists_conversions(@choices[at], label, @scaled[at], scales)
       and every name: Text {
         @choices[at].has(:unit(name))
-          == (name == @unit.text
+          == (name == scales.target.as_written(@unit, scales.source_of(label))
             and (lacks_unit(label.low, @unit, scales) or lacks_unit(label.high, @unit, scales)))
       }
   }
 }
 
-// A range is always in order, so it's reversed exactly when its label's numbers aren't.
-pub spec fn is_read_as(label: Label, range: Range, is_reversed: Bool, scales: Scales) -> Bool {
+// A range is always in order, so it's reversed exactly when its label's quantities aren't.
+pub spec fn is_read_as(
+  label: Label,
+  scaled: Scaled,
+  range: Range,
+  is_reversed: Bool,
+  scales: Scales,
+) -> Bool {
   is_single = range.low == range.high
   (first, second) = if is_reversed { (range.high, range.low) } else { (range.low, range.high) }
-  becomes(label, label.low, first, is_single, scales)
-    and becomes(label, label.high, second, is_single, scales)
-    and scales.keeps_stated_start(label, range.low?.value, range.high?.value)
+  becomes(label, label.low, scaled.low, first, is_single, scales)
+    and becomes(label, label.high, scaled.high, second, is_single, scales)
+    and scales.keeps_stated_start(label, scaled.low, scaled.high)
     and if range.low is some(low) and range.high is some(high) and not is_single {
       low.value < high.value
         and not (is_reversed and (low.wording.is_stated or high.wording.is_stated))
@@ -253,6 +296,7 @@ pub spec fn is_read_as(label: Label, range: Range, is_reversed: Bool, scales: Sc
 // Whether the second number may stand for a larger one, since only the first has a multiplier.
 spec fn may_end_higher(label: Label, scales: Scales) -> Bool {
   (some(first), some(second)) = (label.low?.amount, label.high?.amount) else return false
+  if scales.mixes_units(label) { return false }
   scales.zeros(first) > 0 and scales.zeros(second) == 0 and second.number.units != 0
 }
 
@@ -260,13 +304,15 @@ spec fn may_end_higher(label: Label, scales: Scales) -> Bool {
 spec fn becomes(
   label: Label,
   written: Limit?,
+  scaled: Number?,
   found: End?,
   is_single: Bool,
   scales: Scales,
 ) -> Bool {
-  limit = written else return found is none
-  end = found else return false
-  scales.may_read(label, limit.amount, end.value)
+  limit = written else return found is none and scaled is none
+  (some(value), some(end)) = (scaled, found) else return false
+  scales.may_read(label, limit.amount, value)
+    and excess(scales.conversion(label, written), value, end.value) == 0
     and if is_single {
       end.wording == :included and limit.wording != :excluded
     } else {
@@ -274,24 +320,42 @@ spec fn becomes(
     }
 }
 
-spec fn lists_scaling(choices: [Choice], label: Label, range: Range, scales: Scales) -> Bool {
-  (first, second) = if choices.has(:reversed) {
-    (range.high, range.low)
-  } else {
-    (range.low, range.high)
-  }
-
+spec fn lists_scaling(choices: [Choice], label: Label, scaled: Scaled, scales: Scales) -> Bool {
   every choice: Choice {
-    if choice is not :unit(_) | :reversed {
+    if choice is not :unit(_) | :reversed | :converted(_, _, _) {
       choices.has(choice)
-        == (scales.chose(choice, label, label.low, first?.value)
-          or scales.chose(choice, label, label.high, second?.value))
+        == (scales.chose(choice, label, label.low, scaled.low)
+          or scales.chose(choice, label, label.high, scaled.high))
     }
   }
+}
+
+pub spec fn lists_conversions(
+  choices: [Choice],
+  label: Label,
+  scaled: Scaled,
+  scales: Scales,
+) -> Bool {
+  every choice: Choice {
+    if choice is :converted(_, _, _) {
+      choices.has(choice)
+        == (reports(choice, scaled.low, scales.conversion(label, label.low))
+          or reports(choice, scaled.high, scales.conversion(label, label.high)))
+    }
+  }
+}
+
+// Whether the choice has this number, the unit that it's converted from, and what it becomes.
+spec fn reports(choice: Choice, scaled: Number?, needed: Conversion?) -> Bool {
+  choice is :converted(written, name, value)
+    and scaled == written
+    and needed?.name == name
+    and excess(needed, written, value) == 0
 }
 
 // Whether what's written beside a number, apart from its multiplier, is less than the whole unit.
 spec fn lacks_unit(limit: Limit?, unit: Unit, scales: Scales) -> Bool {
   amount = limit?.amount else return false
-  units.of_words(amount.currency, amount.words[min(scales.zeros(amount), 1)..]).keys != unit.keys
+  words = scales.target.renamed(amount.words[min(scales.zeros(amount), 1)..])
+  units.of_words(amount.currency, words).keys != unit.keys
 }

@@ -12,7 +12,10 @@ test "a range that's written downward is turned around, and that's listed" {
   expect found.choices == [[:reversed]]
 }
 
-expect read_plainly(["5–5"]) == read_plainly(["5"])
+test "a range from a number to itself is that single value" {
+  (range, single) = (read_plainly(["5–5"]), read_plainly(["5"]))
+  expect (range.ranges, range.choices, range.unit) == (single.ranges, single.choices, single.unit)
+}
 
 test "stated bounds that leave no room are refused" {
   text = each("over 100 to 90", "5 to <5", "under 10 and over 20", "[2, 1]")

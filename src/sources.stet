@@ -5,6 +5,14 @@ part of multipliers
 
 // Returns the conversion that one of a label's limits takes, or none if it's in the caller's unit.
 pub fn Scales.conversion(self, label: Label, limit: Limit?) -> Conversion? {
+  claim @target.may_use(result)
+
+  // A unit that's written with a number is never overridden.
+  claim if limit?.amount is some(amount)
+      and measures.named_by(amount.words[min(@zeros(amount), 1)..]) is some(named) {
+    result == @target.conversion_from(named)
+  }
+
   of_the_set = if @measures_in_use is [only] { some(only) } else { none }
   source =
     @measure_at(try limit) else @measure_at(label.low) else @measure_at(label.high) else of_the_set
@@ -18,6 +26,8 @@ pub fn Scales.source_of(self, label: Label) -> Text? {
 
 // Returns a number in the caller's unit, or none if that can't hold it.
 fn converted(written: Number, needed: Conversion?) -> Number? {
+  claim if result is some(value) { excess(needed, written, value) == 0 }
+
   if needed is some(change) { change.apply(written) } else { written }
 }
 

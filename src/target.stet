@@ -108,3 +108,10 @@ pub fn Target.convert(self, written: Number, change: Conversion) -> Number fails
 fn as_plain_words(words: [Token]) -> List<Token> {
   words.map(word => Token { ..word, kind: :word })
 }
+
+// Nothing is converted except to the caller's unit, and by the caller's year.
+pub spec fn Target.may_use(self, needed: Conversion?) -> Bool {
+  if needed is some(change) {
+    @measure == change.target and @days_in_year == change.days_in_year
+  }
+}
