@@ -272,11 +272,16 @@ fn Scales.reading_that_meets_neighbor(
 
   top = try converted(end, needed)
   previous = try @upper_ends.filter(other => other < top).max()
+  prove every other in @upper_ends { other <= previous or excess(needed, end, other) <= 0 } by {
+    prove excess(needed, end, other) == (top.units - other.units) * target_size(needed)
+  }
+
   readings = @zeros_in_use.filter_map(zeros => {
     start = try written.times_ten_to(zeros)
     if start < end and @follows_on(previous, start, zeros, needed) { some(start) } else { none }
   })
 
+  prove every start in readings { @starts_just_after(previous, written, start, needed) }
   readings.min()
 }
 
