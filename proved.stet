@@ -117,18 +117,8 @@ proof fn one_quantity_stands(
     is_converted(written, settled, mine, inferences, band)
   }
 
-  if written?.amount is some(amount) {
-    prove amount.words[min(scales.zeros(amount), 1)..] == amount.words
-    prove if measures.named_by(amount.words) is some(theirs) {
-      needed == scales.target.conversion_from(theirs)
-    }
-
-    if settled is some(bound)
-        and needed is some(change)
-        and excess(needed, amount.number, bound.value) == 0 {
-      conversion.sizes_decide(change, amount.number, bound.value)
-      prove choices.has(:converted(amount.number, change.name, bound.value))
-    }
+  if written is some(limit) and settled is some(bound) and needed is some(change) {
+    conversion.sizes_decide(change, limit.amount.number, bound.value)
   }
 }
 
@@ -182,7 +172,6 @@ pub proof fn comparisons_ignore_my_unit(
   if to_mine.apply(written) is some(bound)
       and to_other.apply(written) is some(other_bound)
       and between.apply(value) is some(other_value) {
-    prove excess(between, bound, other_bound) == 0
     conversion.keeps_order(between, value, other_value, bound, other_bound)
   }
 }

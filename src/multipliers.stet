@@ -272,9 +272,7 @@ fn Scales.reading_that_meets_neighbor(
 
   top = try converted(end, needed)
   previous = try @upper_ends.filter(other => other < top).max()
-  prove every other in @upper_ends { other <= previous or excess(needed, end, other) <= 0 } by {
-    prove excess(needed, end, other) == (top.units - other.units) * target_size(needed)
-  }
+  prove every other in @upper_ends { other <= previous or excess(needed, end, other) <= 0 }
 
   readings = @zeros_in_use.filter_map(zeros => {
     start = try written.times_ten_to(zeros)
