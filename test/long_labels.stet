@@ -1,7 +1,7 @@
 // Proofs show that reading ends, but not how soon. Each of these labels is a megabyte long, so work
 // that grew with the square of its size would take minutes.
 
-import bands { Bands, Number }
+import bands { Bands, Number, Options }
 
 const label_size = 1_000_000
 const time_limit = 15s
@@ -27,17 +27,23 @@ const shapes: List<(Text, Text, Text)> = [
   ("5 Σ", "\u{301}", ""),
   ("[", "1,", "]"),
   ("[1, 2)", " x", ""),
+  ("1 lb–2 kg", " per x", ""),
+  ("[1 lb, 2 kg)", " of $", ""),
 ]
 
 fn main() -> u8 {
   for (start, middle, end) in shapes {
-    label = start + middle.repeat(label_size / middle.size) + end
-    began = Clock.monotonic()
-    _ = Bands.read([label], Number(1)) catch _ {}
-    took = Clock.monotonic() - began
-    if took > time_limit {
-      Console.print("{start}{middle}{middle}…{end} took {took}")
-      return 1
+    repeated = middle.repeat(label_size / middle.size)
+    label = start + repeated + end
+    units: List<Text?> = [none, "g", "g per " + repeated]
+    for unit in units {
+      began = Clock.monotonic()
+      _ = Bands.read([label], Number(1), Options { unit }) catch _ {}
+      took = Clock.monotonic() - began
+      if took > time_limit {
+        Console.print("{start}{middle}{middle}…{end} took {took}")
+        return 1
+      }
     }
   }
 
