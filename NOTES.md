@@ -81,14 +81,11 @@
 - A period straight after a word belongs to the word, so "max.5" and "under.5" both have a 5.
 
 ### When I name my unit
-- Labels are converted to it within mass, length, volume, time or the calendar, and between the last two
-  if I give the days in a year. A bound that it can't hold exactly is refused.
 - My unit is read as a label's is, so "years old" is "years". A blank one names nothing. One that no
   label could have, such as "kg (net)", is unlisted, and suits only labels without units.
 - Two spellings of a listed unit are one unit, so "kilos" to "kg" isn't a conversion. "MG", "ML" and "MS"
   are unlisted, since their M may be mega.
-- A number with no unit takes that of the other number in its label, or the one that the other labels
-  use, or mine. That's listed, with the unit that it took.
+- A number that's given a unit is listed with that unit, and not mine: "years" for the 1 of "1–2 years".
 - Among several units, a label with none is refused if it has any number but zero. So is a range that
   has a unit on only one number and would be turned around.
 - A conversion is listed with its multiplier applied, and only once for a single value. A zero is

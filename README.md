@@ -41,8 +41,8 @@ doesn't fail for a gap or an overlap.
 |-|-|
 | `classify(value)` | The one band that holds the value, or why there isn't one |
 | `bands` | Each band's bounds, whether it includes them, and why. One prints as `[25, 40)` |
-| `unit` | The unit that the labels share, if any |
-| `inferences` | Each choice that was made about an endpoint, a multiplier, a unit or a range's direction |
+| `unit` | The unit of every bound, if any: yours, or else the one that the labels share |
+| `inferences` | Each choice that was made about an endpoint, a multiplier, a unit or a range's direction, and each conversion |
 | `gaps` | The runs of values between bands. What's beyond all the bands is `:outside`, not a gap |
 | `overlaps` | The runs of values that several bands hold, and which bands those are |
 | `empty_bands` | The bands that hold no multiple of the step |
@@ -60,6 +60,8 @@ from outside with `Step.of(number)`.
 | `tie_break` | `:higher` | to `:lower`, to give 20 to the first of `10–20` and `20–30` when no label decides |
 | `decimal_mark` | `:point` | to `:comma`, for `1.000–2.499,99`. With `:point`, `1.000` is one |
 | `letters` | `:inferred` | to `:units` if `3000K` is kelvins, or to `:multipliers` if a plain `5m` is millions |
+| `unit` | none | to the unit of your values and your step, such as `"kg"`, to read labels that mix units |
+| `days_in_year` | none | to a number such as 360 or 365.25, to convert between time and the calendar. Check one from outside with `DaysInYear.of(number)` |
 
 ## Labels that it reads
 | Kind | Examples |
@@ -72,7 +74,7 @@ from outside with `Step.of(number)`.
 | Units | `$10–20 a day`, `10–20%`, `18-24 years old`, `3 or more times a week` |
 
 The words have to be English. It refuses fractions, times of day such as `9:00` and `3pm`, a name
-beside the range as in `A: 90–100`, and a mix of units, which it never converts.
+beside the range as in `A: 90–100`, and a mix of units, unless you name your own.
 
 It also refuses these, since their text can't settle what they mean:
 
@@ -98,9 +100,51 @@ These are accepted, and may not be read as you meant them.
 | `at least 2–3 times` | 2 to 3, so 4 is outside |
 | `20s–30s` | 20 to 30 in the unit "s", so 35 is outside |
 | `1–2 100ml glasses` | 1 to 2,100 in the unit "ml glasses" |
+| `5 ft-6 in`, if you name a length | 6 inches to 5 feet |
+| `3 days within a week`, if you name a time | 3 to 7 days |
+| `2700–3000K`, even if you name the unit "K" | 2,700,000 to 3,000,000, unless `letters` is `:units` |
 | Any other unknown word, as in `1–5 dozen` | A unit, so that's 1 to 5 in the unit "dozen" |
 
 Look at `inferences` and `unit` if your labels are unusual.
+
+## Labels that mix units
+Name the unit of your values and your step, and every bound, gap and overlap is in it.
+
+```stet
+rates = Bands.read(["up to 500 g", "500 g–1 kg", "over 1 kg"], Number(1), Options { unit: "grams" })
+// The bands are (-∞, 500], (500, 1000] and (1000, ∞), and the last two list "converts 1 kg to 1000".
+```
+
+These units convert within each row, by their exact definitions. A pound is 453.59237 g, and an inch
+is 2.54 cm. Letter case is ignored, except that `MG`, `ML` and `MS` aren't taken for milli-units.
+
+| Kind | Spellings, with a semicolon between units |
+|-|-|
+| Mass | milligram(s), milligramme(s), mg(s); gram(s), gramme(s), g, gm(s); kilogram(s), kilogramme(s), kilo(s), kg(s); tonne(s), metric ton(s), metric tonne(s), t; ounce(s), oz(s); pound(s), lb(s); stone(s), st |
+| Length | millimeter(s), millimetre(s), mm(s); centimeter(s), centimetre(s), cm(s); meter(s), metre(s), m, mtr(s); kilometer(s), kilometre(s), km(s); inch(es), in(s); foot, feet, ft; yard(s), yd(s); mile(s), mi |
+| Volume | milliliter(s), millilitre(s), ml(s); centiliter(s), centilitre(s), cl(s); liter(s), litre(s), l, ltr(s) |
+| Time | millisecond(s), ms, msec(s); second(s), s, sec(s); minute(s), min(s); hour(s), h, hr(s); day(s), d; week(s), wk(s) |
+| Calendar | month(s), mo(s), mth(s); year(s), y, yr(s) |
+
+Time and the calendar convert to each other only if you give `days_in_year`. A month is always a
+twelfth of a year. Any other unit, such as `$`, `°C` or `m²`, has to match yours.
+
+- A number is in the unit that's written with it, or else in that of the other number in its label. A
+  label with no unit takes the one that the others use, or yours if they have none.
+- Words after a unit that begin with "per", "a", "an", "/", "of" or "ago" aren't converted. They have to
+  agree among the labels, and with yours if it has any. In minutes, `1 hour a day` is 60 "minutes a day".
+- Numbers are compared as quantities, and two in different units never share a multiplier.
+- If your unit is a length, m and mm are units in either case. If it's a mass, t is. To change that, set
+  `letters` to `:multipliers`. An m never means minutes or months.
+
+| Refused | Because |
+|-|-|
+| `1–2 litres` or `$5–10`, in grams | Its unit doesn't convert to yours |
+| `under 20 minutes`, in hours | A `Number` can't hold it exactly |
+| `6–12`, among months and years | It could be in either. A lone zero, such as `None`, is read |
+| `30–1 hour`, among minutes and hours | It may run down from 30 hours, or up from 30 minutes |
+| `6 months to 1 year ago` | Only "per" words may be left off a unit, so write `6 months ago to 1 year ago` |
+| `5 ft 6 in` | A bound has to be one number |
 
 ## Who owns an endpoint
 1. A bound that's stated stands, even if that leaves a gap or an overlap.
@@ -119,20 +163,26 @@ These hold for any labels, step and options.
 - **No label crashes or hangs the caller,** short of running out of memory. A program that says
   `must not panic` and `must terminate` can use the package.
 - **A stated bound stands.** Once the parser has found that a label states one, no neighbor,
-  multiplier or reversal changes which end it is, or whether it's included.
-- **A stated lower bound keeps its number.** If it has no multiplier, it gains one only where its range
-  wouldn't ascend without, or where it then starts at or just after the end of the band below. That
-  means within a step, or within one of that multiplier, so `at least 1 but under 10k` can start at 1k
-  after `under 500`. An upper bound can still take the lower one's multiplier, as in `10k to under 20`.
+  multiplier, conversion or reversal changes which end it is, or whether it's included.
+- **A stated lower bound keeps its number,** until it's converted. If it has no multiplier, it gains one
+  only where its range wouldn't ascend without, or where it then starts at or just after the end of the
+  band below. That means within a step, or within one of that multiplier, so `at least 1 but under 10k`
+  can start at 1k after `under 500`. An upper bound can still take the lower one's multiplier, as in
+  `10k to under 20`.
 - **Numbers aren't rounded.** `Number.parse`, and each numeral in a label, gives exactly what its
   digits say, or fails. A multiplier adds exactly its zeros. A number that has none can only gain
   zeros, and only if the other number in its label has one.
+- **A converted bound is exactly the quantity that was written,** by the package's table of sizes.
+  Nothing is converted unless you name a unit. A number that's written with a listed unit is converted
+  from that one, and to yours.
+- **Converting keeps the order.** A quantity is below, at or above a converted bound, whichever unit
+  they're both converted to. That a whole set reads the same in each unit is only tested.
 - **Endpoints go by the five rules above,** and each gives the right reason. Unless both ends are
   stated, two bands that meet don't both keep the endpoint, and some band does.
 - **`inferences` has each choice of these kinds, and no other:** an end that isn't stated, a
   multiplier that's spread or withheld, an m, mm, b or t straight after a number (unless `letters`
-  says what it is), a unit that's spread, and a range that's turned around. It doesn't list taking K
-  or M for a multiplier, the 0 of `0–20k`, or `5–5` as the stated value 5.
+  says what it is), a unit that's spread, a number that's converted, and a range that's turned around.
+  It doesn't list taking K or M for a multiplier, the 0 of `0–20k`, or `5–5` as the stated value 5.
 - **`classify`** gives a multiple of the step to a band exactly when that band alone holds it. If
   several do, it names them all.
 - **Gaps and overlaps are exact.** A multiple of the step is in a listed overlap exactly when two bands
@@ -157,12 +207,16 @@ These are only tested:
   the label at fault.
 - Whether m, mm, b or t is a multiplier, where the band below ends, and which multiplier a number
   without one takes.
-- Which spellings are the same unit, and that a mix of units is refused.
+- Which spellings are the same unit, how large each is, and that a mix of units is refused unless they
+  all convert to yours.
+- Reading the name of your unit, which unit a number without one takes, and that the words after a
+  unit agree.
+- That which band holds a quantity doesn't depend on the unit that you name.
 - That `inferences` is in order with no repeats, printing, and converting to and from Decimals.
 - That a program which says `must not panic` needn't prove any of the package's claims again.
 
-That a step is above zero is checked at run time in your own code, which panics if it isn't. `Step.of`
-returns none instead.
+That a step and the days in a year are above zero is checked at run time in your own code, which panics
+if they aren't. `Step.of` and `DaysInYear.of` return none instead.
 
 ## Speed
 Classifying looks at every band, and reading compares every pair of labels. With 10 labels, a value
