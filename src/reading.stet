@@ -228,10 +228,8 @@ fn Draft.choices_under(self, unit: Unit, target: Target) -> List<Choice> {
       @choices
     }
 
-  is_written_out = @label.amounts().all(amount => {
-    units.of_words(amount.currency, target.renamed(amount.words)).keys == unit.keys
-  })
-
+  is_written_out = @label.amounts()
+    .all(amount => target.unit_of_words(amount.currency, amount.words).keys == unit.keys)
   if is_written_out { @choices } else { @choices + [:unit(target.as_written(unit, @source))] }
 }
 
@@ -356,6 +354,6 @@ spec fn reports(choice: Choice, scaled: Number?, needed: Conversion?) -> Bool {
 // Whether what's written beside a number, apart from its multiplier, is less than the whole unit.
 spec fn lacks_unit(limit: Limit?, unit: Unit, scales: Scales) -> Bool {
   amount = limit?.amount else return false
-  words = scales.target.renamed(amount.words[min(scales.zeros(amount), 1)..])
-  units.of_words(amount.currency, words).keys != unit.keys
+  words = amount.words[min(scales.zeros(amount), 1)..]
+  scales.target.unit_of_words(amount.currency, words).keys != unit.keys
 }

@@ -53,7 +53,7 @@ pub fn Target.check_converts(self, currency: Token?, words: [Token]) fails Probl
     fail refusal
   }
 
-  _ = @unit_to_match().merge(units.of_words(none, @renamed(words))) catch _ { fail refusal }
+  _ = @unit_to_match().merge(@unit_of_words(none, words)) catch _ { fail refusal }
 }
 
 // An unlisted unit isn't converted, so a label's has to match it.
@@ -67,25 +67,30 @@ pub fn Target.unit_to_match(self) -> Unit {
 }
 
 // Returns the unit that a label is in once it's converted. Its multipliers have been applied.
-pub fn Target.unit_of(self, take label: Label) -> Unit fails Problem {
+pub fn Target.unit_of(self, written: Label) -> Unit fails Problem {
+  if @measure is none { return units.of_label(written) }
+
+  var label = copy written
   if edit label.low is some(low) { low.amount.words = @renamed(low.amount.words) }
   if edit label.high is some(high) { high.amount.words = @renamed(high.amount.words) }
   units.of_label(label)
 }
 
-// For a caller in minutes, "hours a day" becomes "minutes a day".
-pub fn Target.renamed(self, words: [Token]) -> List<Token> {
-  claim if @measure is none { result == words }
+// The same for one number.
+pub fn Target.unit_of_words(self, currency: Token?, words: [Token]) -> Unit {
+  claim if @measure is none { result == units.of_words(currency, words) }
 
-  if @measure is not none and measures.named_by(words) is some(named) {
-    @name + as_plain_words(words[named.word_count..])
-  } else {
-    words
-  }
+  if @measure is none { return units.of_words(currency, words) }
+  units.of_words(currency, @renamed(words))
 }
 
-// Undoes that, since the 1 of "1–2 hours a day" is taken as hours a day, whatever the caller's
-// unit.
+// For a caller in minutes, "hours a day" becomes "minutes a day".
+fn Target.renamed(self, words: [Token]) -> List<Token> {
+  named = measures.named_by(words) else return words
+  @name + as_plain_words(words[named.word_count..])
+}
+
+// Undoes that, since the 1 of "1–2 hours a day" is taken as hours a day for any caller.
 pub fn Target.as_written(self, unit: Unit, source: Text?) -> Text {
   claim if source is none { result == unit.text }
 

@@ -4,9 +4,9 @@ part of reading
 
 spec fn lacks(label: Label, unit: Unit, target: Target) -> Bool {
   (label.low is some(low)
-      and units.of_words(low.amount.currency, target.renamed(low.amount.words)).keys != unit.keys)
+      and target.unit_of_words(low.amount.currency, low.amount.words).keys != unit.keys)
     or (label.high is some(high)
-      and units.of_words(high.amount.currency, target.renamed(high.amount.words)).keys != unit.keys)
+      and target.unit_of_words(high.amount.currency, high.amount.words).keys != unit.keys)
 }
 
 spec fn Draft.scaled(self) -> Scaled {
