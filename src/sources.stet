@@ -52,6 +52,8 @@ fn Scales.without_multipliers(self, take label: Label) -> Label {
 
 // Whether the label's two numbers are written in different units.
 pub fn Scales.mixes_units(self, label: Label) -> Bool {
+  claim if @target.measure is none { not result }
+
   @measure_at(label.low) is some(low)
     and @measure_at(label.high) is some(high)
     and low.measure != high.measure

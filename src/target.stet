@@ -20,6 +20,7 @@ pub data Target {
 
 pub fn Target.new(named: Text?, days_in_year: DaysInYear?, mark: DecimalMark) -> Target {
   claim if named is none { result.measure is none and result.unit.keys.is_empty() }
+  claim if result.measure is not none { result.days_in_year == days_in_year }
 
   text = named else return Target {}
 
