@@ -221,5 +221,5 @@ if they aren't. `Step.of` and `DaysInYear.of` return none instead.
 ## Speed
 Classifying looks at every band, and reading compares every pair of labels. With 10 labels, a value
 takes about 20 ns. Reading 1,000 labels takes about 10 ms, and 10,000 take about a second. One label of
-a megabyte takes up to two seconds. Each overlap names all its bands, so 10,000 labels that all overlap
+a megabyte takes up to about two seconds. Each overlap names all its bands, so 10,000 labels that all overlap
 take over a gigabyte. If the list comes from outside, limit its size.
