@@ -1,13 +1,14 @@
 # Notes
 
 ## Open questions
-- **Should "6 months to 1 year ago" be read?** It's refused, as "1 year to 2 years ago" always was, since
-  only "per" words may be left off a unit. "6 months ago to 1 year ago" and "6–12 months ago" are read.
-- **Should "5 ft-6 in" be refused when I name a length?** It's turned around as "2 kg–500 g" is, so it
-  runs from 6 inches to 5 feet, and that's listed. But it may be one height.
+- **Should closing a space ever stretch a bound that I state?** It doesn't, since rule 1 outranks the
+  option. So closing 1, "9 or less" and "10–19" still leave 9.5 in a gap, as "under 10" and "over 10"
+  leave 10. The same goes above "1–9 inclusive", "1 through 9", "[1, 9]", "9" and "None". If a band whose
+  end isn't stated reaches the same space, it alone is stretched.
 
 ## Rules that must always hold
-1. A bound that my label states outright, such as "at least" or "less than", is never overridden.
+1. A bound that my label states outright, such as "at least" or "less than", is never overridden,
+   even to close a space.
 2. A value that two bands hold is never given to just one of them.
 3. An endpoint that two neighbors share goes to exactly one of them, unless both state otherwise.
 4. Every gap and overlap is listed, and none is made up. They're judged at my step, so 18–24 and
@@ -19,11 +20,13 @@
    multiplier, or the range ascends only with one. It's then converted, if I name another unit.
 9. A refusal names the label at fault, whatever the order of my labels. Where several are, as when two
    units differ, it names one of them.
-10. A converted bound is exactly the quantity that was written, and a stated one stays included or
-    excluded.
+10. A converted bound is exactly the quantity that was written, unless it's then stretched, and a stated
+    one stays included or excluded.
 11. If my labels have units, which band holds a quantity never depends on the unit that I name, so long
-    as the set is read and my step is the same quantity.
+    as the set is read and my step and my widest space are the same quantities.
 12. Every conversion is listed.
+13. A value that has a band when no space is closed has exactly the same bands when some are.
+14. Every stretch is listed.
 
 ## Other rules
 - Labels are never read as tiers, so "up to 1 kg" and "up to 2 kg" overlap.
@@ -47,6 +50,9 @@
 - Units match their regular plurals, and children, people and feet match too. Case is ignored, except
   in a unit of up to three letters that starts with M and a capital, so MW isn't mW, and MPH isn't mph.
 - A unit matches the same unit "per" something, so "mg" matches "mg/kg". "$" also matches "$ CAD".
+- Within one label, "ago" or words that begin with "of" after the unit that's written second cover the
+  first too, and that's listed. They don't reach forward, so "1 year ago to 2 years" is refused. Only
+  "per" words may follow such an "ago".
 - Unknown words after a number are its unit. If only one of several labels has any, and it's a single
   value, as "65 und älter" is, it's refused, unless it matches a unit that I name.
 - A single value that's a multiple of ten with an s or S attached, such as "20s" or "1990s cohort", is
@@ -79,6 +85,13 @@
   mark is a comma.
 - A number with an exponent is refused if its unit starts with the word "e", as in "5e-10e a day".
 - A period straight after a word belongs to the word, so "max.5" and "under.5" both have a 5.
+
+### When I close spaces
+- A band that holds no multiple of my step still borders a space, and may be stretched.
+- A band that gave up its upper endpoint doesn't reach a space above it. So among "0–9", "9" and
+  "10–19", nothing is stretched.
+- A stretch replaces only the choice of whether the old end is included. That number's multiplier and
+  its conversion are still listed.
 
 ### When I name my unit
 - My unit is read as a label's is, so "years old" is "years". A blank one names nothing. One that no
