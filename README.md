@@ -71,7 +71,7 @@ from outside with `Step.of(number)`.
 | Stated as excluded | `under 18`, `<18`, `more than 65`, `exceeding 65`, `less than a year` |
 | Two bounds | `25 to <40`, `over 10 but not over 20`, `18 ≤ age < 25`, `[10, 20)`, `(-inf, 0]` |
 | Multipliers | `10–20k`, `750k–1.5M`, `1 to 2 billion`, `₹5–10 lakh` |
-| Units | `$10–20 a day`, `10–20%`, `18-24 years old`, `3 or more times a week` |
+| Units | `$10–20 a day`, `10–20%`, `18-24 years old`, `3 or more times a week`, `1 year to 2 years ago` |
 
 The words have to be English. It refuses fractions, times of day such as `9:00` and `3pm`, a name
 beside the range as in `A: 90–100`, and a mix of units, unless you name your own.
@@ -133,6 +133,7 @@ twelfth of a year. Any other unit, such as `$`, `°C` or `m²`, has to match you
   label with no unit takes the one that the others use, or yours if they have none.
 - Words after a unit that begin with "per", "a", "an", "/", "of" or "ago" aren't converted. They have to
   agree among the labels, and with yours if it has any. In minutes, `1 hour a day` is 60 "minutes a day".
+  In a range, those after the second unit cover the first too, as in `6 months to 1 year ago`.
 - Numbers are compared as quantities, and two in different units never share a multiplier.
 - If your unit is a length, m and mm are units in either case. If it's a mass, t is. To change that, set
   `letters` to `:multipliers`. An m never means minutes or months.
@@ -143,7 +144,7 @@ twelfth of a year. Any other unit, such as `$`, `°C` or `m²`, has to match you
 | `under 20 minutes`, in hours | A `Number` can't hold it exactly |
 | `6–12`, among months and years | It could be in either. A lone zero, such as `None`, is read |
 | `30–1 hour`, among minutes and hours | It may run down from 30 hours, or up from 30 minutes |
-| `6 months to 1 year ago` | Only "per" words may be left off a unit, so write `6 months ago to 1 year ago` |
+| `6 months ago to 1 year` | "Ago" and "of" words only reach back, so write `6 months to 1 year ago` |
 | `5 ft 6 in` | A bound has to be one number |
 
 ## Who owns an endpoint

@@ -69,6 +69,17 @@ test "a survey" {
   expect intervals(answers) == "[0, 0] [1, 1] [2, 3] [4, ∞)"
 }
 
+test "ago and of cover a whole range, but no other label" {
+  found = Bands.read(["1 year to 2 years of experience"], Number(1))
+  expect found.bands[0].text() == "[1, 2]" and found.unit == "years of experience"
+  expect found.inferences.has(Inference { band: 0, choice: :unit("years of experience") })
+  expect intervals(["1–2 years ago", "3–4 years"]) fails LabelError {
+    index: 1,
+    problem: :mixed_units("years ago", "years"),
+    ..,
+  }
+}
+
 test "with no labels, everything is outside" {
   expect Bands.read([], Number(1)).classify(Number(0)) == :outside
 }
@@ -111,6 +122,7 @@ test alone {
   "10–20%"                  => "[10, 20]"
   "18-24 years old"         => "[18, 24]"
   "3 or more times a week"  => "[3, ∞)"
+  "1 year to 2 years ago"   => "[1, 2]"
 }
 
 fn with_unit(label: Str) -> Text {

@@ -18,8 +18,8 @@ pub fn Amount.is_money(self) -> Bool {
 
 pub data Limit { amount: Amount, wording: Wording }
 
-// A single value, such as "3", is both limits.
-pub data Label { low: Limit?, high: Limit? }
+// A single value, such as "3", is both limits. The high one is first in "under 9 but over 5".
+pub data Label { low: Limit?, high: Limit?, is_high_first: Bool = false }
 
 pub fn Label.amounts(self) -> List<Amount> { [@low, @high].filter_map(limit => limit?.amount) }
 
@@ -479,7 +479,7 @@ fn two_sided(first: Clause, second: Clause) -> Label {
   right = Limit { amount: second.amount, wording: stated_wording(second) else :bare }
   match (first.comparison?.edge, second.comparison?.edge) {
     (none | some(:low), none | some(:high)) => Label { low: left, high: right }
-    (some(:high), some(:low)) => Label { low: right, high: left }
+    (some(:high), some(:low)) => Label { low: right, high: left, is_high_first: true }
     else => fail Problem.conflicting_bounds
   }
 }

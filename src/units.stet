@@ -12,17 +12,19 @@ pub data Unit { text: Text = "", keys: List<Text> = [], is_familiar: Bool = true
 pub fn of_label(label: Label) -> Unit fails Problem {
   match label.amounts() {
     [only] => of_amount(only)
-    [low, high] => of_range(low, high)
+    [low, high] => of_range(low, high, label.is_high_first)
     else => Unit {}
   }
 }
 
 // In "$10–20 a day", the currency reaches forward, and the words reach back.
-fn of_range(low: Amount, high: Amount) -> Unit {
+fn of_range(low: Amount, high: Amount, is_high_first: Bool) -> Unit {
   has_own_currency = high.currency is not none
     or high.words.any(word => word.kind == :currency and not names_a_dollar(word.key))
   currency = if has_own_currency { high.currency } else { low.currency }
-  of_amount(low).merge(of_amount(Amount { ..high, currency }))
+  (lower, upper) = (of_amount(low), of_amount(Amount { ..high, currency }))
+  if is_high_first and lower.reaches_back_to(upper) { return lower }
+  if not is_high_first and upper.reaches_back_to(lower) { upper } else { lower.merge(upper) }
 }
 
 pub fn of_amount(amount: Amount) -> Unit { of_words(amount.currency, amount.words) }
@@ -68,6 +70,13 @@ fn Unit.covers(self, other: Unit) -> Bool {
   if @keys.first_items(other.keys.size) != other.keys { return false }
   extra = @keys.get(other.keys.size) else return true
   extra == "per" or (other.keys is ["$"] and names_a_dollar(extra))
+}
+
+// Whether this only adds "ago" or "of" words to a unit that's written earlier in its label. Across
+// labels they have to agree, since "1 year" and "1 year ago" may measure different things.
+fn Unit.reaches_back_to(self, earlier: Unit) -> Bool {
+  @keys.first_items(earlier.keys.size) == earlier.keys
+    and @keys[earlier.keys.size..] is ["ago"] | ["ago", "per", ..] | ["of", ..]
 }
 
 fn names_a_dollar(key: Str) -> Bool { key is "usd" | "cad" | "aud" | "nzd" | "hkd" | "sgd" | "mxn" }

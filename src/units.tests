@@ -27,6 +27,33 @@ test "different units in one label are refused" {
   )
 }
 
+test "ago or of after the second unit covers the first" {
+  words = each("ago", "ago per visit", "of experience", "of work a decade")
+  label = each("1 year to 2 years", "2 yr–1 years", "under 2 years but over 1 years")
+  expect common(["{label} {words}"]) == "years {words}"
+}
+
+expect common(["10% to 20% of income"]) == "% of income"
+expect common(["$5 to $10 of sales"]) == "$ of sales"
+expect common(["1 hour a day to 2 hours a day of TV"]) == "hours a day of TV"
+
+test "ago and of don't reach forward, to another unit or to another label" {
+  words = each("ago", "of experience")
+  labels: List<Str> = each(
+    ["1 year {words} to 2 years"],
+    ["under 2 years {words} but over 1 year"],
+    ["6 months to 1 year {words}"],
+    ["1 year of study to 2 years {words}"],
+    ["1–2 years {words}", "3–4 years"],
+    ["3–4 years", "1 year to 2 years {words}"],
+  )
+  expect common(labels) fails :mixed_units(_, _)
+}
+
+test "no other word covers the first unit" {
+  expect common(["1 year to 2 years {each("hence", "ago roughly")}"]) fails :mixed_units(_, _)
+}
+
 test "different units in two labels are refused" {
   expect common(["under 6 months", "1–2 years"]) fails :mixed_units("months", "years")
   expect common(["under $500", "$1–5 mil"]) fails :mixed_units("$", "$ mil")

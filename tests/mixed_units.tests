@@ -148,9 +148,17 @@ test "the words after a unit have to agree" {
   expect unit_of("h", ["1 h a day", "60 min a week"])
     == `1: "h a day" and "h a week" are different units`
   expect unit_of("mo", ["6 months", "1 year ago"]) == `1: "mo" and "mo ago" are different units`
-  expect unit_of("mo", ["6 months to 1 year ago"]) == `0: "mo" and "mo ago" are different units`
+  expect unit_of("mo", ["6 months ago to 1 year"]) == `0: "mo ago" and "mo" are different units`
   expect refusal("km/h", "5 m/s", ["1 km/h"]) == `"m/s" doesn't convert to "km/h"`
   expect refusal("months ago", "1 year") == `"year" doesn't convert to "months ago"`
+}
+
+test "ago after the second unit covers the first" {
+  labels: List<Text> = ["less than 6 months ago", "6 months to 1 year ago", "1–2 years ago"]
+  expect bands_in("months", labels) == "(-∞, 6) [6, 12) [12, 24]"
+  expect unit_of("months", labels) == "months ago"
+  expect choices_in("months", labels[..2])
+    == ["1 converts 1 year to 12", "1 takes months ago as the unit of all its numbers"]
 }
 
 expect bands_in("°C", ["10–20°C"]) == "[10, 20]"
