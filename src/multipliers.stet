@@ -97,7 +97,7 @@ fn spelling_at(amount: Amount, at: Int, wanted: Dimension?) -> Spelling? {
 
 // Fails if a word that would pass for the amount's unit may change what its number is, or if its
 // unit can't be converted.
-pub fn Scales.check_unit(self, amount: Amount) fails Problem {
+pub fn Scales.check_unit(self, label: Label, amount: Amount) fails Problem {
   unit = amount.words[min(@zeros(amount), 1)..]
 
   // "5e-10e" may be 5 to 10 euros.
@@ -111,7 +111,8 @@ pub fn Scales.check_unit(self, amount: Amount) fails Problem {
     }
   }
 
-  @target.check_converts(amount.currency, unit)
+  last = label.written_last()?.amount else amount
+  @target.check_converts(amount.currency, unit, last.words[min(@zeros(last), 1)..])
 }
 
 // These are never read as multipliers, since a mil or a thou is also a length.

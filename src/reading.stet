@@ -95,7 +95,7 @@ fn read_together(texts: [Text], labels: [Label], scales: Scales) -> Reading {
   // below another label, and get that one refused.
   for at, label in labels {
     for amount in label.amounts() {
-      scales.check_unit(amount) catch problem { fail blame(texts, at, problem) }
+      scales.check_unit(label, amount) catch problem { fail blame(texts, at, problem) }
     }
   }
 

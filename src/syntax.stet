@@ -23,6 +23,10 @@ pub data Label { low: Limit?, high: Limit?, is_high_first: Bool = false }
 
 pub fn Label.amounts(self) -> List<Amount> { [@low, @high].filter_map(limit => limit?.amount) }
 
+pub fn Label.written_last(self) -> Limit? {
+  if @is_high_first { @low } else { @high }
+}
+
 pub fn parse(text: Str, mark: DecimalMark) -> Label fails Problem {
   simplified = tokens.simplify(text)
   plain = simplified.trim()

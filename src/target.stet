@@ -39,7 +39,9 @@ pub fn Target.is_named(self) -> Bool { not @unit.keys.is_empty() }
 pub fn Target.dimension(self) -> Dimension? { @measure?.dimension }
 
 // Fails unless a number with this currency and these words can be converted, if any are to be.
-pub fn Target.check_converts(self, currency: Token?, words: [Token]) fails Problem {
+// `last_words` are those of the number that's written last in its label.
+pub fn Target.check_converts(self, currency: Token?, words: [Token], last_words: [Token])
+    fails Problem {
   wanted = @dimension() else return
   if currency is none and words.is_empty() { return }
 
@@ -54,7 +56,11 @@ pub fn Target.check_converts(self, currency: Token?, words: [Token]) fails Probl
     fail refusal
   }
 
-  _ = @unit_to_match().merge(@unit_of_words(none, words)) catch _ { fail refusal }
+  // The "ago" of "6 months to 1 year ago" is checked with the second number, for them both.
+  own = @unit_of_words(none, words)
+  _ = @unit_to_match().merge(own) catch _ {
+    if not @unit_of_words(none, last_words).reaches_back_to(own) { fail refusal }
+  }
 }
 
 // An unlisted unit isn't converted, so a label's has to match it.

@@ -74,7 +74,7 @@ fn Unit.covers(self, other: Unit) -> Bool {
 
 // Whether this only adds "ago" or "of" words to a unit that's written earlier in its label. Across
 // labels they have to agree, since "1 year" and "1 year ago" may measure different things.
-fn Unit.reaches_back_to(self, earlier: Unit) -> Bool {
+pub fn Unit.reaches_back_to(self, earlier: Unit) -> Bool {
   @keys.first_items(earlier.keys.size) == earlier.keys
     and @keys[earlier.keys.size..] is ["ago"] | ["ago", "per", ..] | ["of", ..]
 }

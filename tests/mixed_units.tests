@@ -155,10 +155,29 @@ test "the words after a unit have to agree" {
 
 test "ago after the second unit covers the first" {
   labels: List<Text> = ["less than 6 months ago", "6 months to 1 year ago", "1–2 years ago"]
-  expect bands_in("months", labels) == "(-∞, 6) [6, 12) [12, 24]"
-  expect unit_of("months", labels) == "months ago"
-  expect choices_in("months", labels[..2])
+  mine = each("months", "months ago")
+  expect bands_in(mine, labels) == "(-∞, 6) [6, 12) [12, 24]"
+  expect unit_of(mine, labels) == "months ago"
+  expect choices_in(mine, labels[..2])
     == ["1 converts 1 year to 12", "1 takes months ago as the unit of all its numbers"]
+}
+
+test "words that cover the first unit make it agree with mine" {
+  label = each("500 g to 2k kg", "at most 2k kg but at least 500 g", "2k kg–500 g")
+  expect bands_in("kg of flour", ["{label} of flour"]) == "[0.5, 2000]"
+  expect bands_in("% of pay", ["10% to 20% of pay"]) == "[10, 20]"
+}
+
+test "a number that no such words cover still has to agree with mine" {
+  others: List<Text> = ["under 6 months ago"]
+  for label in ["1 year to 2", "1 year to 2 years", "6 months ago to 1 year"] {
+    expect refusal("months ago", label, others) == `"year" doesn't convert to "months ago"`
+  }
+
+  expect refusal("months ago", "1 kg to 2 years ago", others)
+    == `"kg" doesn't convert to "months ago"`
+  expect refusal("g of salt", "500 g to 1 kg of flour")
+    == `"kg of flour" doesn't convert to "g of salt"`
 }
 
 expect bands_in("°C", ["10–20°C"]) == "[10, 20]"
