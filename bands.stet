@@ -23,6 +23,7 @@ import ./src/number
 import ./src/numerals
 import ./src/problem
 import ./src/reading
+import ./src/spaces
 import ./src/syntax
 import ./src/target { Target }
 
@@ -46,6 +47,7 @@ pub type Side = endpoints.Side
 pub type DecimalMark = numerals.DecimalMark
 pub type Letters = multipliers.Letters
 pub type DaysInYear = conversion.DaysInYear
+pub type Width = spaces.Width
 
 pub data Options {
   // The band that gets a shared endpoint when nothing in the labels decides.
@@ -57,6 +59,9 @@ pub data Options {
   unit: Text? = none,
   // With this, months and years convert to and from weeks, days and shorter times.
   days_in_year: DaysInYear? = none,
+  // A space between bands that's no wider than this goes to the band below, unless that band's
+  // label states its end. It's in the unit of the step.
+  widest_space: Width? = none,
 }
 
 internal fn Options.target(self) -> Target { Target(@unit, @days_in_year, @decimal_mark) }
@@ -104,7 +109,8 @@ pub fn Bands.read(labels: [Text], step: Step, options: Options = Options {}) -> 
     }
   }
 
-  // So what's proved of reading labels and settling endpoints holds for these bands.
+  // So what's proved of reading labels, settling endpoints and closing spaces holds for these
+  // bands.
   claim if succeeds {
     reading.read_all(
       labels,
@@ -113,22 +119,29 @@ pub fn Bands.read(labels: [Text], step: Step, options: Options = Options {}) -> 
       options.letters,
       options.target(),
     ) returns parsed
-      and result.bands == endpoints.settle(parsed.ranges, options.tie_break)
+      and result.bands
+        == spaces.close(endpoints.settle(parsed.ranges, options.tie_break), options.widest_space)
       and (result.unit else "") == parsed.unit.text
       and every made: Inference {
-        result.inferences.has(made) == inference.was_made(made, result.bands, parsed.choices)
+        result.inferences.has(made) == inference.was_made(
+          made,
+          endpoints.settle(parsed.ranges, options.tie_break),
+          result.bands,
+          parsed.choices,
+        )
       }
   }
 
   written = reading.read_all(labels, step, options.decimal_mark, options.letters, options.target())
-  bands = endpoints.settle(written.ranges, options.tie_break)
+  settled = endpoints.settle(written.ranges, options.tie_break)
+  bands = spaces.close(settled, options.widest_space)
   found = coverage.survey(bands, step)
   Bands {
     labels,
     bands,
     step,
     unit: if written.unit.text.is_empty() { none } else { written.unit.text },
-    inferences: inference.list_all(bands, written.choices),
+    inferences: inference.list_all(settled, bands, written.choices),
     gaps: found.gaps,
     overlaps: found.overlaps,
     empty_bands: coverage.find_empty(bands, step),

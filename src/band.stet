@@ -9,6 +9,7 @@ pub table Reason | explanation: Str {
   neighbor       | "of how the labels that meet there are worded"
   pattern        | "the other shared endpoints go the same way"
   tie_break      | "the labels don't decide, so the tie-break did"
+  stretched      | "the band is stretched to close a space"
 }
 
 pub data Bound { value: Number, is_included: Bool, reason: Reason }

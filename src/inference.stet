@@ -12,6 +12,7 @@ pub type Choice =
   | unit(Text)  // the unit that was given to a number that was written without it
   | reversed  // "100–90"
   | converted(Number, Text, Number)  // a number, its unit, and what it is in the caller's unit
+  | stretched(Number, Bound)  // a band's upper end, before and after it closed a space
 
 pub Choice is Shown {
   fn text(self) -> Text {
@@ -27,6 +28,10 @@ pub Choice is Shown {
       :unit(name) => "takes {name} as the unit of all its numbers"
       :reversed => "is read from its second number up to its first"
       :converted(written, unit, value) => "converts {written} {unit} to {value}"
+      :stretched(before, after) => {
+        verb = if after.is_included { "includes" } else { "leaves out" }
+        "is stretched from {before} to {after.value}, which it {verb}"
+      }
     }
   }
 }
@@ -35,11 +40,12 @@ pub Choice is Shown {
 pub data Inference { band: Int, choice: Choice }
 
 // Lists what was inferred for each band in turn: first in reading its label, and then at its ends.
-pub fn list_all(bands: [Band], choices: [List<Choice>]) -> List<Inference> {
-  require choices.size == bands.size
+// `settled` has the bands as they were before any was stretched.
+pub fn list_all(settled: [Band], bands: [Band], choices: [List<Choice>]) -> List<Inference> {
+  require settled.size == bands.size, choices.size == bands.size
 
   claim lists_inferred_bounds(result, bands)
-  claim every made: Inference { result.has(made) == was_made(made, bands, choices) }
+  claim every made: Inference { result.has(made) == was_made(made, settled, bands, choices) }
 
   var inferences = List<Inference>()
   for at, band in bands {
@@ -49,7 +55,12 @@ pub fn list_all(bands: [Band], choices: [List<Choice>]) -> List<Inference> {
     }
 
     if band.high is some(high) and high.reason != :stated {
-      inferences.push(Inference { band: at, choice: :high(high) })
+      choice: Choice = match settled[at].high {
+        some(before) if high.reason == :stretched => :stretched(before.value, high)
+        else => :high(high)
+      }
+
+      inferences.push(Inference { band: at, choice })
     }
   }
 
@@ -62,16 +73,33 @@ pub spec fn lists_inferred_bounds(inferences: [Inference], bands: [Band]) -> Boo
       inferences.has(Inference { band: at, choice: :low(low) })
     })
       and if band.high is some(high) and high.reason != :stated {
-        inferences.has(Inference { band: at, choice: :high(high) })
+        if high.reason == :stretched {
+          any before: Number {
+            inferences.has(Inference { band: at, choice: :stretched(before, high) })
+          }
+        } else {
+          inferences.has(Inference { band: at, choice: :high(high) })
+        }
       }
   }
 }
 
 // Whether a choice was made in reading the band's label, or is one of its ends that wasn't stated.
-pub spec fn was_made(made: Inference, bands: [Band], choices: [List<Choice>]) -> Bool {
+pub spec fn was_made(
+  made: Inference,
+  settled: [Band],
+  bands: [Band],
+  choices: [List<Choice>],
+) -> Bool {
   band = bands.get(made.band) else return false
   in_reading = choices.get(made.band) else return false
   in_reading.has(made.choice)
     or (made.choice is :low(low) and band.low == low and low.reason != :stated)
-    or (made.choice is :high(high) and band.high == high and high.reason != :stated)
+    or (made.choice is :high(high)
+      and band.high == high
+      and high.reason is not :stated | :stretched)
+    or (made.choice is :stretched(before, after)
+      and settled.get(made.band)?.high?.value == before
+      and band.high == after
+      and after.reason == :stretched)
 }

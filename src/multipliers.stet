@@ -427,7 +427,7 @@ pub spec fn Scales.chose(
       and not has_own
     :letter_as_multiplier(letter) => @is_in_doubt(amount, letter) and has_own
     :letter_as_unit(letter) => @is_in_doubt(amount, letter) and not has_own
-    :low(_) | :high(_) | :unit(_) | :reversed | :converted(_, _, _) => false
+    :low(_) | :high(_) | :unit(_) | :reversed | :converted(_, _, _) | :stretched(_, _) => false
   }
 }
 
