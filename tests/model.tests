@@ -1,12 +1,13 @@
 // Writes generated labels out as text, and checks what a user gets against a value-by-value model.
 
-import bands { Bands, Number, Options, Placement, Side }
+import bands { Band, Bands, Choice, Number, Options, Placement, Side }
 import ./english { Relation }
 
 // With so few endpoints, labels often meet.
 type Endpoint = Int where -3 <= it <= 3
 type Width = Int where 1 <= it <= 3
 type Tenths = Int where 1 <= it <= 20
+type Widest = Int where 1 <= it <= 40  // in tenths
 type Mark = plain | inclusive | exclusive
 
 type Written =
@@ -104,11 +105,19 @@ fn holders(table: [Written], style: Style, found: Bands, tenths: Int) -> List<In
     listed = found.inferences.filter_map(made => match made.choice {
       :low(bound) | :high(bound) if made.band == at and bound.value == style.number(tenths) =>
         some(bound.is_included)
+      :stretched(before, _) if made.band == at and before == style.number(tenths) => some(true)
       else => none
     })
 
+    is_gained = found.inferences.any(made => {
+      made.band == at
+        and made.choice is :stretched(before, after)
+        and before < style.number(tenths)
+        and Band { low: none, high: after }.holds(style.number(tenths))
+    })
+
     expect listed.size == if written.says(tenths) is none { 1 } else { 0 }
-    if written.says(tenths) else listed[0] { owners.push(at) }
+    if is_gained or (written.says(tenths) else listed[0]) { owners.push(at) }
   }
 
   owners
@@ -119,9 +128,11 @@ test "every value falls where the labels and the listed choices put it" (
   style: Style,
   step: Tenths,
   tie_break: Side,
+  widest: Widest,
 ) {
   labels = table.map(written => written.label(style))
-  found = Bands.read(labels, style.number(step), Options { tie_break })
+  widest_space = each(none, some(style.number(widest)))
+  found = Bands.read(labels, style.number(step), Options { tie_break, widest_space })
   values = List.filled_by(201, at => at - 100)
   held = values.filter(
     tenths => tenths % step == 0 and not holders(table, style, found, tenths).is_empty()
@@ -155,10 +166,63 @@ test "every value falls where the labels and the listed choices put it" (
   expect found.overlaps.filter_map(overlap => overlap.first).is_sorted()
 }
 
+// Returns the first and the last tenth of each run that no band holds, with a band on each side.
+fn find_spaces(bands: [Band]) -> List<(Int, Int)> {
+  var spaces = List<(Int, Int)>(), last_held: Int? = none
+  for tenths in -100..=100 {
+    if not bands.any(band => band.holds(Style {}.number(tenths))) { continue }
+    if last_held is some(below) and below + 1 < tenths { spaces.push((below + 1, tenths - 1)) }
+    last_held = tenths
+  }
+
+  spaces
+}
+
+test "each narrow space goes to the bands that reach it, unless they state their ends" (
+  table: Table,
+  step: Tenths,
+  tie_break: Side,
+  widest: Widest,
+) {
+  style = Style {}
+  labels = table.map(written => written.label())
+  plain = Bands.read(labels, style.number(step), Options { tie_break })
+  options = Options { tie_break, widest_space: style.number(widest) }
+  closed = Bands.read(labels, style.number(step), options)
+
+  // A space's edges are whole numbers, which may or may not be in it.
+  narrow = find_spaces(plain.bands)
+    .filter(((first, last)) => last.round_up(10) - first.floor_div(10) * 10 <= widest)
+  for at, band in plain.bands {
+    gained = narrow.first_where(((first, _)) => {
+      band.holds(style.number(first - 1)) and table[at].high() is some((_, :plain))
+    })
+
+    for tenths in -100..=100 {
+      value = style.number(tenths)
+      is_gained = gained is some((first, last)) and first <= tenths <= last
+      expect closed.bands[at].holds(value) == (band.holds(value) or is_gained)
+    }
+
+    (before, after) = (choices_of(plain, at), choices_of(closed, at))
+    if gained is some((first, _)) and closed.bands[at].high is some(end) {
+      kept = before.filter(choice => choice is not :high(_))
+      expect after == kept + [:stretched(style.number(first - 1), end)]
+    } else {
+      expect after == before and closed.bands[at] == band
+    }
+  }
+}
+
+fn choices_of(found: Bands, band: Int) -> List<Choice> {
+  found.inferences.filter(made => made.band == band).map(made => made.choice)
+}
+
 test "the order of the labels changes no band" (table: Table) {
   labels = table.map(written => written.label())
-  expect Bands.read(labels.reversed(), Number(1)).bands
-    == Bands.read(labels, Number(1)).bands.reversed()
+  options = Options { widest_space: each(none, some(Number(2))) }
+  expect Bands.read(labels.reversed(), Number(1), options).bands
+    == Bands.read(labels, Number(1), options).bands.reversed()
 }
 
 test "plain ranges that meet are seamless, whatever the outer labels say" (

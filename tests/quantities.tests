@@ -13,8 +13,9 @@ const families: [[(Text, Int); 3]; 5] = [
 
 type Which = Int where 0 <= it <= 2
 
-fn read_in(unit: Str, labels: [Text], step: Int) -> Bands {
-  Bands.read(labels, Number(step), Options { unit, days_in_year: Number(360) })
+fn read_in(unit: Str, labels: [Text], step: Int, widest: Int? = none) -> Bands {
+  widest_space = widest.map(width => Number(width))
+  Bands.read(labels, Number(step), Options { unit, days_in_year: Number(360), widest_space })
 }
 
 // These often meet, or nearly meet, in different units.
@@ -93,10 +94,16 @@ fn in_smallest(end: Bound?, size: Int) -> Bound? {
 }
 
 // In every unit that can hold their bounds, the labels give the same bands or the same refusal.
-fn expect_one_reading(labels: [Text], family: [(Text, Int); 3]) {
+fn expect_one_reading(labels: [Text], family: [(Text, Int); 3], closes_spaces: Bool = false) {
   var outcomes = List<Text>()
   for (unit, size) in family {
-    found = read_in(unit, labels, step: family[2].1 / size) catch error {
+    step = family[2].1 / size
+    found = read_in(
+      unit,
+      labels,
+      step,
+      widest: if closes_spaces { step } else { none },
+    ) catch error {
       if size == 1 or error.problem is not :inexact(_, _, _) { outcomes.push_unique(error.text()) }
       continue
     }
@@ -135,6 +142,7 @@ test "the bands don't depend on the unit that I name" (rows: LooseRows) {
   // Labels that have no unit at all are in mine, so they do depend on it.
   first = labels.find_where(label => family.any(unit => has_word(label, unit.0))) else return
   for last in first..labels.size { expect_one_reading(labels[..last + 1], family) }
+  expect_one_reading(labels, family, closes_spaces: true)
 }
 
 test "nor does the multiplier that the band below shows" {
