@@ -1,13 +1,15 @@
 // The spec's promises, proved of what `Bands.read` returns. They're worded apart from the rules
 // that the code follows, so that a mistake in a rule can't hide in both.
 
-import ./bands { Bands, Bound, Choice, Inference, Number, Options, Step }
+import ./bands { Band, Bands, Bound, Choice, Inference, Number, Options, Step, Width }
 import ./src/conversion { Conversion, excess }
 import ./src/coverage
+import ./src/endpoints
 import ./src/grid { is_on_step }
 import ./src/measures { Measure }
 import ./src/multipliers { Scales }
 import ./src/reading { Scaled }
+import ./src/spaces
 import ./src/syntax { Label, Limit }
 
 // An end that's left to inference is included if no other band starts or stops across from it.
@@ -27,6 +29,41 @@ pub proof fn lone_ends_are_included(labels: [Text], step: Step, options: Options
       and every other, band in found.bands { other == at or band.low?.value != high.value } {
     found.bands[at].holds(high.value)
   }
+
+  if Bands.read(labels, step, options) returns found
+      and reading.read_all(
+        labels,
+        step,
+        options.decimal_mark,
+        options.letters,
+        options.target(),
+      ) returns written {
+    settled = endpoints.settle(written.ranges, options.tie_break)
+    prove spaces.are_ascending(settled)
+    lone_ends_survive_closing(settled, found.bands, options.widest_space, at)
+  }
+}
+
+proof fn lone_ends_survive_closing(settled: [Band], closed: [Band], widest: Width?, at: Int) {
+  require 0 <= at < settled.size, closed.size == settled.size, spaces.are_ascending(settled)
+  require every other, band in settled { spaces.is_closed_as(band, closed[other], settled, widest) }
+  require includes_lone_ends(settled, at)
+
+  claim includes_lone_ends(closed, at)
+}
+
+spec fn includes_lone_ends(bands: [Band], at: Int) -> Bool {
+  own = bands.get(at) else return false
+  (if own.low is some(low)
+      and low.reason != :stated
+      and every other, band in bands { other == at or band.high?.value != low.value } {
+    own.holds(low.value)
+  })
+    and if own.high is some(high)
+        and high.reason != :stated
+        and every other, band in bands { other == at or band.low?.value != high.value } {
+          own.holds(high.value)
+        }
 }
 
 // So "18–24" and "25–34" include their ends. Two such bands leave a gap for every step finer than

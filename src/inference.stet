@@ -43,12 +43,17 @@ pub data Inference { band: Int, choice: Choice }
 // `settled` has the bands as they were before any was stretched.
 pub fn list_all(settled: [Band], bands: [Band], choices: [List<Choice>]) -> List<Inference> {
   require settled.size == bands.size, choices.size == bands.size
+  proved require every at, band in bands { (band.high is none) == (settled[at].high is none) }
 
   claim lists_inferred_bounds(result, bands)
   claim every made: Inference { result.has(made) == was_made(made, settled, bands, choices) }
 
   var inferences = List<Inference>()
   for at, band in bands {
+    invariant every made: Inference {
+      inferences.has(made) == (made.band < at and was_made(made, settled, bands, choices))
+    }
+
     for choice in choices[at] { inferences.push(Inference { band: at, choice }) }
     if band.low is some(low) and low.reason != :stated {
       inferences.push(Inference { band: at, choice: :low(low) })

@@ -8,7 +8,11 @@ pub type Width = Number where it.units > 0
 
 // Stretches each band over the space above it, if that's no wider than `widest`.
 pub fn close(bands: [Band], widest: Width?) -> List<Band> {
+  proved require are_ascending(bands)
+
   claim result.size == bands.size
+  claim if widest is none { result == bands }
+  claim every at, band in bands { is_closed_as(band, result[at], bands, widest) }
 
   limit = widest else return bands
   bands.map(band => Band { ..band, high: stretched_end(band, bands, limit) else band.high })
@@ -16,6 +20,10 @@ pub fn close(bands: [Band], widest: Width?) -> List<Band> {
 
 // Returns none if the band stays as it is.
 fn stretched_end(band: Band, bands: [Band], widest: Width) -> Bound? {
+  proved require are_ascending(bands)
+
+  claim is_closed_as(band, Band { ..band, high: result else band.high }, bands, widest)
+
   end = try band.high
 
   // A stated bound is never overridden. An end that's left out is another band's, so that band lies
@@ -32,8 +40,25 @@ fn stretched_end(band: Band, bands: [Band], widest: Width) -> Bound? {
 
 // Returns the lower bound that ends the space above an edge, or none if there's no space there.
 fn next_start(bands: [Band], edge: Number) -> Bound? {
+  proved require are_ascending(bands)
+
+  claim every top: Number { is_space(bands, edge, top) == (result?.value == top) }
+  claim if result is some(low) { low.is_included == is_held(bands, low.value) }
+
   var nearest: Bound? = none
-  for band in bands {
+  for at, band in bands {
+    invariant if nearest is some(low) {
+      edge < low.value and any done in bands[..at] { done.low == low }
+    }
+
+    invariant every done in bands[..at] {
+      (done.high is some(high) and high.value <= edge)
+        or (done.low is some(low)
+          and nearest is some(best)
+          and best.value <= low.value
+          and (best.value < low.value or best.is_included or not low.is_included))
+    }
+
     if band.high is some(high) and high.value <= edge { continue }
 
     low = try band.low
@@ -47,4 +72,47 @@ fn next_start(bands: [Band], edge: Number) -> Bound? {
 
 fn starts_by(low: Bound, other: Bound) -> Bool {
   low.value < other.value or (low.value == other.value and low.is_included)
+}
+
+// A band changes exactly when a space that it may close lies above it. It then ends at the top of
+// that space, which it takes unless another band holds it.
+pub spec fn is_closed_as(before: Band, after: Band, bands: [Band], widest: Width?) -> Bool {
+  after.low == before.low
+    and if after == before {
+      every top: Number { not may_close(before, top, bands, widest) }
+    } else {
+      after.high is some(end)
+        and may_close(before, end.value, bands, widest)
+        and end.is_included != is_held(bands, end.value)
+        and end.reason == :stretched
+    }
+}
+
+spec fn may_close(band: Band, top: Number, bands: [Band], widest: Width?) -> Bool {
+  (some(end), some(limit)) = (band.high, widest) else return false
+  end.is_included
+    and end.reason != :stated
+    and is_space(bands, end.value, top)
+    and top.units - end.value.units <= limit.units
+}
+
+// A band starts at the top, and none has any part between the two edges.
+spec fn is_space(bands: [Band], bottom: Number, top: Number) -> Bool {
+  bottom < top and (any band in bands { band.low?.value == top }) and every band in bands {
+    (band.high is some(high) and high.value <= bottom)
+      or (band.low is some(low) and top <= low.value)
+  }
+}
+
+pub spec fn is_held(bands: [Band], value: Number) -> Bool {
+  any band in bands { band.holds(value) }
+}
+
+// Each band runs upward, or is a single value that it holds.
+pub spec fn are_ascending(bands: [Band]) -> Bool {
+  every band in bands {
+    if band.low is some(low) and band.high is some(high) {
+      low.value < high.value or (low.value == high.value and low.is_included and high.is_included)
+    }
+  }
 }
