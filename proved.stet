@@ -94,6 +94,80 @@ spec fn is_closed(settled: Bound?, whole: Int) -> Bool {
   settled is some(bound) and bound.is_included and bound.value.units == whole * 10.power(18)
 }
 
+// Closing spaces moves no value that has a band, and gives a band nothing that's far from it.
+pub proof fn closing_only_fills_spaces(
+  labels: [Text],
+  step: Step,
+  options: Options,
+  value: Number,
+) {
+  spec unclosed = Options { ..options, widest_space: none }
+
+  claim if Bands.read(labels, step, unclosed) returns before
+      and Bands.read(labels, step, options) returns after {
+    every at, band in before.bands {
+      after.bands[at].holds(value) == band.holds(value)
+        or (not before.bands.any(other => other.holds(value))
+          and band.high is some(end)
+          and options.widest_space is some(widest)
+          and 0 < value.units - end.value.units <= widest.units)
+    }
+  }
+
+  if Bands.read(labels, step, unclosed) returns before
+      and Bands.read(labels, step, options) returns after {
+    closing_comes_last(labels, step, options)
+    spaces.only_unheld_values_move(before.bands, after.bands, options.widest_space, value)
+  }
+}
+
+// A band that closing changes in any way is listed with both ends, and no longer with its old one.
+pub proof fn stretches_are_listed(labels: [Text], step: Step, options: Options, at: Int) {
+  spec unclosed = Options { ..options, widest_space: none }
+
+  require 0 <= at < labels.size
+
+  claim if Bands.read(labels, step, unclosed) returns before
+      and Bands.read(labels, step, options) returns after
+      and after.bands[at] != before.bands[at] {
+    after.bands[at].low == before.bands[at].low
+      and before.bands[at].high is some(old_end)
+      and after.bands[at].high is some(new_end)
+      and after.inferences.has(Inference { band: at, choice: :stretched(old_end.value, new_end) })
+      and not after.inferences.has(Inference { band: at, choice: :high(old_end) })
+  }
+
+  if Bands.read(labels, step, unclosed) returns before
+      and Bands.read(labels, step, options) returns after
+      and reading.read_all(
+        labels,
+        step,
+        options.decimal_mark,
+        options.letters,
+        options.target(),
+      ) returns written
+      and after.bands[at] != before.bands[at] {
+    closing_comes_last(labels, step, options)
+    prove before.bands == endpoints.settle(written.ranges, options.tie_break)
+    prove spaces.is_closed_as(before.bands[at], after.bands[at], before.bands, options.widest_space)
+    prove every choice in written.choices[at] { choice is not :high(_) }
+  }
+}
+
+// The option changes nothing in how the labels are read, or in how their endpoints are settled.
+proof fn closing_comes_last(labels: [Text], step: Step, options: Options) {
+  spec unclosed = Options { ..options, widest_space: none }
+
+  claim if Bands.read(labels, step, unclosed) returns before
+      and Bands.read(labels, step, options) returns after {
+    spaces.are_ascending(before.bands) and every at, band in before.bands {
+      spaces.is_closed_as(band, after.bands[at], before.bands, options.widest_space)
+    }
+  }
+
+  prove unclosed.target() == options.target()
+}
+
 // In a label with no multiplier, a stated bound is the quantity that's written there, whatever the
 // other labels say.
 pub proof fn stated_quantities_stand(labels: [Text], step: Step, options: Options, at: Int) {

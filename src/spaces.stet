@@ -74,6 +74,20 @@ fn starts_by(low: Bound, other: Bound) -> Bool {
   low.value < other.value or (low.value == other.value and low.is_included)
 }
 
+// A band loses no value, and gains only those just above it that no band held.
+pub proof fn only_unheld_values_move(bands: [Band], closed: [Band], widest: Width?, value: Number) {
+  require closed.size == bands.size, are_ascending(bands)
+  require every at, band in bands { is_closed_as(band, closed[at], bands, widest) }
+
+  claim every at, band in bands {
+    closed[at].holds(value) == band.holds(value)
+      or (not is_held(bands, value)
+        and band.high is some(end)
+        and widest is some(limit)
+        and 0 < value.units - end.value.units <= limit.units)
+  }
+}
+
 // A band changes exactly when a space that it may close lies above it. It then ends at the top of
 // that space, which it takes unless another band holds it.
 pub spec fn is_closed_as(before: Band, after: Band, bands: [Band], widest: Width?) -> Bool {
