@@ -42,7 +42,7 @@ doesn't fail for a gap or an overlap.
 | `classify(value)` | The one band that holds the value, or why there isn't one |
 | `bands` | Each band's bounds, whether it includes them, and why. One prints as `[25, 40)` |
 | `unit` | The unit of every bound, if any: yours, or else the one that the labels share |
-| `inferences` | Each choice that was made about an endpoint, a multiplier, a unit or a range's direction, and each conversion |
+| `inferences` | Each choice that was made about an endpoint, a multiplier, a unit or a range's direction, and each conversion and stretch |
 | `gaps` | The runs of values between bands. What's beyond all the bands is `:outside`, not a gap |
 | `overlaps` | The runs of values that several bands hold, and which bands those are |
 | `empty_bands` | The bands that hold no multiple of the step |
@@ -62,6 +62,7 @@ from outside with `Step.of(number)`.
 | `letters` | `:inferred` | to `:units` if `3000K` is kelvins, or to `:multipliers` if a plain `5m` is millions |
 | `unit` | none | to the unit of your values and your step, such as `"kg"`, to read labels that mix units |
 | `days_in_year` | none | to a number such as 360 or 365.25, to convert between time and the calendar. Check one from outside with `DaysInYear.of(number)` |
+| `widest_space` | none | to a number in the unit of your step, to close the spaces between bands that are no wider. Check one from outside with `Width.of(number)` |
 
 ## Labels that it reads
 | Kind | Examples |
@@ -159,12 +160,33 @@ twelfth of a year. Any other unit, such as `$`, `°C` or `m²`, has to match you
 
 Ranges that share more than an endpoint are left as an overlap.
 
+## Closing small spaces
+A table that goes from `$10,000 to $14,999` to `$15,000 to $24,999` has no band for $14,999.50. Give
+`widest_space`, and that goes to the lower one.
+
+```stet
+labels: List<Text> = ["$10,000 to $14,999", "$15,000 to $24,999"]
+incomes = Bands.read(labels, Number.parse("0.01"), Options { widest_space: Number(1) })
+// The first band is [10000, 15000), and lists "is stretched from 14999 to 15000, which it leaves out".
+```
+
+- A space is a run of numbers that no band holds, with a band on each side, whatever the step. Its width
+  is its upper edge less its lower edge, so `18–24` and `25–34` leave one of width 1.
+- Once endpoints are settled, each band that reaches a narrow enough space from below is stretched to
+  hold all of it, and nothing more. So before `over 20`, `10–19` becomes `[10, 20]`.
+- **A stated bound isn't stretched.** So `9 or less`, `1 through 9` or a lone `9` still leaves a space
+  before `10–19`. Write `up to 9` or `1–9` to have it closed.
+- Gaps, overlaps, empty bands and `classify` all go by the stretched bands.
+- A stretch is listed as `:stretched(old_end, new_bound)`, in place of the `:high` choice for the old end.
+  The new bound's reason is `:stretched`.
+
 ## What's proved
 These hold for any labels, step and options.
 - **No label crashes or hangs the caller,** short of running out of memory. A program that says
   `must not panic` and `must terminate` can use the package.
 - **A stated bound stands.** Once the parser has found that a label states one, no neighbor,
-  multiplier, conversion or reversal changes which end it is, or whether it's included.
+  multiplier, conversion or reversal changes which end it is, or whether it's included. It's never
+  stretched.
 - **A stated lower bound keeps its number,** until it's converted. If it has no multiplier, it gains one
   only where its range wouldn't ascend without, or where it then starts at or just after the end of the
   band below. That means within a step, or within one of that multiplier, so `at least 1 but under 10k`
@@ -173,17 +195,23 @@ These hold for any labels, step and options.
 - **Numbers aren't rounded.** `Number.parse`, and each numeral in a label, gives exactly what its
   digits say, or fails. A multiplier adds exactly its zeros. A number that has none can only gain
   zeros, and only if the other number in its label has one.
-- **A converted bound is exactly the quantity that was written,** by the package's table of sizes.
-  Nothing is converted unless you name a unit. A number that's written with a listed unit is converted
-  from that one, and to yours.
+- **A converted bound is exactly the quantity that was written,** by the package's table of sizes,
+  until it's stretched. Nothing is converted unless you name a unit. A number that's written with a
+  listed unit is converted from that one, and to yours.
 - **Converting keeps the order.** A quantity is below, at or above a converted bound, whichever unit
   they're both converted to. That a whole set reads the same in each unit is only tested.
 - **Endpoints go by the five rules above,** and each gives the right reason. Unless both ends are
-  stated, two bands that meet don't both keep the endpoint, and some band does.
+  stated, two bands that meet don't both keep the endpoint, and some band does. That's before any stretch.
+- **A band is stretched exactly when** it includes an upper end that isn't stated, and a space no wider
+  than `widest_space` starts there. It then ends at the top of that space, and includes that number only
+  if no band held it. Nothing else about a band changes.
+- **A value that has a band without `widest_space` has exactly the same bands with it.** Any other value
+  can only join a band that ended below it, by no more than that width.
+- **Every stretch is listed,** with the old end and the new one, and the choice for the old end isn't.
 - **`inferences` has each choice of these kinds, and no other:** an end that isn't stated, a
   multiplier that's spread or withheld, an m, mm, b or t straight after a number (unless `letters`
-  says what it is), a unit that's spread, a number that's converted, and a range that's turned around.
-  It doesn't list taking K or M for a multiplier, the 0 of `0–20k`, or `5–5` as the stated value 5.
+  says what it is), a unit that's spread, a number that's converted, a range that's turned around, and a
+  stretch. It doesn't list taking K or M for a multiplier, the 0 of `0–20k`, or `5–5` as the stated value 5.
 - **`classify`** gives a multiple of the step to a band exactly when that band alone holds it. If
   several do, it names them all.
 - **Gaps and overlaps are exact.** A multiple of the step is in a listed overlap exactly when two bands
@@ -211,13 +239,13 @@ These are only tested:
 - Which spellings are the same unit, how large each is, and that a mix of units is refused unless they
   all convert to yours.
 - Reading the name of your unit, which unit a number without one takes, and that the words after a
-  unit agree.
+  unit agree or cover a whole range.
 - That which band holds a quantity doesn't depend on the unit that you name.
 - That `inferences` is in order with no repeats, printing, and converting to and from Decimals.
 - That a program which says `must not panic` needn't prove any of the package's claims again.
 
-That a step and the days in a year are above zero is checked at run time in your own code, which panics
-if they aren't. `Step.of` and `DaysInYear.of` return none instead.
+That a step, a width and the days in a year are above zero is checked at run time in your own code, which
+panics if they aren't. `Step.of`, `Width.of` and `DaysInYear.of` return none instead.
 
 ## Speed
 Classifying looks at every band, and reading compares every pair of labels. With 10 labels, a value
