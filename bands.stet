@@ -119,6 +119,7 @@ pub fn Bands.read(labels: [Text], step: Step, options: Options = Options {}) -> 
       options.letters,
       options.target(),
     ) returns parsed
+      and spaces.are_ascending(endpoints.settle(parsed.ranges, options.tie_break))
       and result.bands
         == spaces.close(endpoints.settle(parsed.ranges, options.tie_break), options.widest_space)
       and (result.unit else "") == parsed.unit.text
@@ -134,6 +135,7 @@ pub fn Bands.read(labels: [Text], step: Step, options: Options = Options {}) -> 
 
   written = reading.read_all(labels, step, options.decimal_mark, options.letters, options.target())
   settled = endpoints.settle(written.ranges, options.tie_break)
+  prove spaces.are_ascending(settled)
   bands = spaces.close(settled, options.widest_space)
   found = coverage.survey(bands, step)
   Bands {

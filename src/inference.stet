@@ -42,16 +42,23 @@ pub data Inference { band: Int, choice: Choice }
 // Lists what was inferred for each band in turn: first in reading its label, and then at its ends.
 // `settled` has the bands as they were before any was stretched.
 pub fn list_all(settled: [Band], bands: [Band], choices: [List<Choice>]) -> List<Inference> {
-  require settled.size == bands.size, choices.size == bands.size
-  proved require every at, band in bands { (band.high is none) == (settled[at].high is none) }
+  spec has_old_ends = every at, band in bands {
+    band.high is none or settled.get(at)?.high is not none
+  }
 
-  claim lists_inferred_bounds(result, bands)
-  claim every made: Inference { result.has(made) == was_made(made, settled, bands, choices) }
+  require settled.size == bands.size, choices.size == bands.size
+
+  claim if has_old_ends { lists_inferred_bounds(result, bands) }
+  claim if has_old_ends {
+    every made: Inference { result.has(made) == was_made(made, settled, bands, choices) }
+  }
 
   var inferences = List<Inference>()
   for at, band in bands {
-    invariant every made: Inference {
-      inferences.has(made) == (made.band < at and was_made(made, settled, bands, choices))
+    invariant if has_old_ends {
+      every made: Inference {
+        inferences.has(made) == (made.band < at and was_made(made, settled, bands, choices))
+      }
     }
 
     for choice in choices[at] { inferences.push(Inference { band: at, choice }) }

@@ -8,11 +8,20 @@ pub type Width = Number where it.units > 0
 
 // Stretches each band over the space above it, if that's no wider than `widest`.
 pub fn close(bands: [Band], widest: Width?) -> List<Band> {
-  proved require are_ascending(bands)
-
   claim result.size == bands.size
   claim if widest is none { result == bands }
-  claim every at, band in bands { is_closed_as(band, result[at], bands, widest) }
+
+  // Only an upper end that isn't stated ever moves.
+  claim every at, band in bands {
+    result[at].low == band.low
+      and (result[at].high == band.high
+        or (band.high is some(end) and end.reason != :stated and result[at].high is not none))
+  }
+
+  // As a `proved require`, this condition would make an importer prove the package's claims again.
+  claim if are_ascending(bands) {
+    every at, band in bands { is_closed_as(band, result[at], bands, widest) }
+  }
 
   limit = widest else return bands
   bands.map(band => Band { ..band, high: stretched_end(band, bands, limit) else band.high })
@@ -20,9 +29,9 @@ pub fn close(bands: [Band], widest: Width?) -> List<Band> {
 
 // Returns none if the band stays as it is.
 fn stretched_end(band: Band, bands: [Band], widest: Width) -> Bound? {
-  proved require are_ascending(bands)
-
-  claim is_closed_as(band, Band { ..band, high: result else band.high }, bands, widest)
+  claim if are_ascending(bands) {
+    is_closed_as(band, Band { ..band, high: result else band.high }, bands, widest)
+  }
 
   end = try band.high
 
@@ -40,10 +49,13 @@ fn stretched_end(band: Band, bands: [Band], widest: Width) -> Bound? {
 
 // Returns the lower bound that ends the space above an edge, or none if there's no space there.
 fn next_start(bands: [Band], edge: Number) -> Bound? {
-  proved require are_ascending(bands)
+  claim if are_ascending(bands) {
+    every top: Number { is_space(bands, edge, top) == (result?.value == top) }
+  }
 
-  claim every top: Number { is_space(bands, edge, top) == (result?.value == top) }
-  claim if result is some(low) { low.is_included == is_held(bands, low.value) }
+  claim if are_ascending(bands) and result is some(low) {
+    low.is_included == is_held(bands, low.value)
+  }
 
   var nearest: Bound? = none
   for at, band in bands {
