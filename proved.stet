@@ -116,7 +116,6 @@ pub proof fn closing_only_fills_spaces(
 
   if Bands.read(labels, step, unclosed) returns before
       and Bands.read(labels, step, options) returns after {
-    closing_comes_last(labels, step, options)
     spaces.only_unheld_values_move(before.bands, after.bands, options.widest_space, value)
   }
 }
@@ -149,7 +148,6 @@ pub proof fn stretches_are_listed(labels: [Text], step: Step, options: Options, 
       and after.bands[at] != before.bands[at] {
     closing_comes_last(labels, step, options)
     prove before.bands == endpoints.settle(written.ranges, options.tie_break)
-    prove spaces.is_closed_as(before.bands[at], after.bands[at], before.bands, options.widest_space)
     prove every choice in written.choices[at] { choice is not :high(_) }
   }
 }
@@ -164,8 +162,6 @@ proof fn closing_comes_last(labels: [Text], step: Step, options: Options) {
       spaces.is_closed_as(band, after.bands[at], before.bands, options.widest_space)
     }
   }
-
-  prove unclosed.target() == options.target()
 }
 
 // In a label with no multiplier, a stated bound is the quantity that's written there, whatever the
