@@ -181,27 +181,32 @@ incomes = Bands.read(labels, Number.parse("0.01"), Options { widest_space: Numbe
   The new bound's reason is `:stretched`.
 
 ## What's proved
-These hold for any labels, step and options.
+These hold for any labels, step and options. They start from what the parser finds in a label, so they
+don't show that it's read as you meant it. REVIEWS.md has some labels that aren't.
 - **No label crashes or hangs the caller,** short of running out of memory. A program that says
   `must not panic` and `must terminate` can use the package.
 - **A stated bound stands.** Once the parser has found that a label states one, no neighbor,
   multiplier, conversion or reversal changes which end it is, or whether it's included. It's never
   stretched.
-- **A stated lower bound keeps its number,** until it's converted. If it has no multiplier, it gains one
-  only where its range wouldn't ascend without, or where it then starts at or just after the end of the
-  band below. That means within a step, or within one of that multiplier, so `at least 1 but under 10k`
-  can start at 1k after `under 500`. An upper bound can still take the lower one's multiplier, as in
-  `10k to under 20`.
+- **A stated lower bound keeps its number,** until it's converted. It gains a multiplier only if its
+  range wouldn't ascend without one, or if it then starts at or just after the end of the band below.
+  "Just after" means within a step, or within 1,000 for k, a million for M, and so on. So after
+  `under 500`, `at least 1 but under 10k` can start at 1k. A stated upper bound can still take the lower
+  one's multiplier, as in `10k to under 20`.
 - **Numbers aren't rounded.** `Number.parse`, and each numeral in a label, gives exactly what its
-  digits say, or fails. A multiplier adds exactly its zeros. A number that has none can only gain
-  zeros, and only if the other number in its label has one.
+  digits say, or fails. A multiplier adds exactly its zeros. A number with no multiplier can only
+  gain zeros, and only if the other number in its label has a multiplier.
 - **A converted bound is exactly the quantity that was written,** by the package's table of sizes,
-  until it's stretched. Nothing is converted unless you name a unit. A number that's written with a
-  listed unit is converted from that one, and to yours.
-- **Converting keeps the order.** A quantity is below, at or above a converted bound, whichever unit
-  they're both converted to. That a whole set reads the same in each unit is only tested.
-- **Endpoints go by the five rules above,** and each gives the right reason. Unless both ends are
-  stated, two bands that meet don't both keep the endpoint, and some band does. That's before any stretch.
+  until it's stretched. Nothing is converted unless you name a unit. A number that's followed by a
+  listed unit is converted from that one, and to yours. A unit before the number, as in
+  `age in years < 5`, is ignored.
+- **Converting keeps the order.** Whether a quantity is below, at or above one bound doesn't depend on
+  which unit they're both converted to.
+- **Endpoints go by the five rules above,** and each gives the right reason, with one exception. Rule 4
+  doesn't count an endpoint that went to a single value, so among `0`, `0–10` and `10–20`, `tie_break`
+  decides who gets 10.
+- **Two bands that meet don't both keep the endpoint, and some band does,** unless both ends are stated.
+  This and the five rules apply before any stretch.
 - **A band is stretched exactly when** it includes an upper end that isn't stated, and a space no wider
   than `widest_space` starts there. It then ends at the top of that space, and includes that number only
   if no band held it. Nothing else about a band changes.
@@ -211,20 +216,22 @@ These hold for any labels, step and options.
 - **`inferences` has each choice of these kinds, and no other:** an end that isn't stated, a
   multiplier that's spread or withheld, an m, mm, b or t straight after a number (unless `letters`
   says what it is), a unit that's spread, a number that's converted, a range that's turned around, and a
-  stretch. It doesn't list taking K or M for a multiplier, the 0 of `0–20k`, or `5–5` as the stated value 5.
+  stretch. It doesn't list taking k, K, M, mn or tn for a multiplier, ignoring the name in `BMI < 25`, the
+  0 of `0–20k`, or `5–5` as the stated value 5.
 - **`classify`** gives a multiple of the step to a band exactly when that band alone holds it. If
   several do, it names them all.
 - **Gaps and overlaps are exact.** A multiple of the step is in a listed overlap exactly when two bands
   hold it. It's in a listed gap exactly when no band holds it, and the bands hold multiples on both
   sides of it. Both lists are in order, and no entry is empty, repeated, split in two or off the step.
   `[18, 24]` and `[25, 34]` leave no gap at a step of 1, and leave one at every finer step.
-- **`empty_bands` and `is_seamless()`** say exactly what the table above does.
+- **`empty_bands` and `is_seamless()`** mean exactly what "What you get" says.
 
 ### Where the proofs stop
 The way from a label's text to its bounds is proved in pieces, and not as a whole. The parser takes the
 longest phrase that fits, negates it exactly, and gives each stated comparison that it finds to the
-right end of the label. Each number comes from one of the label's words or numerals, and no word of the
-grammar is taken for a unit.
+end that its list of phrases names. That list takes no account of the unit, so `5 years ago or earlier`
+is misread as 5 or less. Each number comes from one of the label's words or numerals. No word of those
+phrases is taken for a unit, except "min", "in" and "of", so `18 min` is 18 minutes.
 
 These are only tested:
 - That a good label, or a number that fits, is accepted. The proofs would allow refusing it.
@@ -240,6 +247,7 @@ These are only tested:
   all convert to yours.
 - Reading the name of your unit, which unit a number without one takes, and that the words after a
   unit agree or cover a whole range.
+- That time and the calendar are converted to each other when you give `days_in_year`.
 - That which band holds a quantity doesn't depend on the unit that you name.
 - That `inferences` is in order with no repeats, printing, and converting to and from Decimals.
 - That a program which says `must not panic` needn't prove any of the package's claims again.
