@@ -1,11 +1,5 @@
 # Notes
 
-## Open questions
-- **Should closing a space ever stretch a bound that I state?** It doesn't, since rule 1 outranks the
-  option. So closing 1, "9 or less" and "10–19" still leave 9.5 in a gap, as "under 10" and "over 10"
-  leave 10. The same goes above "1–9 inclusive", "1 through 9", "[1, 9]", "9" and "None". If a band whose
-  end isn't stated reaches the same space, it alone is stretched.
-
 ## Rules that must always hold
 1. A bound that my label states outright, such as "at least" or "less than", is never overridden,
    even to close a space.
@@ -27,6 +21,7 @@
 12. Every conversion is listed.
 13. A value that has a band when no space is closed has exactly the same bands when some are.
 14. Every stretch is listed.
+15. Closing a space never stretches a bound that I state.
 
 ## Other rules
 - Labels are never read as tiers, so "up to 1 kg" and "up to 2 kg" overlap.
@@ -87,6 +82,8 @@
 - A period straight after a word belongs to the word, so "max.5" and "under.5" both have a 5.
 
 ### When I close spaces
+- "1–9 inclusive", "[1, 9]" and "None" state their upper ends, so they aren't stretched. If a band whose
+  end isn't stated reaches the same space, it alone is stretched.
 - A band that holds no multiple of my step still borders a space, and may be stretched.
 - A band that gave up its upper endpoint doesn't reach a space above it. So among "0–9", "9" and
   "10–19", nothing is stretched.
