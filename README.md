@@ -98,6 +98,7 @@ These are accepted, and may not be read as you meant them.
 | `1k–500` | 1,000 to 500,000 |
 | `-500 to 1k` | -500,000 to 1,000 |
 | `at least $1 but less than $10k`, after `under $5` | From 1,000, since 1k is the next round number after 5 |
+| `600–2M`, after `100–500k` | From 600, and not 600,000 |
 | `at least 2–3 times` | 2 to 3, so 4 is outside |
 | `20s–30s` | 20 to 30 in the unit "s", so 35 is outside |
 | `1–2 100ml glasses` | 1 to 2,100 in the unit "ml glasses" |

@@ -141,6 +141,7 @@ test with_unit {
 }
 
 expect intervals(["under $5", "at least $1 but less than $10k"]) == "(-∞, 5) [1000, 10000)"
+expect intervals(["100–500k", "600–2M"]) == "[100000, 500000] [600, 2000000]"
 expect intervals(["5 ft-6 in"], Options { unit: "in" }) == "[6, 60]"
 expect intervals(["3 days within a week"], Options { unit: "days" }) == "[3, 7]"
 expect intervals(["2700–3000K"], Options { unit: "K" }) == "[2700000, 3000000]"
