@@ -3,25 +3,7 @@
 
 import bands { Bands, Number, Options }
 import ./english { Relation }
-
-fn outcome(labels: [Text], options: Options = Options {}) -> Text {
-  found = Bands.read(labels, Number(1), options) catch error {
-    return "refused {error.index}: {error.label}"
-  }
-
-  found.bands.map(band => band.text()).join(" ")
-}
-
-// The label is the one that's blamed, wherever it stands among the others.
-fn expect_refused(label: Str, others: [Text] = []) {
-  for order in [copy others, others.reversed()] {
-    for at in 0..=order.size {
-      var labels = copy order
-      labels.insert(at, label)
-      expect (labels, outcome(labels)) == (labels, "refused {at}: {label}")
-    }
-  }
-}
+import ./outcomes { expect_refused, outcome }
 
 test "a stated lower bound isn't given a multiplier that it may not have" {
   expect_refused("At least $1 but less than $10k", ["$10k or more"])
