@@ -22,6 +22,7 @@
 13. A value that has a band when no space is closed has exactly the same bands when some are.
 14. Every stretch is listed.
 15. Closing a space never stretches a bound that I state.
+16. In a label that says "ago", "earlier" gives the same band as "more", and "later" the same as "less".
 
 ## Other rules
 - Labels are never read as tiers, so "up to 1 kg" and "up to 2 kg" overlap.
@@ -48,6 +49,8 @@
 - Within one label, "ago" or words that begin with "of" after the unit that's written second cover the
   first too, and that's listed. They don't reach forward, so "1 year ago to 2 years" is refused. Only
   "per" words may follow such an "ago".
+- A set counts back in time if "ago", BC or BCE is anywhere in my unit, or in any label's unit or name.
+  So "5 or earlier" is refused beside "years ago < 4", and in "years BC (approx.)".
 - Unknown words after a number are its unit. If only one of several labels has any, and it's a single
   value, as "65 und älter" is, it's refused, unless it matches a unit that I name.
 - A single value that's a multiple of ten with an s or S attached, such as "20s" or "1990s cohort", is

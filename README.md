@@ -73,6 +73,7 @@ from outside with `Step.of(number)`.
 | Two bounds | `25 to <40`, `over 10 but not over 20`, `18 ≤ age < 25`, `[10, 20)`, `(-inf, 0]` |
 | Multipliers | `10–20k`, `750k–1.5M`, `1 to 2 billion`, `₹5–10 lakh` |
 | Units | `$10–20 a day`, `10–20%`, `18-24 years old`, `3 or more times a week`, `1 year to 2 years ago` |
+| Time ago | `5 years ago or earlier` and `before 2 years ago`, which mean more, and `2 years ago or later`, which means less |
 
 The words have to be English. It refuses fractions, times of day such as `9:00` and `3pm`, a name
 beside the range as in `A: 90–100`, and a mix of units, unless you name your own.
@@ -88,6 +89,9 @@ It also refuses these, since their text can't settle what they mean:
 | `1–5 mil` or `10–20 grand`, if any label has a multiplier | `1–5 million`, `10–20k` |
 | `No. < 5`, `up to 5 strictly` | `< 5` |
 | `5e-10e` | `5–10 €` |
+| `5 or earlier`, if only another label or your unit says "ago". So too later, before and after | `5 years ago or earlier`, `5 or more` |
+| `before 500 BC`, `500 B.C.E. or earlier`. So too later and after | `over 500 BC`, `500 B.C.E. or more` |
+| `until 2 years ago`, `500 BC onwards` | `2 years ago or more`, `500 BC or less` |
 
 ### Limits
 These are accepted, and may not be read as you meant them.
@@ -230,14 +234,15 @@ don't show that it's read as you meant it. REVIEWS.md has some labels that aren'
 ### Where the proofs stop
 The way from a label's text to its bounds is proved in pieces, and not as a whole. The parser takes the
 longest phrase that fits, negates it exactly, and gives each stated comparison that it finds to the
-end that its list of phrases names. That list takes no account of the unit, so `5 years ago or earlier`
-is misread as 5 or less. Each number comes from one of the label's words or numerals. No word of those
-phrases is taken for a unit, except "min", "in" and "of", so `18 min` is 18 minutes.
+end that its list of phrases names. Each number comes from one of the label's words or numerals. No word
+of those phrases is taken for a unit, except "min", "in" and "of", so `18 min` is 18 minutes.
 
 These are only tested:
 - That a good label, or a number that fits, is accepted. The proofs would allow refusing it.
 - What each phrase, multiplier and number word means. Each is tried against a list that's written apart
   from the package's own, and each stated phrase with units, multipliers and negations.
+- That with "ago", "earlier" gives the same band as "more", and "later" the same as "less", and that
+  words about time are otherwise refused in a unit that counts back.
 - Splitting a label into words and numerals, minus signs, interval notation, and telling a comparison
   after one number from one before the next.
 - That a label with two readings, a fraction or a time of day is refused, and that the error names

@@ -17,7 +17,7 @@ internal fn DecimalMark.byte(self) -> Ascii {
 }
 
 const exponent_marks = ascii_set("eE")
-const digits = ascii_set("0123456789")
+internal const digits = ascii_set("0123456789")
 const separators = ascii_set(".,' ")
 
 // Returns the numeral that the text starts with, if there is one. It takes every separator that's

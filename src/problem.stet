@@ -22,6 +22,7 @@ pub type Problem =
   | inexact(Number, Text, Text)     // a number, its unit, and the caller's
   | missing_unit
   | doubtful_direction
+  | backward_time(Text)
 
 pub Problem is Shown {
   fn text(self) -> Text {
@@ -47,6 +48,8 @@ pub Problem is Shown {
       :inexact(written, unit, target) => "{written} {unit} can't be written exactly in \"{target}\", since {NumberError.too_many_digits}"
       :missing_unit => "it has no unit, and the other labels use several"
       :doubtful_direction => "it may run downward, or its numbers may be in different units"
+      :backward_time(word) =>
+        "\"{word}\" is unclear in a unit that counts back in time, so write \"more\" or \"less\""
     }
   }
 }

@@ -9,6 +9,7 @@ import ./inference { Choice }
 import ./measures
 import ./multipliers { Letters, Scales }
 import ./numerals { DecimalMark }
+import ./past
 import ./problem { LabelError, Problem }
 import ./syntax { Label, Limit }
 import ./target { Target }
@@ -101,6 +102,12 @@ fn read_together(texts: [Text], labels: [Label], scales: Scales) -> Reading {
 
   for at, label in labels {
     scales.check_comparable(label) catch problem { fail blame(texts, at, problem) }
+  }
+
+  if past.of_set(labels, scales.target.written) is some(way) {
+    for at, label in labels {
+      way.check(label) catch problem { fail blame(texts, at, problem) }
+    }
   }
 
   var drafts = List<Draft>(), unit = scales.target.unit_to_match()

@@ -7,7 +7,7 @@ import ./number { Number }
 import ./numerals { DecimalMark }
 import ./problem { Problem }
 import ./tokens { Token }
-import ./vocabulary { Comparison, Edge, Phrase }
+import ./vocabulary { Comparison, Phrase }
 
 // A number, with the currency before it and the words after it.
 pub data Amount { number: Number, has_exponent: Bool, currency: Token?, words: List<Token> }
@@ -19,9 +19,19 @@ pub fn Amount.is_money(self) -> Bool {
 pub data Limit { amount: Amount, wording: Wording }
 
 // A single value, such as "3", is both limits. The high one is first in "under 9 but over 5".
-pub data Label { low: Limit?, high: Limit?, is_high_first: Bool = false }
+// `name` is the "BMI" of "BMI < 25", and `time_words` are those such as "before" and "until".
+pub data Label {
+  low: Limit?,
+  high: Limit?,
+  is_high_first: Bool = false,
+  name: List<Token> = [],
+  time_words: List<Token> = [],
+}
 
 pub fn Label.amounts(self) -> List<Amount> { [@low, @high].filter_map(limit => limit?.amount) }
+
+// Returns the words of the label's name, multipliers and units.
+pub fn Label.words(self) -> List<Token> { @name + @amounts().flat_map(amount => amount.words) }
 
 pub fn Label.written_last(self) -> Limit? {
   if @is_high_first { @low } else { @high }
@@ -66,9 +76,11 @@ fn clock_word(amount: Amount) -> Text? {
 }
 
 fn worded(text: Str, mark: DecimalMark) -> Label fails Problem {
-  var parser = Parser { tokens: tokens.split(text, mark) }
-  label = parser.label()
+  written = tokens.split(text, mark)
+  var parser = Parser { says_ago: vocabulary.says_ago(written), tokens: written }
+  var label = parser.label()
   parser.finish()
+  label.time_words = parser.tokens.filter(token => vocabulary.is_about_time(token.key))
   is_money = label.amounts().any(amount => amount.is_money())
   if may_end_at_one_unit(parser.tokens, is_money) { fail :range_or_rate }
   label
@@ -134,7 +146,7 @@ data Clause {
   remark: Wording? = none,
 }
 
-type Parser { tokens: List<Token>, at: Size = 0 } where at <= tokens.size
+type Parser { tokens: List<Token>, at: Size = 0, says_ago: Bool = false } where at <= tokens.size
 
 fn Parser.label(edit self) -> Label {
   claim if succeeds { Parser.clause returned _ }
@@ -145,7 +157,9 @@ fn Parser.label(edit self) -> Label {
   if @leading_variable().is_empty() { _ = @skip_any(vocabulary.fillers) }
   is_between = @skip("between")
   first = @clause()
-  if @next() is none and not is_between { return one_sided(first) }
+  if @next() is none and not is_between {
+    return Label { ..one_sided(first), name: first.variable }
+  }
 
   // "5+ to 10" often means "over 5", and "5 and 10" may be a list, so neither is a range.
   is_range = (is_between and @skip("and"))
@@ -159,7 +173,8 @@ fn Parser.label(edit self) -> Label {
   second = @clause()
   if not is_range and second.comparison is none { fail refusal }
   if other_variable(first, second) is some(name) { fail Problem.unexpected(name) }
-  two_sided(first, second)
+  name = if first.variable.is_empty() { second.variable } else { first.variable }
+  Label { ..two_sided(first, second), name }
 }
 
 // Returns the "BMI" of "age > 18 and BMI < 25" or "18+ and BMI < 25", which bound two things. The
@@ -228,7 +243,7 @@ fn Parser.comparison_to_variable(edit self) -> Comparison? {
   if not is_plain_word(name) or name.key is "a" | "an" { return none }
 
   @at += 1
-  Comparison { ..written, edge: opposite(written.edge) }
+  Comparison { ..written, edge: written.edge.opposite() }
 }
 
 fn inequality(token: Token) -> Comparison? {
@@ -257,7 +272,7 @@ fn Parser.prefix(edit self) -> Comparison? {
 
   refusal = @refusal()
   is_negated = @skip("not") or @skip("no")
-  comparison = @phrase(vocabulary.prefixes)
+  comparison = @phrase(if @says_ago { vocabulary.prefixes_with_ago } else { vocabulary.prefixes })
 
   // The hyphen of "under-18" isn't a minus sign. That of "below-5" may be, so it's refused.
   if @is_joined_to_word() and @tokens.get(@at - 1)?.key is some("under" | "over") { _ = @skip("-") }
@@ -269,7 +284,7 @@ fn Parser.starts_prefix(self) -> Bool { vocabulary.prefixes.any(phrase => @is_at
 
 fn Parser.suffix(edit self) -> Comparison? {
   start = @at
-  comparison = @phrase(vocabulary.suffixes)
+  comparison = @phrase(if @says_ago { vocabulary.suffixes_with_ago } else { vocabulary.suffixes })
   if not @starts_amount() and @next()?.key is not some("than" | "to") { return comparison }
 
   // In "10 and under 20" or "10 and up to 20", the words belong to the next number.
@@ -498,11 +513,7 @@ fn stated_wording(clause: Clause) -> Wording? {
 // "Not under 18" is "at least 18".
 fn negated(comparison: Comparison) -> Comparison {
   wording: Wording = if comparison.wording == :included { :excluded } else { :included }
-  Comparison { edge: opposite(comparison.edge), wording }
-}
-
-fn opposite(edge: Edge) -> Edge {
-  if edge == :low { :high } else { :low }
+  Comparison { edge: comparison.edge.opposite(), wording }
 }
 
 // The label has the clause's number on the side that it bounds, and with any wording that it

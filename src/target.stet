@@ -10,9 +10,11 @@ import ./tokens { Token }
 import ./units { Unit }
 
 // `unit` is empty if the caller names none. If it's a listed one, `name` has the words that name
-// its measure, as "minutes" does in "minutes a day". Otherwise nothing is converted.
+// its measure, as "minutes" does in "minutes a day". Otherwise nothing is converted. `written` has
+// all its words and symbols, even if no label could have such a unit.
 pub data Target {
   unit: Unit = Unit {},
+  written: List<Token> = [],
   measure: Measure? = none,
   name: List<Token> = [],
   days_in_year: DaysInYear? = none,
@@ -23,15 +25,23 @@ pub fn Target.new(named: Text?, days_in_year: DaysInYear?, mark: DecimalMark) ->
   claim if result.measure is not none { result.days_in_year == days_in_year }
 
   text = named else return Target {}
+  written = tokens.split_without_digits(text)
 
   // No label can be in "kg (net)", but labels that have no unit can still take it.
   words = syntax.parse_unit(text, mark) catch _ {
-    return Target { unit: Unit { text, keys: [text] } }
+    return Target { unit: Unit { text, keys: [text] }, written }
   }
 
-  listed = measures.named_by(words) else return Target { unit: units.of_words(none, words) }
+  listed = measures.named_by(words)
+    else return Target { unit: units.of_words(none, words), written }
   unit = units.of_words(none, as_plain_words(words))
-  Target { unit, measure: listed.measure, name: words.first_items(listed.word_count), days_in_year }
+  Target {
+    unit,
+    written,
+    measure: listed.measure,
+    name: words.first_items(listed.word_count),
+    days_in_year,
+  }
 }
 
 pub fn Target.is_named(self) -> Bool { not @unit.keys.is_empty() }

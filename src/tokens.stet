@@ -50,6 +50,11 @@ pub fn split(label: Str, mark: DecimalMark) -> List<Token> fails Problem {
   tokens
 }
 
+// Returns the tokens of any text, apart from its numerals. Without digits, splitting can't fail.
+pub fn split_without_digits(text: Str) -> List<Token> {
+  split(simplify(text).split_in(numerals.digits).join(" "), :point) catch _ { [] }
+}
+
 // Unicode's own compatibility form isn't used, since it turns 10³ into 103.
 pub fn simplify(label: Str) -> Text {
   var plain = "", follows_minus = false

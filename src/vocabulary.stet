@@ -1,8 +1,13 @@
 // The English words and the symbols that make a number into a bound.
 
 import ./endpoints { Wording }
+import ./tokens { Token }
 
 pub type Edge = low | high
+
+internal fn Edge.opposite(self) -> Edge {
+  if self == :low { :high } else { :low }
+}
 
 pub data Comparison { edge: Edge, wording: Wording }
 
@@ -40,6 +45,27 @@ internal const suffixes: List<Phrase> = [
   comparatives(:low, :included, "or _, and _", larger + ", over, above, after, beyond"),
   comparatives(:low, :included, "or _, and _", "up, upward, upwards"),
 ].flat_map(group => group)
+
+// The same phrases in a label that says "ago", where an earlier time is a larger number.
+internal const prefixes_with_ago: List<Phrase> = prefixes.map(with_ago)
+internal const suffixes_with_ago: List<Phrase> = suffixes.map(with_ago)
+
+fn with_ago(phrase: Phrase) -> Phrase {
+  if not phrase.words.any(word => tells_order(word)) { return phrase }
+  Phrase {
+    ..phrase,
+    comparison: Comparison { ..phrase.comparison, edge: phrase.comparison.edge.opposite() },
+  }
+}
+
+internal fn says_ago(words: [Token]) -> Bool { words.any(word => word.key == "ago") }
+
+internal fn tells_order(word: Str) -> Bool { word is "earlier" | "before" | "later" | "after" }
+
+// Which end one of these bounds depends on which way its unit counts.
+internal fn is_about_time(word: Str) -> Bool {
+  tells_order(word) or word is "until" | "onward" | "onwards"
+}
 
 // Phrases that change nothing, as in "aged 65" and "65 years old".
 internal const fillers: List<List<Text>> = word_lists("age, ages, aged, of age, old, olds")

@@ -2,7 +2,7 @@
 
 import bands { Bands, Number, Options }
 import ./english { Relation }
-import ./outcomes { expect_refused, outcome }
+import ./outcomes { complaint, expect_refused, outcome }
 
 test "earlier is longer ago" {
   labels: List<Text> = ["less than 1 year ago", "1–4 years ago", "5 years ago or earlier"]
@@ -32,6 +32,9 @@ test "until and onwards are refused with ago, and earlier with BC" {
   expect_refused(each("until 2 years ago", "2 years ago onwards"))
   expect_refused(each("before 500 BC", "before 500 B.C.", "500 BCE or earlier"))
 }
+
+expect complaint(["Before 500 BC"])
+  == `"Before" is unclear in a unit that counts back in time, so write "more" or "less"`
 
 test "years that count forward, and other words, need no such care" {
   expect outcome(["before 1950", "1950–1979", "1980 or later"])
