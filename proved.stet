@@ -8,7 +8,7 @@ import ./src/endpoints
 import ./src/grid { is_on_step }
 import ./src/measures { Measure }
 import ./src/multipliers { Scales }
-import ./src/reading { Scaled }
+import ./src/reading { unscaled }
 import ./src/spaces
 import ./src/syntax { Label, Limit }
 
@@ -227,10 +227,6 @@ proof fn one_quantity_stands(
   if written is some(limit) and settled is some(bound) and needed is some(change) {
     conversion.sizes_decide(change, limit.amount.number, bound.value)
   }
-}
-
-spec fn unscaled(label: Label) -> Scaled {
-  Scaled { low: label.low?.amount.number, high: label.high?.amount.number }
 }
 
 spec fn has_no_multiplier(written: Limit?, scales: Scales) -> Bool {

@@ -28,7 +28,11 @@ data Multiplier { zeros: Zeros, spelling: Spelling }
 // `wanted` is the dimension of the caller's unit.
 fn multiplier_of(token: Token, wanted: Dimension?) -> Multiplier? {
   if token.text == "M" and wanted != :length { return Multiplier { zeros: 6, spelling: :letter } }
-  (zeros, spelling): (Zeros, Spelling) = match token.key {
+  multiplier_named(token.key)
+}
+
+fn multiplier_named(key: Str) -> Multiplier? {
+  (zeros, spelling): (Zeros, Spelling) = match key {
     "hundred" => (2, :word)
     "thousand" | "thousands" => (3, :word)
     "k" => (3, :letter)
@@ -44,6 +48,28 @@ fn multiplier_of(token: Token, wanted: Dimension?) -> Multiplier? {
   }
 
   Multiplier { zeros, spelling }
+}
+
+// Whether the caller's unit has a multiplier, as "millions" and "$m" do and "per million" doesn't.
+pub fn is_in_unit(target: Target) -> Bool {
+  end = target.written.find_where(token => token.key is "per" | "/") else target.written.size
+  words = target.written[..end].filter(token => token.kind != :symbol)
+  any at, word in words {
+    (before, after) = tokens.around_currency_code(word.key)
+    scales_unit(word.key, follows_currency: words.get(at - 1)?.kind == :currency)
+      or scales_unit(before, follows_currency: false)
+      or scales_unit(after, follows_currency: true)
+  }
+}
+
+// This takes in spellings that aren't multipliers in a label, since a wrong guess only refuses one.
+fn scales_unit(key: Str, follows_currency: Bool) -> Bool {
+  if multiplier_named(key) is some(found) {
+    return found.spelling != :doubtful_letter or follows_currency
+  }
+
+  singular = key.trim_suffix("s")
+  multiplier_named(singular)?.spelling == :word or is_slang(singular) or singular is "cr" | "trn"
 }
 
 // What the whole set of labels says about multipliers, and about the units that follow them.
@@ -106,7 +132,7 @@ pub fn Scales.check_unit(self, label: Label, amount: Amount) fails Problem {
   uses_multipliers = @zeros_in_use.any(zeros => zeros > 0)
   for at, word in unit {
     follows_number = at == 0 or unit[at - 1].kind is :number(_)
-    if uses_multipliers and follows_number and is_slang(word) {
+    if uses_multipliers and follows_number and is_slang(word.key) {
       fail :multiplier_or_unit(word.text)
     }
   }
@@ -116,7 +142,7 @@ pub fn Scales.check_unit(self, label: Label, amount: Amount) fails Problem {
 }
 
 // These are never read as multipliers, since a mil or a thou is also a length.
-fn is_slang(word: Token) -> Bool { word.key is "mil" | "mill" | "bil" | "thou" | "grand" }
+fn is_slang(key: Str) -> Bool { key is "mil" | "mill" | "bil" | "thou" | "grand" }
 
 // Multiplies out the label's numbers, so that the words that are left are its unit.
 pub fn Scales.apply(self, edit label: Label) -> List<Choice> fails Problem {

@@ -44,6 +44,11 @@ pub fn read_all(
     result.is_true_to(parsed, Scales(parsed, step, letters, target))
   }
 
+  // If the caller's unit has a multiplier, no number is multiplied.
+  claim if succeeds and multipliers.is_in_unit(target) and parse_all(texts, mark, target) returns parsed {
+    every at, label in parsed { result.scaled[at] == unscaled(label) }
+  }
+
   claim if succeeds {
     every at, text in texts {
       syntax.parse(text, mark) returns label
@@ -238,6 +243,10 @@ fn Draft.choices_under(self, unit: Unit, target: Target) -> List<Choice> {
   is_written_out = @label.amounts()
     .all(amount => target.unit_of_words(amount.currency, amount.words).keys == unit.keys)
   if is_written_out { @choices } else { @choices + [:unit(target.as_written(unit, @source))] }
+}
+
+pub spec fn unscaled(label: Label) -> Scaled {
+  Scaled { low: label.low?.amount.number, high: label.high?.amount.number }
 }
 
 pub spec fn keeps_stated_limits(range: Range, label: Label, target: Target) -> Bool {

@@ -115,6 +115,19 @@ fn kind_of_word(word: Str) -> Kind {
   if currency_codes.words().has(key) { :currency } else { :word }
 }
 
+// Returns the "k" of "kEUR" and the "m" of "USDm", where a word starts or ends with a three-letter
+// code. USDT is a currency of its own.
+pub fn around_currency_code(key: Str) -> (Text, Text) {
+  var before = "", after = ""
+  for code in currency_codes.words() {
+    if code.size != 3 or key == "usdt" { continue }
+    if key.strip_suffix(code) is some(start) { before = start }
+    if key.strip_prefix(code) is some(end) { after = end }
+  }
+
+  (before, after)
+}
+
 // Skips the period of "max." or "Rs.500", and the hyphen of "year-olds" or "pack-a-day". The dash
 // of "500k–a million" stays.
 fn skip_punctuation(rest: Str, previous: Str) -> Str {
