@@ -1,5 +1,9 @@
 # Notes
 
+## Open questions
+- **Does a unit such as "M€" or "m USD" have a multiplier?** It doesn't, since the letter has to follow
+  the currency. So "1–5M" in "M€" still starts at 1,000,000.
+
 ## Rules that must always hold
 1. A bound that my label states outright, such as "at least" or "less than", is never overridden,
    even to close a space.
@@ -23,6 +27,7 @@
 14. Every stretch is listed.
 15. Closing a space never stretches a bound that I state.
 16. In a label that says "ago", "earlier" gives the same band as "more", and "later" the same as "less".
+17. If my unit has a multiplier, no label's multiplier is ever applied.
 
 ## Other rules
 - Labels are never read as tiers, so "up to 1 kg" and "up to 2 kg" overlap.
@@ -96,6 +101,8 @@
 ### When I name my unit
 - My unit is read as a label's is, so "years old" is "years". A blank one names nothing. One that no
   label could have, such as "kg (net)", is unlisted, and suits only labels without units.
+- In my unit, "mil", "mill", "bil", "thou", "grand", "cr" and "trn" count as multipliers too. Digits,
+  punctuation and spaces make no difference, so "£'m", "$1m", "USDm" and "kEUR" have one. "USDT" doesn't.
 - Two spellings of a listed unit are one unit, so "kilos" to "kg" isn't a conversion. "MG", "ML" and "MS"
   are unlisted, since their M may be mega.
 - A number that's given a unit is listed with that unit, and not mine: "years" for the 1 of "1–2 years".

@@ -92,6 +92,8 @@ It also refuses these, since their text can't settle what they mean:
 | `5 or earlier`, if only another label or your unit says "ago". So too later, before and after | `5 years ago or earlier`, `5 or more` |
 | `before 500 BC`, `500 B.C.E. or earlier`. So too later and after | `over 500 BC`, `500 B.C.E. or more` |
 | `until 2 years ago`, `500 BC onwards` | `2 years ago or more`, `500 BC or less` |
+| `1–5 million`, if your unit has a multiplier too, as "millions" and "$m" do | `1–5`, in your unit |
+| `2700–3000K`, if your unit is "K" | `2700–3000`, or set `letters` to `:units` |
 
 ### Limits
 These are accepted, and may not be read as you meant them.
@@ -108,7 +110,6 @@ These are accepted, and may not be read as you meant them.
 | `1–2 100ml glasses` | 1 to 2,100 in the unit "ml glasses" |
 | `5 ft-6 in`, if you name a length | 6 inches to 5 feet |
 | `3 days within a week`, if you name a time | 3 to 7 days |
-| `2700–3000K`, even if you name the unit "K" | 2,700,000 to 3,000,000, unless `letters` is `:units` |
 | Any other unknown word, as in `1–5 dozen` | A unit, so that's 1 to 5 in the unit "dozen" |
 
 Look at `inferences` and `unit` if your labels are unusual.
@@ -143,6 +144,8 @@ twelfth of a year. Any other unit, such as `$`, `°C` or `m²`, has to match you
 - Numbers are compared as quantities, and two in different units never share a multiplier.
 - If your unit is a length, m and mm are units in either case. If it's a mass, t is. To change that, set
   `letters` to `:multipliers`. An m never means minutes or months.
+- If your unit has a multiplier, no label may have one. It has one if, before any "per" or "/", it has a
+  word such as "thousands" or "bn", a k or K, or a currency followed by m, mm, b or t in either case.
 
 | Refused | Because |
 |-|-|
@@ -201,6 +204,7 @@ don't show that it's read as you meant it. REVIEWS.md has some labels that aren'
 - **Numbers aren't rounded.** `Number.parse`, and each numeral in a label, gives exactly what its
   digits say, or fails. A multiplier adds exactly its zeros. A number with no multiplier can only
   gain zeros, and only if the other number in its label has a multiplier.
+- **No number is multiplied if your unit is found to have a multiplier.** Finding it is only tested.
 - **A converted bound is exactly the quantity that was written,** by the package's table of sizes,
   until it's stretched. Nothing is converted unless you name a unit. A number that's followed by a
   listed unit is converted from that one, and to yours. A unit before the number, as in

@@ -81,6 +81,7 @@ pub type Scales {
   measures_in_use: List<Named> = [],
   upper_ends: List<Number> = [],  // in the caller's unit
   infers_letters: Bool,
+  pub readonly unit_has_multiplier: Bool,
 }
 
 pub fn Scales.new(
@@ -91,6 +92,7 @@ pub fn Scales.new(
 ) -> Scales {
   claim result.infers_letters == (letters == :inferred)
   claim result.target == old target
+  claim result.unit_has_multiplier == is_in_unit(old target)
 
   amounts = labels.flat_map(label => label.amounts())
   accepted: List<Spelling> = match letters {
@@ -99,7 +101,15 @@ pub fn Scales.new(
     :inferred | :multipliers => [:word, :letter, :doubtful_letter]
   }
 
-  var scales = Scales { step, target, accepted, infers_letters: letters == :inferred }
+  unit_has_multiplier = is_in_unit(target)
+  var scales = Scales {
+    step,
+    target,
+    accepted,
+    infers_letters: letters == :inferred,
+    unit_has_multiplier,
+  }
+
   for amount in amounts { scales.zeros_in_use.push_unique(scales.zeros(amount)) }
   scales.measures_in_use = scales.distinct_measures(amounts)
   scales.upper_ends = labels.filter_map(label => {
@@ -119,6 +129,20 @@ fn hints_at_multipliers(amounts: [Amount], wanted: Dimension?) -> Bool {
 
 fn spelling_at(amount: Amount, at: Int, wanted: Dimension?) -> Spelling? {
   multiplier_of(try amount.words.get(at), wanted)?.spelling
+}
+
+// Fails if the label has a multiplier that it may be wrong to apply.
+pub fn Scales.check_multipliers(self, label: Label) fails Problem {
+  claim if succeeds and @unit_has_multiplier { not @is_multiplied(label) }
+
+  if label.low is some(low) { @check_multiplier(low.amount) }
+  if label.high is some(high) { @check_multiplier(high.amount) }
+}
+
+fn Scales.check_multiplier(self, amount: Amount) {
+  word = amount.words.first() else return
+  if @zeros(amount) == 0 { return }
+  if @unit_has_multiplier { fail Problem.two_multipliers(word.text, @target.unit.text) }
 }
 
 // Fails if a word that would pass for the amount's unit may change what its number is, or if its
@@ -429,7 +453,7 @@ spec fn Scales.is_near(
     <= max(@step.units * target_size(needed), 10.power(18 + zeros) * source_size(needed))
 }
 
-spec fn Scales.is_multiplied(self, label: Label) -> Bool {
+pub spec fn Scales.is_multiplied(self, label: Label) -> Bool {
   (label.low is some(low) and @zeros(low.amount) > 0)
     or (label.high is some(high) and @zeros(high.amount) > 0)
 }

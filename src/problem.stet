@@ -23,6 +23,7 @@ pub type Problem =
   | missing_unit
   | doubtful_direction
   | backward_time(Text)
+  | two_multipliers(Text, Text)  // the label's multiplier, and the caller's unit
 
 pub Problem is Shown {
   fn text(self) -> Text {
@@ -50,6 +51,7 @@ pub Problem is Shown {
       :doubtful_direction => "it may run downward, or its numbers may be in different units"
       :backward_time(word) =>
         "\"{word}\" is unclear in a unit that counts back in time, so write \"more\" or \"less\""
+      :two_multipliers(word, target) => "\"{word}\" is a multiplier, and the unit \"{target}\" has one too, so write the numbers in that unit"
     }
   }
 }

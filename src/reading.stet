@@ -45,7 +45,9 @@ pub fn read_all(
   }
 
   // If the caller's unit has a multiplier, no number is multiplied.
-  claim if succeeds and multipliers.is_in_unit(target) and parse_all(texts, mark, target) returns parsed {
+  claim if succeeds
+      and multipliers.is_in_unit(target)
+      and parse_all(texts, mark, target) returns parsed {
     every at, label in parsed { result.scaled[at] == unscaled(label) }
   }
 
@@ -97,8 +99,16 @@ fn read_together(texts: [Text], labels: [Label], scales: Scales) -> Reading {
     every at, label in labels { keeps_stated_limits(result.ranges[at], label, scales.target) }
   }
 
+  claim if succeeds and scales.unit_has_multiplier {
+    every label in labels { not scales.is_multiplied(label) }
+  }
+
   // These checks come first, since a number that's misread or left out could change which band is
   // below another label, and get that one refused.
+  for at, label in labels {
+    scales.check_multipliers(label) catch problem { fail blame(texts, at, problem) }
+  }
+
   for at, label in labels {
     for amount in label.amounts() {
       scales.check_unit(label, amount) catch problem { fail blame(texts, at, problem) }

@@ -1,7 +1,7 @@
 // Labels that are read in a unit which has a multiplier of its own, such as "millions".
 
 import bands { Letters, Options }
-import ./outcomes { expect_refused, outcome }
+import ./outcomes { complaint, expect_refused, outcome }
 
 test "a label's multiplier is refused if my unit has one" {
   expect_refused("1–5 million", ["under 1"], Options { unit: "millions" })
@@ -10,6 +10,9 @@ test "a label's multiplier is refused if my unit has one" {
   expect_refused("1–5 million", options: Options { unit: "$m" })
   expect_refused("2700–3000K", options: Options { unit: "K" })
 }
+
+expect complaint([each("1–5 million", "1–5 million people")], Options { unit: "millions" })
+  == `"million" is a multiplier, and the unit "millions" has one too, so write the numbers in that unit`
 
 test "labels are read if only they or only my unit have a multiplier" {
   expect outcome(["under 1", "1–5", "over 5"], Options { unit: "millions" })
