@@ -54,6 +54,17 @@ pub fn named_by(words: [Token]) -> Named? {
   if next.key is "per" | "a" | "an" | "/" | "of" | "ago" { named } else { none }
 }
 
+// Returns the first measure in a name such as "age in years". A lone letter more often stands for
+// the value, as in "h < 160", so it only counts after "in".
+pub fn in_name(words: [Token]) -> Named? {
+  for at, word in words {
+    if word.key == "in" or (word.key.size == 1 and words.get(at - 1)?.key != "in") { continue }
+    if leading_name(words[at..]) is some(named) { return named }
+  }
+
+  none
+}
+
 fn leading_name(words: [Token]) -> Named? {
   claim if result is some(named) { named.word_count <= words.size }
 

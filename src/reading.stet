@@ -44,6 +44,10 @@ pub fn read_all(
     result.is_true_to(parsed, Scales(parsed, step, letters, target))
   }
 
+  claim if succeeds and parse_all(texts, mark, target) returns parsed {
+    agree_with_names(parsed, Scales(parsed, step, letters, target))
+  }
+
   // If the caller's unit has a multiplier, no number is multiplied.
   claim if succeeds
       and multipliers.is_in_unit(target)
@@ -253,6 +257,12 @@ fn Draft.choices_under(self, unit: Unit, target: Target) -> List<Choice> {
   is_written_out = @label.amounts()
     .all(amount => target.unit_of_words(amount.currency, amount.words).keys == unit.keys)
   if is_written_out { @choices } else { @choices + [:unit(target.as_written(unit, @source))] }
+}
+
+spec fn agree_with_names(labels: [Label], scales: Scales) -> Bool {
+  every label in labels {
+    scales.agrees_with_name(label, label.low) and scales.agrees_with_name(label, label.high)
+  }
 }
 
 pub spec fn unscaled(label: Label) -> Scaled {

@@ -89,3 +89,15 @@ fn Scales.measure_of(self, amount: Amount) -> Named? {
   if @target.measure is none { return none }
   measures.named_by(amount.words[min(@zeros(amount), 1)..])
 }
+
+// If the label's name gives a listed unit, this limit isn't written in another, converted from
+// another, or left in the caller's if that's another.
+pub spec fn Scales.agrees_with_name(self, label: Label, limit: Limit?) -> Bool {
+  (some(named), some(amount)) = (measures.in_name(label.name), limit?.amount) else return true
+  (if measures.named_by(amount.words[min(@zeros(amount), 1)..]) is some(own) {
+    own.measure == named.measure
+  })
+    and if @target.measure is some(mine) {
+      (@conversion(label, limit)?.source else mine) == named.measure
+    }
+}
