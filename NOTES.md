@@ -28,6 +28,7 @@
 15. Closing a space never stretches a bound that I state.
 16. In a label that says "ago", "earlier" gives the same band as "more", and "later" the same as "less".
 17. If my unit has a multiplier, no label's multiplier is ever applied.
+18. If a name gives a listed unit, no number in its label is taken in another.
 
 ## Other rules
 - Labels are never read as tiers, so "up to 1 kg" and "up to 2 kg" overlap.
@@ -78,9 +79,11 @@
   touch. "18--24" is refused too, but "-10--5" runs from -10 to -5.
 - Numbers in words are read up to twelve, and "a million" is always a number, never "per million". A
   label with "fifteen", "fifty" or "three quarters" is refused.
-- A name in an inequality, as in "BMI < 25", is ignored. But a label whose second bound names
-  something new is refused, as "age > 18 and BMI < 25" and "18+ and BMI < 25" are. "18+ and x < 25" is
-  one range.
+- A name in an inequality, as in "BMI < 25", never gives a number its unit. A label whose second bound
+  names something new is refused, as "age > 18 and BMI < 25" and "18+ and BMI < 25" are. "18+ and
+  x < 25" is one range.
+- A name's unit has to agree with every number in its label, so "age in years > 0" is refused in months.
+  Any spelling of it agrees, so "kilos < 5" is read beside "kg ≥ 5".
 - "Pm" straight after a number makes it a time of day, which is refused. In "£500 pm" or "5k pm", it's
   a unit.
 - "Min" is minimum before a number, and minutes after one.

@@ -94,6 +94,8 @@ It also refuses these, since their text can't settle what they mean:
 | `until 2 years ago`, `500 BC onwards` | `2 years ago or more`, `500 BC or less` |
 | `1–5 million`, if your unit has a multiplier too, as "millions" and "$m" do | `1–5`, in your unit |
 | `2700–3000K`, if your unit is "K" | `2700–3000`, or set `letters` to `:units` |
+| `age in years < 5`, if the 5 would be taken in another listed unit, such as your "months" | `age < 5 years` |
+| `minutes < 30` beside `hours ≥ 2`, if you name no unit | `< 30 minutes` and `≥ 2 hours`, and name your unit |
 
 ### Limits
 These are accepted, and may not be read as you meant them.
@@ -138,6 +140,9 @@ twelfth of a year. Any other unit, such as `$`, `°C` or `m²`, has to match you
 
 - A number is in the unit that's written with it, or else in that of the other number in its label. A
   label with no unit takes the one that the others use, or yours if they have none.
+- A name's unit, as in `age in years < 5`, is the first listed one in it. The word "in" doesn't count,
+  and a single letter counts only after "in". Numbers don't take that unit, but can't be in another
+  listed one.
 - Words after a unit that begin with "per", "a", "an", "/", "of" or "ago" aren't converted. They have to
   agree among the labels, and with yours if it has any. In minutes, `1 hour a day` is 60 "minutes a day".
   In a range, those after the second unit cover the first too, as in `6 months to 1 year ago`.
@@ -207,8 +212,10 @@ don't show that it's read as you meant it. REVIEWS.md has some labels that aren'
 - **No number is multiplied if your unit is found to have a multiplier.** Finding it is only tested.
 - **A converted bound is exactly the quantity that was written,** by the package's table of sizes,
   until it's stretched. Nothing is converted unless you name a unit. A number that's followed by a
-  listed unit is converted from that one, and to yours. A unit before the number, as in
-  `age in years < 5`, is ignored.
+  listed unit is converted from that one, and to yours.
+- **If a name gives a listed unit, no number in its label is written in another,** converted from
+  another, or left in yours if that's another. Finding the name and its unit is only tested. So is a
+  number that takes its unit from a neighbor when you name none.
 - **Converting keeps the order.** Whether a quantity is below, at or above one bound doesn't depend on
   which unit they're both converted to.
 - **Endpoints go by the five rules above,** and each gives the right reason, with one exception. Rule 4

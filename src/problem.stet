@@ -24,6 +24,7 @@ pub type Problem =
   | doubtful_direction
   | backward_time(Text)
   | two_multipliers(Text, Text)  // the label's multiplier, and the caller's unit
+  | unit_in_name(Text, Text)     // the name's unit, and a number's
 
 pub Problem is Shown {
   fn text(self) -> Text {
@@ -52,6 +53,7 @@ pub Problem is Shown {
       :backward_time(word) =>
         "\"{word}\" is unclear in a unit that counts back in time, so write \"more\" or \"less\""
       :two_multipliers(word, target) => "\"{word}\" is a multiplier, and the unit \"{target}\" has one too, so write the numbers in that unit"
+      :unit_in_name(named, taken) => "its name says \"{named}\", but it would be read in \"{taken}\", so write the unit after the number"
     }
   }
 }

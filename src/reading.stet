@@ -103,6 +103,7 @@ fn read_together(texts: [Text], labels: [Label], scales: Scales) -> Reading {
     every at, label in labels { keeps_stated_limits(result.ranges[at], label, scales.target) }
   }
 
+  claim if succeeds { agree_with_names(labels, scales) }
   claim if succeeds and scales.unit_has_multiplier {
     every label in labels { not scales.is_multiplied(label) }
   }
@@ -123,6 +124,7 @@ fn read_together(texts: [Text], labels: [Label], scales: Scales) -> Reading {
     scales.check_comparable(label) catch problem { fail blame(texts, at, problem) }
   }
 
+  check_names(texts, labels, scales)
   if past.of_set(labels, scales.target.written) is some(way) {
     for at, label in labels {
       way.check(label) catch problem { fail blame(texts, at, problem) }
@@ -151,6 +153,25 @@ fn read_together(texts: [Text], labels: [Label], scales: Scales) -> Reading {
     choices: drafts.map(draft => draft.choices_under(unit, scales.target)),
     unit,
     scaled: proof_only(drafts.map(draft => draft.scaled())),
+  }
+}
+
+fn check_names(texts: [Text], labels: [Label], scales: Scales) {
+  require labels.size == texts.size
+
+  claim if succeeds { agree_with_names(labels, scales) }
+
+  for at, label in labels {
+    scales.check_name(label) catch problem { fail blame(texts, at, problem) }
+  }
+
+  if scales.target.is_named() { return }
+
+  first = labels.filter_map(label => measures.in_name(label.name)).first() else return
+  for at, label in labels {
+    if measures.in_name(label.name) is some(other) and other.measure != first.measure {
+      fail blame(texts, at, :mixed_units(first.name, other.name))
+    }
   }
 }
 

@@ -13,10 +13,30 @@ pub fn Scales.conversion(self, label: Label, limit: Limit?) -> Conversion? {
     result == @target.conversion_from(named)
   }
 
+  @target.conversion_from(try @written_measure(label, try limit))
+}
+
+// Returns the listed unit that the labels give a number. Failing that, it's in the caller's.
+fn Scales.written_measure(self, label: Label, limit: Limit) -> Named? {
   of_the_set = if @measures_in_use is [only] { some(only) } else { none }
-  source =
-    @measure_at(try limit) else @measure_at(label.low) else @measure_at(label.high) else of_the_set
-  @target.conversion_from(try source)
+  @measure_at(limit) else @measure_at(label.low) else @measure_at(label.high) else of_the_set
+}
+
+// Fails if the label's name gives a listed unit, and one of its numbers would be taken in another.
+pub fn Scales.check_name(self, label: Label) fails Problem {
+  claim if succeeds {
+    @agrees_with_name(label, label.low) and @agrees_with_name(label, label.high)
+  }
+
+  named = measures.in_name(label.name) else return
+  if label.low is some(low) { @check_taken_in(named, @written_measure(label, low)) }
+  if label.high is some(high) { @check_taken_in(named, @written_measure(label, high)) }
+}
+
+fn Scales.check_taken_in(self, named: Named, written: Named?) {
+  if (written?.measure else @target.measure) is some(taken) and taken != named.measure {
+    fail Problem.unit_in_name(named.name, written?.name else @target.unit.text)
+  }
 }
 
 // Returns the name of the unit that a label is converted from, if there's just one.
@@ -54,21 +74,27 @@ fn Scales.without_multipliers(self, take label: Label) -> Label {
 pub fn Scales.mixes_units(self, label: Label) -> Bool {
   claim if @target.measure is none { not result }
 
-  @measure_at(label.low) is some(low)
+  @target.measure is not none
+    and @measure_at(label.low) is some(low)
     and @measure_at(label.high) is some(high)
     and low.measure != high.measure
 }
 
 // Whether the label could be in any of several units. Zero is the same in all of them.
 fn Scales.is_missing_unit(self, label: Label) -> Bool {
-  @measures_in_use.size > 1
+  @converts_several()
     and label.amounts().all(amount => @measure_of(amount) is none)
     and label.amounts().any(amount => amount.number != Number(0))
 }
 
 // Whether a number that has no unit may be in any of several, as the 30 of "30–1 hour" may.
 pub fn Scales.may_mix_units(self, label: Label) -> Bool {
-  @measures_in_use.size > 1 and (@measure_at(label.low) is none or @measure_at(label.high) is none)
+  @converts_several() and (@measure_at(label.low) is none or @measure_at(label.high) is none)
+}
+
+// Units are only converted if the caller's is a listed one.
+fn Scales.converts_several(self) -> Bool {
+  @target.measure is not none and @measures_in_use.size > 1
 }
 
 // Returns the first spelling of each.
@@ -84,9 +110,7 @@ fn Scales.distinct_measures(self, amounts: [Amount]) -> List<Named> {
 
 fn Scales.measure_at(self, limit: Limit?) -> Named? { @measure_of((try limit).amount) }
 
-// Units are only words, unless the caller's is a listed one.
 fn Scales.measure_of(self, amount: Amount) -> Named? {
-  if @target.measure is none { return none }
   measures.named_by(amount.words[min(@zeros(amount), 1)..])
 }
 

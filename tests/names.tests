@@ -1,7 +1,7 @@
 // Labels whose name gives a unit, as "age in years < 5" does.
 
 import bands { Number, Options }
-import ./outcomes { expect_refused, outcome }
+import ./outcomes { complaint, expect_refused, outcome }
 
 test "a number isn't taken in my unit if its name gives another" {
   expect_refused(each("age in years < 5", "1 ≤ years < 5"), options: Options { unit: "months" })
@@ -9,7 +9,11 @@ test "a number isn't taken in my unit if its name gives another" {
   expect_refused("height in m < 2", options: Options { unit: "cm" })
 }
 
+expect complaint(["age in years < 5"], Options { unit: "months" })
+  == `its name says "years", but it would be read in "months", so write the unit after the number`
+
 test "names whose units differ are a mix" {
+  expect complaint(["minutes < 30", "hours ≥ 2"]) == `"minutes" and "hours" are different units`
   expect outcome(["minutes < 30", "hours ≥ 2"]) == "refused 1: hours ≥ 2"
 }
 
