@@ -47,6 +47,7 @@
   after the number, so "5 €m" is 5, in the unit "€m".
 - But m, M and mm are units if mine is a length, and t is if mine is a mass, unless I ask for letters as
   multipliers. That reading is listed too.
+- Any dash counts as a hyphen that joins a letter to a unit. So "1–5 K–cups" is refused.
 - "Mil", "mill", "bil", "thou" and "grand" are units, in any letter case. But if any label in the set
   has a multiplier, one that follows a number is refused, even in "5+ mil" or "a hundred grand".
 - Units match their regular plurals, and children, people and feet match too. Case is ignored, except

@@ -87,6 +87,7 @@ It also refuses these, since their text can't settle what they mean:
 | `50¢ and under a dollar`, `$500 and under a grand` | `$0.50 to under $1`, `$500 to under $1,000` |
 | `20s`, `1990s` | `20–29`, or `20 s` for seconds |
 | `1–5 mil` or `10–20 grand`, if any label has a multiplier | `1–5 million`, `10–20k` |
+| `20–30 M.P.H.`, `1–5 K-cups`, `$10k-per-year`, where a period or a hyphen joins what would be a multiplier's letter to the unit | `20–30 MPH`, `$10k per year`, or set `letters` to `:units` |
 | `No. < 5`, `up to 5 strictly` | `< 5` |
 | `5e-10e` | `5–10 €` |
 | `5 or earlier`, if only another label or your unit says "ago". So too later, before and after | `5 years ago or earlier`, `5 or more` |

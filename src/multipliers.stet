@@ -119,10 +119,16 @@ pub fn Scales.new(
   scales
 }
 
-// Money and other multipliers suggest that m is million, unless it follows one, as in "5k m".
+// Money and other multipliers suggest that m is million, unless it follows one, as in "5k m". The
+// letter of "M.P.H." suggests nothing, or "m.p.h." in another label would be refused in its place.
 fn hints_at_multipliers(amounts: [Amount], wanted: Dimension?) -> Bool {
   is_money = amounts.any(amount => amount.is_money())
-  scaled = amounts.filter(amount => spelling_at(amount, 0, wanted) is some(:word | :letter))
+  scaled = amounts.filter(amount => match spelling_at(amount, 0, wanted) {
+    some(:word) => true
+    some(:letter) => not amount.starts_with_compound()
+    some(:doubtful_letter) | none => false
+  })
+
   (is_money or not scaled.is_empty())
     and scaled.all(amount => spelling_at(amount, 1, wanted) != :doubtful_letter)
 }
@@ -143,6 +149,9 @@ fn Scales.check_multiplier(self, amount: Amount) {
   word = amount.words.first() else return
   if @zeros(amount) == 0 { return }
   if @unit_has_multiplier { fail Problem.two_multipliers(word.text, @target.unit.text) }
+  if amount.starts_with_compound() and @accept(word)?.spelling != :word {
+    fail Problem.multiplier_or_unit(word.text)
+  }
 }
 
 // Fails if a word that would pass for the amount's unit may change what its number is, or if its

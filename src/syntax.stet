@@ -16,6 +16,11 @@ pub fn Amount.is_money(self) -> Bool {
   @currency is not none or @words.any(word => word.kind == :currency)
 }
 
+// Whether its first word is only the start of a longer one, as in "M.P.H." or "K-cups".
+pub fn Amount.starts_with_compound(self) -> Bool {
+  @words is [first, second, ..] and second.kind != :symbol and second.joined_to == first.text
+}
+
 pub data Limit { amount: Amount, wording: Wording }
 
 // A single value, such as "3", is both limits. The high one is first in "under 9 but over 5".

@@ -8,7 +8,8 @@ import ./problem { Problem }
 pub type Kind = number(Number) | word | currency | symbol
 
 // `key` is the same for every spelling of a token. An attached token has no space before it.
-pub data Token { kind: Kind, text: Text, key: Text, is_attached: Bool }
+// `joined_to` is the word before it, if there's only a period or a hyphen between them.
+pub data Token { kind: Kind, text: Text, key: Text, is_attached: Bool, joined_to: Text? }
 
 const small_numbers: List<Text> = [
   "zero", "one", "two", "three", "four", "five", "six", "seven", "eight", "nine", "ten", "eleven",
@@ -31,12 +32,12 @@ pub fn split(label: Str, mark: DecimalMark) -> List<Token> fails Problem {
   }
 
   plain = simplify(label)
-  var tokens = List<Token>(), rest = plain.trim(), is_attached = false
+  var tokens = List<Token>(), rest = plain.trim(), is_attached = false, joined_to: Text? = none
   while not rest.is_empty() {
     decreases rest.size
 
     (kind, text) = leading_token(rest, mark)
-    tokens.push(Token { kind, text, key: key_of(text), is_attached })
+    tokens.push(Token { kind, text, key: key_of(text), is_attached, joined_to })
 
     after = skip_punctuation(rest.trim_prefix(text), text)
     next = after.trim_start()
@@ -44,6 +45,7 @@ pub fn split(label: Str, mark: DecimalMark) -> List<Token> fails Problem {
     // No token is empty. If one ever were, its label would be refused, and not read forever.
     if next.size >= rest.size { fail :unexpected(rest) }
     is_attached = next.size + text.size == rest.size
+    joined_to = if not is_attached and next.size == after.size { some(text) } else { none }
     rest = next
   }
 
