@@ -3,6 +3,8 @@
 ## Open questions
 - **Does a unit such as "M€" or "m USD" have a multiplier?** It doesn't, since the letter has to follow
   the currency. So "1–5M" in "M€" still starts at 1,000,000.
+- **Should "3 children or more under 5" be refused?** It's still read as 3 to under 5, since "under"
+  doesn't come straight after a word of the unit.
 
 ## Rules that must always hold
 1. A bound that my label states outright, such as "at least" or "less than", is never overridden,
@@ -85,6 +87,8 @@
   x < 25" is one range.
 - A name's unit has to agree with every number in its label, so "age in years > 0" is refused in months.
   Any spelling of it agrees, so "kilos < 5" is read beside "kg ≥ 5".
+- "Aged" or "old" doesn't join two bounds, and nor does "through", so "3 children aged under 5" and
+  "1 year through 5" are refused. The "to" of "to but not including" does.
 - "Pm" straight after a number makes it a time of day, which is refused. In "£500 pm" or "5k pm", it's
   a unit.
 - "Min" is minimum before a number, and minutes after one.

@@ -88,6 +88,8 @@ It also refuses these, since their text can't settle what they mean:
 | `20s`, `1990s` | `20–29`, or `20 s` for seconds |
 | `1–5 mil` or `10–20 grand`, if any label has a multiplier | `1–5 million`, `10–20k` |
 | `20–30 M.P.H.`, `1–5 K-cups`, `$10k-per-year`, where a period or a hyphen joins what would be a multiplier's letter to the unit | `20–30 MPH`, `$10k per year`, or set `letters` to `:units` |
+| `3 or more children under 5`, `18 years up to 25`, where a comparison comes straight after a unit, and its number has none | `3 or more children`, `18 years and up to 25` |
+| `3 days within a week`, where "within" comes straight after a unit | `3 days a week`, or for a range `3 days but within 7 days` |
 | `No. < 5`, `up to 5 strictly` | `< 5` |
 | `5e-10e` | `5–10 €` |
 | `5 or earlier`, if only another label or your unit says "ago". So too later, before and after | `5 years ago or earlier`, `5 or more` |
@@ -112,7 +114,6 @@ These are accepted, and may not be read as you meant them.
 | `20s–30s` | 20 to 30 in the unit "s", so 35 is outside |
 | `1–2 100ml glasses` | 1 to 2,100 in the unit "ml glasses" |
 | `5 ft-6 in`, if you name a length | 6 inches to 5 feet |
-| `3 days within a week`, if you name a time | 3 to 7 days |
 | Any other unknown word, as in `1–5 dozen` | A unit, so that's 1 to 5 in the unit "dozen" |
 
 Look at `inferences` and `unit` if your labels are unusual.

@@ -143,7 +143,6 @@ test with_unit {
 expect intervals(["under $5", "at least $1 but less than $10k"]) == "(-∞, 5) [1000, 10000)"
 expect intervals(["100–500k", "600–2M"]) == "[100000, 500000] [600, 2000000]"
 expect intervals(["5 ft-6 in"], Options { unit: "in" }) == "[6, 60]"
-expect intervals(["3 days within a week"], Options { unit: "days" }) == "[3, 7]"
 
 expect Step.of(Number(0)) is none and Step.of(Number(5)) == Number(5)
 expect DaysInYear.of(Number(each(0, -360))) is none and DaysInYear.of(Number(360)) == Number(360)

@@ -154,6 +154,21 @@ fn Scales.check_multiplier(self, amount: Amount) {
   }
 }
 
+// Fails if the second number may describe what the first counts, as in "3 children under 5" or
+// "3 days within a week".
+pub fn Scales.check_second_bound(self, label: Label) fails Problem {
+  comparison = label.unjoined else return
+  (some(first), some(second)) = (label.written_first(), label.written_last()) else return
+  if not @has_unit_words(first.amount) { return }
+
+  has_unit = second.amount.currency is not none or @has_unit_words(second.amount)
+  if comparison.key == "within" or not has_unit { fail :bound_or_description }
+}
+
+fn Scales.has_unit_words(self, amount: Amount) -> Bool {
+  amount.words.size > min(@zeros(amount), 1)
+}
+
 // Fails if a word that would pass for the amount's unit may change what its number is, or if its
 // unit can't be converted.
 pub fn Scales.check_unit(self, label: Label, amount: Amount) fails Problem {

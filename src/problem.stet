@@ -25,6 +25,7 @@ pub type Problem =
   | backward_time(Text)
   | two_multipliers(Text, Text)  // the label's multiplier, and the caller's unit
   | unit_in_name(Text, Text)     // the name's unit, and a number's
+  | bound_or_description
 
 pub Problem is Shown {
   fn text(self) -> Text {
@@ -54,6 +55,7 @@ pub Problem is Shown {
         "\"{word}\" is unclear in a unit that counts back in time, so write \"more\" or \"less\""
       :two_multipliers(word, target) => "\"{word}\" is a multiplier, and the unit \"{target}\" has one too, so write the numbers in that unit"
       :unit_in_name(named, taken) => "its name says \"{named}\", but it would be read in \"{taken}\", so write the unit after the number"
+      :bound_or_description => "its second number may describe what's counted, so leave it out, or join two bounds with \"but\""
     }
   }
 }

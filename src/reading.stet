@@ -112,6 +112,7 @@ fn read_together(texts: [Text], labels: [Label], scales: Scales) -> Reading {
   // below another label, and get that one refused.
   for at, label in labels {
     scales.check_multipliers(label) catch problem { fail blame(texts, at, problem) }
+    scales.check_second_bound(label) catch problem { fail blame(texts, at, problem) }
   }
 
   for at, label in labels {

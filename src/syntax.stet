@@ -25,18 +25,25 @@ pub data Limit { amount: Amount, wording: Wording }
 
 // A single value, such as "3", is both limits. The high one is first in "under 9 but over 5".
 // `name` is the "BMI" of "BMI < 25", and `time_words` are those such as "before" and "until".
+// `unjoined` starts a comparison that comes straight after the first number's words, as "under"
+// does in "3 children under 5".
 pub data Label {
   low: Limit?,
   high: Limit?,
   is_high_first: Bool = false,
   name: List<Token> = [],
   time_words: List<Token> = [],
+  unjoined: Token? = none,
 }
 
 pub fn Label.amounts(self) -> List<Amount> { [@low, @high].filter_map(limit => limit?.amount) }
 
 // Returns the words of the label's name, multipliers and units.
 pub fn Label.words(self) -> List<Token> { @name + @amounts().flat_map(amount => amount.words) }
+
+pub fn Label.written_first(self) -> Limit? {
+  if @is_high_first { @high } else { @low }
+}
 
 pub fn Label.written_last(self) -> Limit? {
   if @is_high_first { @low } else { @high }
@@ -142,6 +149,7 @@ fn interval_end(text: Str, unit: [Token], is_included: Bool, mark: DecimalMark) 
 
 // An amount with the comparison that's written beside it, as in "under 18" or "65+".
 // `remark` is an "inclusive" or "exclusive" after it. An open-ended suffix is one like "or less".
+// `ends_in_words` is true if nothing follows the words of its multiplier or unit.
 data Clause {
   amount: Amount,
   comparison: Comparison?,
@@ -149,6 +157,7 @@ data Clause {
   has_suffix: Bool = false,
   is_open_ended: Bool = false,
   remark: Wording? = none,
+  ends_in_words: Bool = false,
 }
 
 type Parser { tokens: List<Token>, at: Size = 0, says_ago: Bool = false } where at <= tokens.size
@@ -166,6 +175,8 @@ fn Parser.label(edit self) -> Label {
     return Label { ..one_sided(first), name: first.variable }
   }
 
+  unjoined = if first.ends_in_words { @unjoined_comparison() } else { none }
+
   // "5+ to 10" often means "over 5", and "5 and 10" may be a list, so neither is a range.
   is_range = (is_between and @skip("and"))
     or (not first.has_suffix and not @starts_prefix() and @skip_any(vocabulary.range_connectors))
@@ -179,7 +190,14 @@ fn Parser.label(edit self) -> Label {
   if not is_range and second.comparison is none { fail refusal }
   if other_variable(first, second) is some(name) { fail Problem.unexpected(name) }
   name = if first.variable.is_empty() { second.variable } else { first.variable }
-  Label { ..two_sided(first, second), name }
+  Label { ..two_sided(first, second), name, unjoined }
+}
+
+// Returns the start of the comparison that comes next, unless a dash or its own "to" joins it on.
+fn Parser.unjoined_comparison(self) -> Token? {
+  token = try @next()
+  is_comparison = @starts_prefix() or token.key is "not" | "no"
+  if is_comparison and token.key != "to" and not token.follows_hyphen { token } else { none }
 }
 
 // Returns the "BMI" of "age > 18 and BMI < 25" or "18+ and BMI < 25", which bound two things. The
@@ -210,7 +228,11 @@ fn Parser.clause(edit self) -> Clause {
   }
 
   is_open_ended = @next()?.key is some("or" | "and")
-  suffix = @suffix() else return Clause { amount, comparison: prefix, variable, remark: @remark() }
+  suffix = @suffix() else {
+    remark = @remark()
+    ends_in_words = remark is none and not amount.words.is_empty()
+    return Clause { amount, comparison: prefix, variable, remark, ends_in_words }
+  }
 
   // "From 65 onward" says one thing twice, but "over 65 or more" says two.
   if prefix is some(said)
@@ -218,8 +240,10 @@ fn Parser.clause(edit self) -> Clause {
     fail Problem.conflicting_bounds
   }
 
-  amount.words.append(@unit_words())
-  Clause { amount, comparison: suffix, variable, has_suffix: true, is_open_ended }
+  last_words = @unit_words()
+  ends_in_words = not last_words.is_empty()
+  amount.words.append(last_words)
+  Clause { amount, comparison: suffix, variable, has_suffix: true, is_open_ended, ends_in_words }
 }
 
 // Returns the "BMI" of "BMI < 25", if that comes next.

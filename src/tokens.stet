@@ -9,7 +9,14 @@ pub type Kind = number(Number) | word | currency | symbol
 
 // `key` is the same for every spelling of a token. An attached token has no space before it.
 // `joined_to` is the word before it, if there's only a period or a hyphen between them.
-pub data Token { kind: Kind, text: Text, key: Text, is_attached: Bool, joined_to: Text? }
+pub data Token {
+  kind: Kind,
+  text: Text,
+  key: Text,
+  is_attached: Bool,
+  joined_to: Text?,
+  follows_hyphen: Bool,
+}
 
 const small_numbers: List<Text> = [
   "zero", "one", "two", "three", "four", "five", "six", "seven", "eight", "nine", "ten", "eleven",
@@ -32,12 +39,16 @@ pub fn split(label: Str, mark: DecimalMark) -> List<Token> fails Problem {
   }
 
   plain = simplify(label)
-  var tokens = List<Token>(), rest = plain.trim(), is_attached = false, joined_to: Text? = none
+  var tokens = List<Token>()
+  var rest = plain.trim()
+  var is_attached = false
+  var joined_to: Text? = none
+  var follows_hyphen = false
   while not rest.is_empty() {
     decreases rest.size
 
     (kind, text) = leading_token(rest, mark)
-    tokens.push(Token { kind, text, key: key_of(text), is_attached, joined_to })
+    tokens.push(Token { kind, text, key: key_of(text), is_attached, joined_to, follows_hyphen })
 
     after = skip_punctuation(rest.trim_prefix(text), text)
     next = after.trim_start()
@@ -46,6 +57,7 @@ pub fn split(label: Str, mark: DecimalMark) -> List<Token> fails Problem {
     if next.size >= rest.size { fail :unexpected(rest) }
     is_attached = next.size + text.size == rest.size
     joined_to = if not is_attached and next.size == after.size { some(text) } else { none }
+    follows_hyphen = joined_to is not none and rest.get(text.size) == '-'
     rest = next
   }
 

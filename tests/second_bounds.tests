@@ -2,13 +2,15 @@
 
 import bands { Options }
 import ./english { Relation }
-import ./outcomes { expect_refused, outcome }
+import ./outcomes { complaint, expect_refused, outcome }
 
 test "a comparison that describes what's counted isn't taken for a bound" {
   expect_refused("3 or more children under 5", ["0", "1", "2"])
   expect_refused(each("1 child under 18", "3+ children <5", "3 days within 7 days"))
   expect_refused("3 days within a week", options: Options { unit: "days" })
 }
+
+expect complaint(["1 child under 18"]).starts_with("its second number may describe what's counted")
 
 fn alone(label: Str) -> Text { outcome([label]) }
 
