@@ -60,6 +60,8 @@ pub fn Scales.check_comparable(self, label: Label) fails Problem {
 
   if @is_missing_unit(label) { fail :missing_unit }
   if @conversion(label, label.high) is some(change) and @upper_end(label) is some(end) {
+    // It's no help to be told that a number is inexact in a unit that it was never meant to have.
+    @check_name(label)
     _ = @target.convert(end, change)
   }
 }

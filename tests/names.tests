@@ -106,3 +106,6 @@ test "a name is checked against each number, even a zero" {
 test "a name's unit isn't blamed on a label whose band below it hides" {
   expect_refused("age in years < 7", ["under 5 months", "at least 5 but under 10k months"])
 }
+
+expect complaint(["days < 20", "30 minutes or more"], Options { unit: "hours" })
+  .ends_with("write the unit after the number")
