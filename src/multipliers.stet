@@ -162,7 +162,7 @@ pub fn Scales.check_second_bound(self, label: Label) fails Problem {
   if not @has_unit_words(first.amount) { return }
 
   has_unit = second.amount.currency is not none or @has_unit_words(second.amount)
-  if comparison.key == "within" or not has_unit { fail :bound_or_description }
+  if comparison == "within" or not has_unit { fail :bound_or_description }
 }
 
 fn Scales.has_unit_words(self, amount: Amount) -> Bool {

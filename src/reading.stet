@@ -126,7 +126,8 @@ fn read_together(texts: [Text], labels: [Label], scales: Scales) -> Reading {
   }
 
   check_names(texts, labels, scales)
-  if past.of_set(labels, scales.target.written) is some(way) {
+  if labels.any(label => not label.time_words.is_empty())
+      and past.of_set(labels, scales.target.written) is some(way) {
     for at, label in labels {
       way.check(label) catch problem { fail blame(texts, at, problem) }
     }

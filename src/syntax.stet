@@ -18,7 +18,7 @@ pub fn Amount.is_money(self) -> Bool {
 
 // Whether its first word is only the start of a longer one, as in "M.P.H." or "K-cups".
 pub fn Amount.starts_with_compound(self) -> Bool {
-  @words is [first, second, ..] and second.kind != :symbol and second.joined_to == first.text
+  @words.get(1) is some(second) and second.kind != :symbol and second.link is not none
 }
 
 pub data Limit { amount: Amount, wording: Wording }
@@ -33,7 +33,7 @@ pub data Label {
   is_high_first: Bool = false,
   name: List<Token> = [],
   time_words: List<Token> = [],
-  unjoined: Token? = none,
+  unjoined: Text? = none,
 }
 
 pub fn Label.amounts(self) -> List<Amount> { [@low, @high].filter_map(limit => limit?.amount) }
@@ -92,7 +92,10 @@ fn worded(text: Str, mark: DecimalMark) -> Label fails Problem {
   var parser = Parser { says_ago: vocabulary.says_ago(written), tokens: written }
   var label = parser.label()
   parser.finish()
-  label.time_words = parser.tokens.filter(token => vocabulary.is_about_time(token.key))
+  for token in parser.tokens {
+    if vocabulary.is_about_time(token.key) { label.time_words.push(token) }
+  }
+
   is_money = label.amounts().any(amount => amount.is_money())
   if may_end_at_one_unit(parser.tokens, is_money) { fail :range_or_rate }
   label
@@ -194,10 +197,10 @@ fn Parser.label(edit self) -> Label {
 }
 
 // Returns the start of the comparison that comes next, unless a dash or its own "to" joins it on.
-fn Parser.unjoined_comparison(self) -> Token? {
+fn Parser.unjoined_comparison(self) -> Text? {
   token = try @next()
   is_comparison = @starts_prefix() or token.key is "not" | "no"
-  if is_comparison and token.key != "to" and not token.follows_hyphen { token } else { none }
+  if is_comparison and token.key != "to" and token.link != :hyphen { token.key } else { none }
 }
 
 // Returns the "BMI" of "age > 18 and BMI < 25" or "18+ and BMI < 25", which bound two things. The
@@ -389,14 +392,17 @@ fn Parser.unit_words(edit self) -> List<Token> {
     _ = @skip("-")
   }
 
-  var words = List<Token>()
+  var words = List<Token>(), end_of_words: Size? = none
   while @next() is some(token) {
     decreases @tokens.size - @at
 
     if @skip_any(vocabulary.fillers) { continue }
     if not continues_unit(words, token) or starts_large_number(@tokens[@at..]) { break }
-    words.push(token)
+
+    // The "people" of "10k-plus-people" isn't linked to the k.
+    words.push(Token { ..token, link: if end_of_words == @at { token.link } else { none } })
     @at += 1
+    end_of_words = @at
   }
 
   words

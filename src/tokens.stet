@@ -8,15 +8,10 @@ import ./problem { Problem }
 pub type Kind = number(Number) | word | currency | symbol
 
 // `key` is the same for every spelling of a token. An attached token has no space before it.
-// `joined_to` is the word before it, if there's only a period or a hyphen between them.
-pub data Token {
-  kind: Kind,
-  text: Text,
-  key: Text,
-  is_attached: Bool,
-  joined_to: Text?,
-  follows_hyphen: Bool,
-}
+// It has a link if nothing but a period or a hyphen is between it and the word before it.
+pub data Token { kind: Kind, text: Text, key: Text, is_attached: Bool, link: Link? }
+
+pub type Link = period | hyphen
 
 const small_numbers: List<Text> = [
   "zero", "one", "two", "three", "four", "five", "six", "seven", "eight", "nine", "ten", "eleven",
@@ -39,16 +34,12 @@ pub fn split(label: Str, mark: DecimalMark) -> List<Token> fails Problem {
   }
 
   plain = simplify(label)
-  var tokens = List<Token>()
-  var rest = plain.trim()
-  var is_attached = false
-  var joined_to: Text? = none
-  var follows_hyphen = false
+  var tokens = List<Token>(), rest = plain.trim(), is_attached = false, link: Link? = none
   while not rest.is_empty() {
     decreases rest.size
 
     (kind, text) = leading_token(rest, mark)
-    tokens.push(Token { kind, text, key: key_of(text), is_attached, joined_to, follows_hyphen })
+    tokens.push(Token { kind, text, key: key_of(text), is_attached, link })
 
     after = skip_punctuation(rest.trim_prefix(text), text)
     next = after.trim_start()
@@ -56,8 +47,14 @@ pub fn split(label: Str, mark: DecimalMark) -> List<Token> fails Problem {
     // No token is empty. If one ever were, its label would be refused, and not read forever.
     if next.size >= rest.size { fail :unexpected(rest) }
     is_attached = next.size + text.size == rest.size
-    joined_to = if not is_attached and next.size == after.size { some(text) } else { none }
-    follows_hyphen = joined_to is not none and rest.get(text.size) == '-'
+    link = if is_attached or next.size < after.size {
+      none
+    } else if rest.get(text.size) == '-' {
+      :hyphen
+    } else {
+      :period
+    }
+
     rest = next
   }
 
