@@ -78,7 +78,7 @@ from outside with `Step.of(number)`.
 The words have to be English. It refuses fractions, times of day such as `9:00` and `3pm`, a name
 beside the range as in `A: 90–100`, and a mix of units, unless you name your own.
 
-It also refuses these, since their text can't settle what they mean:
+It also refuses these, since they could be misread:
 
 | Refused | Write instead |
 |-|-|
@@ -259,7 +259,7 @@ These are only tested:
 - Splitting a label into words and numerals, minus signs, interval notation, and telling a comparison
   after one number from one before the next.
 - That a label with two readings, a fraction or a time of day is refused, and that the error names
-  the label at fault.
+  the label at fault. That includes `20–30 M.P.H.` and `3 or more children under 5`.
 - Whether m, mm, b or t is a multiplier, where the band below ends, and which multiplier a number
   without one takes.
 - Which spellings are the same unit, how large each is, and that a mix of units is refused unless they

@@ -125,6 +125,24 @@ test alone {
   "1 year to 2 years ago"   => "[1, 2]"
 }
 
+// These are what the README says to write in place of a label that's refused.
+test alone {
+  "over 500 BC"              => "(500, ∞)"
+  "500 B.C.E. or more"       => "[500, ∞)"
+  "2 years ago or more"      => "[2, ∞)"
+  "500 BC or less"           => "(-∞, 500]"
+  "20–30 MPH"                => "[20, 30]"
+  "$10k per year"            => "[10000, 10000]"
+  "3 or more children"       => "[3, ∞)"
+  "18 years and up to 25"    => "[18, 25]"
+  "3 days a week"            => "[3, 3]"
+  "3 days but within 7 days" => "[3, 7]"
+}
+
+expect intervals(["2700–3000"], Options { unit: "K" }) == "[2700, 3000]"
+expect intervals(["age < 5 years"], Options { unit: "months" }) == "(-∞, 60)"
+expect intervals(["< 30 minutes", "≥ 2 hours"], Options { unit: "min" }) == "(-∞, 30) [120, ∞)"
+
 fn with_unit(label: Str) -> Text {
   "{alone(label)} {Bands.read([label], Number(1)).unit else "with no unit"}"
 }
