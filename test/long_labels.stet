@@ -17,6 +17,8 @@ const shapes: List<(Text, Text, Text)> = [
   ("", "-", "5"),
   ("", "x ", "< 5"),
   ("5 <", " x", ""),
+  ("5 ", "long ", "ago or earlier"),
+  ("5k ", "long-", "tons under 9"),
   ("5", " ", "kg"),
   ("5 ", "x", ""),
   ("5 ", "kg ", ""),
