@@ -1,11 +1,5 @@
 # Notes
 
-## Open questions
-- **Does a unit such as "M€" or "m USD" have a multiplier?** It doesn't, since the letter has to follow
-  the currency. So "1–5M" in "M€" still starts at 1,000,000.
-- **Should "3 children or more under 5" be refused?** It's still read as 3 to under 5, since "under"
-  doesn't come straight after a word of the unit.
-
 ## Rules that must always hold
 1. A bound that my label states outright, such as "at least" or "less than", is never overridden,
    even to close a space.

@@ -118,6 +118,10 @@ These are accepted, and may not be read as you meant them.
 
 Look at `inferences` and `unit` if your labels are unusual.
 
+These are known faults, since each breaks a rule in NOTES.md:
+- `1–5M` in the unit "M€" is 1,000,000 to 5,000,000, because the M comes before the currency.
+- `3 children or more under 5` is 3 to under 5, because "under" doesn't come straight after the unit.
+
 ## Labels that mix units
 Name the unit of your values and your step, and every bound, gap and overlap is in it.
 
