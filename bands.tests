@@ -1,6 +1,4 @@
-fn intervals(labels: [Text], options: Options = Options {}) -> Text {
-  Bands.read(labels, Number(1), options).bands.map(each => each.text()).join(" ")
-}
+import ./tests/outcomes { alone, intervals }
 
 test "the labels of the spec" {
   ages = Bands.read(["under 18", "18–24", "25 to <40", "65+"], step: Number(1))
@@ -91,8 +89,6 @@ test "the widest numbers work with the finest and the coarsest step" {
   expect found.empty_bands == [0, 2] and found.gaps.is_empty()
   expect found.classify(Number.parse(top)) == :band(1)
 }
-
-fn alone(label: Str) -> Text { intervals([label]) }
 
 // These are the README's examples.
 test alone {

@@ -10,9 +10,9 @@ fn numbers(texts: [Str], letters: Letters = :inferred) -> Text {
   applied(texts, letters).0.amounts().map(amount => amount.number.text()).join(" ")
 }
 
-fn alone(text: Str) -> Text { numbers([text]) }
+fn numbers_alone(text: Str) -> Text { numbers([text]) }
 
-test alone {
+test numbers_alone {
   "1 crore–2 trillion" => "10000000 2000000000000"
   "$5B–$1T"            => "5000000000 1000000000000"
   "10–20k"             => "10000 20000"
@@ -68,8 +68,8 @@ test listed {
   "$1m–$2m" => ["reads m as a multiplier, and not as a unit"]
 }
 
-expect alone("2 hundred thousand") fails :unexpected("thousand")
-expect alone("1e10 trillion") fails :too_many_digits
+expect numbers_alone("2 hundred thousand") fails :unexpected("thousand")
+expect numbers_alone("1e10 trillion") fails :too_many_digits
 
 test "a number that's only near the band below still takes its own range's multiplier" {
   expect numbers(["0", "0.5–1M"]) == "500000 1000000"

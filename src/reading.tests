@@ -33,12 +33,12 @@ test "unknown words after a lone number aren't spread as a unit" {
   expect read_plainly(["1 year", "2–3"]).unit.text == "year"
 }
 
-fn complaint(label: Str) -> Text {
+fn error_text(label: Str) -> Text {
   _ = read_plainly(["1–2", label]) catch error { return error.text() }
   "accepted"
 }
 
-test complaint {
+test error_text {
   "Not sure" => `can't read the label "Not sure": "Not" isn't understood there`
   "5 to"     => `can't read the label "5 to": a number is missing`
   "2,5"      => `can't read the label "2,5": the separators in 2,5 don't fit the decimal mark`
@@ -48,10 +48,10 @@ test complaint {
   "5 ff."    => `can't read the label "5 ff.": no other label shows that "ff" is a unit`
 }
 
-expect complaint("over 5 but under 9k").ends_with("write both numbers in full")
+expect error_text("over 5 but under 9k").ends_with("write both numbers in full")
 
 test "a shortened year isn't taken for a range that's written downward" {
-  expect complaint(each("2010–15", "1999–00")).ends_with("may be short for a longer one")
+  expect error_text(each("2010–15", "1999–00")).ends_with("may be short for a longer one")
 }
 
 expect read_plainly(["1 kg", "2", "3+ lb"]) fails LabelError {

@@ -3,10 +3,7 @@
 
 import bands { Bands, Number }
 import ./english { Relation }
-
-fn intervals(labels: [Text]) -> Text {
-  Bands.read(labels, Number(1)).bands.map(band => band.text()).join(" ")
-}
+import ./outcomes { intervals }
 
 fn expect_meant_or_refused(label: Text, meant: Str) {
   found = intervals([label]) catch _ { return }

@@ -1,19 +1,11 @@
 // Labels that are read in a unit which the caller names.
 
 import bands { Bands, LabelError, Number, Options }
+import ./outcomes { refusal, summary }
 
 fn read_in(unit: Str, labels: [Text], step: Str = "1") -> Bands {
   Bands.read(labels, Number.parse(step), Options { unit })
 }
-
-// Prints the bands, and then any gaps and overlaps.
-fn summary(found: Bands) -> Text {
-  gaps = found.gaps.map(gap => "gap {gap.first}..{gap.last}")
-  overlaps = found.overlaps.map(overlap => "overlap {end(overlap.first)}..{end(overlap.last)}")
-  (found.bands.map(band => band.text()) + gaps + overlaps).join(" ")
-}
-
-fn end(value: Number?) -> Text { value.map(number => number.text()) else "" }
 
 fn bands_in(unit: Str, labels: [Text]) -> Text { summary(read_in(unit, labels)) }
 
@@ -24,21 +16,8 @@ fn choices_in(unit: Str, labels: [Text]) -> List<Text> {
     .map(made => "{made.band} {made.choice}")
 }
 
-// Returns why the label is refused. It has to be the one that's blamed, wherever it stands.
-fn refusal(unit: Str, label: Str, others: [Text] = []) -> Text {
-  var reasons = List<Text>()
-  for order in [copy others, others.reversed()] {
-    for at in 0..=order.size {
-      var labels = copy order
-      labels.insert(at, label)
-      reasons.push_unique(bands_in(unit, labels) catch LabelError(error) {
-        expect (labels, error.index) == (labels, at)
-        error.problem.text()
-      })
-    }
-  }
-
-  reasons.join(", or ")
+fn refusal_in(unit: Str, label: Str, others: [Text] = []) -> Text {
+  refusal(label, others, Options { unit })
 }
 
 test "a survey in months and years" {
@@ -86,25 +65,25 @@ test "among several units, only a zero may have none" {
   expect bands_in("months", ["None", "1–11 months", "1–2 years", "3–5 years"])
     == "[0, 0] [1, 11] [12, 24] [36, 60] gap 25..35"
   others: List<Text> = each(["under 6 months", "over 1 year"], ["18 months to 2 years"])
-  expect refusal("months", each("6–12", "0–6", "6"), others)
+  expect refusal_in("months", each("6–12", "0–6", "6"), others)
     == "it has no unit, and the other labels use several"
 }
 
 test "a label is refused if its unit doesn't convert to mine" {
   others: List<Text> = ["under 1", "1–2 kg"]
-  expect refusal("grams", "1–2 litres", others) == `"litres" doesn't convert to "grams"`
-  expect refusal("grams", "$5–10", others) == `"$" doesn't convert to "grams"`
-  expect refusal("grams", "$5 kg", others) == `"$ kg" doesn't convert to "grams"`
+  expect refusal_in("grams", "1–2 litres", others) == `"litres" doesn't convert to "grams"`
+  expect refusal_in("grams", "$5–10", others) == `"$" doesn't convert to "grams"`
+  expect refusal_in("grams", "$5 kg", others) == `"$ kg" doesn't convert to "grams"`
   expect read_in("grams", [each("1–2 litres", "$5–10")]) fails LabelError { index: 0, .. }
-  expect refusal("inches", "10–20 feet squared") == `"feet squared" doesn't convert to "inches"`
-  expect refusal("m", "10–20 m²") == `"m²" doesn't convert to "m"`
-  expect refusal("m²", "10–20 cm²") == `"cm²" doesn't convert to "m²"`
-  expect refusal("$", "€5+", ["under $5"]) == `"€" doesn't convert to "$"`
-  expect refusal("kg (net)", "5 kg") == `"kg" doesn't convert to "kg (net)"`
+  expect refusal_in("inches", "10–20 feet squared") == `"feet squared" doesn't convert to "inches"`
+  expect refusal_in("m", "10–20 m²") == `"m²" doesn't convert to "m"`
+  expect refusal_in("m²", "10–20 cm²") == `"cm²" doesn't convert to "m²"`
+  expect refusal_in("$", "€5+", ["under $5"]) == `"€" doesn't convert to "$"`
+  expect refusal_in("kg (net)", "5 kg") == `"kg" doesn't convert to "kg (net)"`
 }
 
 test "a label is refused if my unit can't hold a bound exactly" {
-  expect refusal("hours", "under 20 minutes", ["1 hour or more"])
+  expect refusal_in("hours", "under 20 minutes", ["1 hour or more"])
     .starts_with(`20 minutes can't be written exactly in "hours"`)
   expect read_in("mg", ["1e11 tonnes+"]) fails LabelError {
     problem: :inexact(_, "tonnes", "mg"),
@@ -149,8 +128,8 @@ test "the words after a unit have to agree" {
     == `1: "h a day" and "h a week" are different units`
   expect unit_of("mo", ["6 months", "1 year ago"]) == `1: "mo" and "mo ago" are different units`
   expect unit_of("mo", ["6 months ago to 1 year"]) == `0: "mo ago" and "mo" are different units`
-  expect refusal("km/h", "5 m/s", ["1 km/h"]) == `"m/s" doesn't convert to "km/h"`
-  expect refusal("months ago", "1 year") == `"year" doesn't convert to "months ago"`
+  expect refusal_in("km/h", "5 m/s", ["1 km/h"]) == `"m/s" doesn't convert to "km/h"`
+  expect refusal_in("months ago", "1 year") == `"year" doesn't convert to "months ago"`
 }
 
 test "ago after the second unit covers the first" {
@@ -171,12 +150,12 @@ test "words that cover the first unit make it agree with mine" {
 test "a number that no such words cover still has to agree with mine" {
   others: List<Text> = ["under 6 months ago"]
   for label in ["1 year to 2", "1 year to 2 years", "6 months ago to 1 year"] {
-    expect refusal("months ago", label, others) == `"year" doesn't convert to "months ago"`
+    expect refusal_in("months ago", label, others) == `"year" doesn't convert to "months ago"`
   }
 
-  expect refusal("months ago", "1 kg to 2 years ago", others)
+  expect refusal_in("months ago", "1 kg to 2 years ago", others)
     == `"kg" doesn't convert to "months ago"`
-  expect refusal("g of salt", "500 g to 1 kg of flour")
+  expect refusal_in("g of salt", "500 g to 1 kg of flour")
     == `"kg of flour" doesn't convert to "g of salt"`
 }
 
@@ -191,7 +170,7 @@ fn in_days(days_in_year: Str, labels: [Text]) -> Text {
 
 test "time and the calendar convert only by my days in a year" {
   labels: List<Text> = ["less than a week", "1–4 weeks", "1–6 months"]
-  expect refusal("days", labels[2], labels[..2])
+  expect refusal_in("days", labels[2], labels[..2])
     == `"months" doesn't convert to "days" without the days in a year`
   expect read_in("years", labels) fails LabelError {
     problem: :needs_days_in_year("week", "years"),
@@ -210,11 +189,11 @@ test "a range's direction goes by its quantities" {
     == ["0 converts 2 kg to 2000", "0 is read from its second number up to its first"]
   expect bands_in("grams", ["1000 g–1 kg"]) == "[1000, 1000]"
   label = each("at least 2 kg but under 500 g", "1 kg to under 1000 g")
-  expect refusal("grams", label) == "no number is within both of its bounds"
+  expect refusal_in("grams", label) == "no number is within both of its bounds"
 }
 
 test "among several units, a range with one unit isn't turned around" {
-  expect refusal("minutes", each("30–1 hour", "30 hours–1"), ["under 30 minutes"])
+  expect refusal_in("minutes", each("30–1 hour", "30 hours–1"), ["under 30 minutes"])
     == "it may run downward, or its numbers may be in different units"
   expect bands_in("minutes", ["30–1 hour"]) == "[60, 1800]"
   expect bands_in("minutes", ["under 60 minutes", "30 hours–1 hour"]) == "(-∞, 60) [60, 1800]"
@@ -231,7 +210,7 @@ test "numbers in different units don't share a multiplier, and neither is shorte
 }
 
 test "a number may be shortened only as it's written" {
-  expect refusal(each("g", "kg"), each("2010–15 g", "100k–90 g"))
+  expect refusal_in(each("g", "kg"), each("2010–15 g", "100k–90 g"))
     .ends_with("short for a longer one")
   expect bands_in("g", ["2.01–0.015 kg"]) == "[15, 2010]"
 }
@@ -249,18 +228,19 @@ test "a number follows on from the band below by my step, or by a round number o
 }
 
 test "a number doesn't take a multiplier just because my unit can't hold it without" {
-  expect refusal("hours", "1–3k minutes", ["0"]).starts_with("1 minutes can't be written exactly")
+  expect refusal_in("hours", "1–3k minutes", ["0"])
+    .starts_with("1 minutes can't be written exactly")
 }
 
 test "an inexact bound isn't blamed on the label above it" {
-  expect refusal("hours", "under 29 minutes", ["at least 30 but under 60k minutes"])
+  expect refusal_in("hours", "under 29 minutes", ["at least 30 but under 60k minutes"])
     .starts_with("29 minutes")
 }
 
 test "nor is a unit that doesn't match mine" {
-  expect refusal("$", "under €7", ["under $5", "at least $5 but under $10k"])
+  expect refusal_in("$", "under €7", ["under $5", "at least $5 but under $10k"])
     == `"€" doesn't convert to "$"`
-  expect refusal("g", "under 7 l", ["under 5 g", "at least 5 but under 10k g"])
+  expect refusal_in("g", "under 7 l", ["under 5 g", "at least 5 but under 10k g"])
     == `"l" doesn't convert to "g"`
 }
 
@@ -275,8 +255,8 @@ test "m and mm are units if mine is a length, and t is if mine is a mass" {
 test "other letters are read as they are without my unit" {
   expect bands_in("kg", [each("1k–1m kg", "1000 kg–1000k", "1k–1M")]) == "[1000, 1000000]"
   expect bands_in("m", ["1k–1t"]) == "[1000, 1000000000000]"
-  expect refusal("m", "1t", ["5M"]) == `"t" doesn't convert to "m"`
-  expect refusal(each("minutes", "months"), "6m").starts_with(`"m" doesn't convert`)
+  expect refusal_in("m", "1t", ["5M"]) == `"t" doesn't convert to "m"`
+  expect refusal_in(each("minutes", "months"), "6m").starts_with(`"m" doesn't convert`)
 }
 
 test "asking for letters as multipliers still wins" {
@@ -287,13 +267,13 @@ test "asking for letters as multipliers still wins" {
 
 test "equal numbers in different units aren't taken for a decade" {
   expect bands_in("seconds", ["30s–30 min"]) == "[30, 1800]"
-  expect refusal("seconds", each("30s", "30s–30", "30s–30 sec"))
+  expect refusal_in("seconds", each("30s", "30s–30", "30s–30 sec"))
     == "it may be a decade or a number of seconds"
   expect Bands.read(["30s–30 min"], Number(1)) fails LabelError { problem: :decade_or_seconds, .. }
 }
 
 test "other refusals stay" {
-  expect refusal("inches", "5 ft 6 in") == `"6" isn't understood there`
+  expect refusal_in("inches", "5 ft 6 in") == `"6" isn't understood there`
   expect read_in("minutes", ["30 minutes and under an hour"]) fails LabelError {
     problem: :range_or_rate,
     ..,

@@ -2,7 +2,7 @@
 
 import bands { Options }
 import ./english { Relation }
-import ./outcomes { complaint, expect_refused, outcome }
+import ./outcomes { alone, complaint, expect_refused }
 
 test "a comparison that describes what's counted isn't taken for a bound" {
   expect_refused("3 or more children under 5", ["0", "1", "2"])
@@ -11,8 +11,6 @@ test "a comparison that describes what's counted isn't taken for a bound" {
 }
 
 expect complaint(["1 child under 18"]).starts_with("its second number may describe what's counted")
-
-fn alone(label: Str) -> Text { outcome([label]) }
 
 test alone {
   "over 1 kg up to 2 kg"           => "(1, 2]"

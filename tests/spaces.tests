@@ -1,19 +1,11 @@
 // Sets of labels whose narrow spaces are closed.
 
 import bands { Bands, Number, Options, Placement, Width }
+import ./outcomes { summary }
 
 fn closing(widest: Str, step: Str, labels: [Text], unit: Text? = none) -> Bands {
   Bands.read(labels, Number.parse(step), Options { unit, widest_space: Number.parse(widest) })
 }
-
-// Prints the bands, and then any gaps and overlaps.
-fn summary(found: Bands) -> Text {
-  gaps = found.gaps.map(gap => "gap {gap.first}..{gap.last}")
-  overlaps = found.overlaps.map(overlap => "overlap {end(overlap.first)}..{end(overlap.last)}")
-  (found.bands.map(band => band.text()) + gaps + overlaps).join(" ")
-}
-
-fn end(value: Number?) -> Text { value.map(number => number.text()) else "" }
 
 fn stretches(found: Bands) -> List<Text> {
   found.inferences.filter_map(made => match made.choice {

@@ -2,6 +2,7 @@
 
 import bands { Bands, LabelError, Number, Options, Side }
 import ./english { Relation }
+import ./outcomes { intervals }
 
 // Each is a number as a label writes it, and its value.
 const amounts: List<(Text, Text)> = [
@@ -33,10 +34,6 @@ test "every phrase that states a bound means what it says, whatever its neighbor
       }
     }
   }
-}
-
-fn intervals(labels: [Text], options: Options = Options {}) -> Text {
-  Bands.read(labels, Number(1), options).bands.map(band => band.text()).join(" ")
 }
 
 test "a phrase that only implies a bound yields to a stated one, and beats a bare one" {

@@ -2,7 +2,7 @@
 
 import bands { Bands, Number, Options }
 import ./english { Relation }
-import ./outcomes { complaint, expect_refused, outcome }
+import ./outcomes { alone, complaint, expect_refused, outcome }
 
 test "earlier is longer ago" {
   labels: List<Text> = ["less than 1 year ago", "1–4 years ago", "5 years ago or earlier"]
@@ -13,8 +13,6 @@ test "earlier is longer ago" {
   expect outcome(["5 years ago or earlier", "later than 5 years ago"], Options { unit: "months" })
     == "[60, ∞) (-∞, 60)"
 }
-
-fn alone(label: Str) -> Text { outcome([label]) }
 
 test alone {
   "before 2 years ago"                       => "(2, ∞)"
