@@ -53,6 +53,12 @@ test "the options reach the labels" {
   expect intervals(["2700–3000K"], Options { letters: :units }) == "[2700, 3000]"
 }
 
+test "an endpoint that a single value wins sets no pattern" {
+  labels: List<Text> = ["0", "0–10", "10–20", "20–30"]
+  expect intervals(labels) == "[0, 0] (0, 10) [10, 20) [20, 30]"
+  expect intervals(labels, Options { tie_break: :lower }) == "[0, 0] (0, 10] (10, 20] (20, 30]"
+}
+
 test "a rate card" {
   card: List<Text> = ["Up to 1 kg", "1–2 kg", "2–5 kg", "Over 5 kg"]
   expect intervals(card) == "(-∞, 1] (1, 2] (2, 5] (5, ∞)"

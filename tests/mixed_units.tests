@@ -1,7 +1,7 @@
 // Labels that are read in a unit which the caller names.
 
-import bands { Bands, LabelError, Number, Options }
-import ./outcomes { refusal, summary }
+import bands { Bands, LabelError, Letters, Number, Options }
+import ./outcomes { complaint, outcome, refusal, summary }
 
 fn read_in(unit: Str, labels: [Text], step: Str = "1") -> Bands {
   Bands.read(labels, Number.parse(step), Options { unit })
@@ -132,6 +132,18 @@ test "the words after a unit have to agree" {
   expect refusal_in("months ago", "1 year") == `"year" doesn't convert to "months ago"`
 }
 
+test "without my unit, only some spellings of a listed unit match" {
+  expect outcome(["1 mo", "2–3 months"]) == "[1, 1] [2, 3]"
+  expect Bands.read(["1 mo", "2–3 months"], Number(1)).unit == "mo"
+
+  (short, long) =
+    each(("mth", "months"), ("kg", "kilos"), ("d", "days"), ("s", "seconds"), ("ins", "inches"))
+  labels: List<Text> = ["1 {short}", "2–3 {long}"]
+  expect outcome(labels) == "refused 1: 2–3 {long}"
+  expect complaint(labels) == "\"{short}\" and \"{long}\" are different units"
+  expect bands_in(long, labels) == "[1, 1] [2, 3]"
+}
+
 test "ago after the second unit covers the first" {
   labels: List<Text> = ["less than 6 months ago", "6 months to 1 year ago", "1–2 years ago"]
   mine = each("months", "months ago")
@@ -250,6 +262,14 @@ test "m and mm are units if mine is a length, and t is if mine is a mass" {
   expect bands_in("cm", [each("10mm–1k m", "10MM–1k M", "10 Mm–1000M")]) == "[1, 100000]"
   expect bands_in("kg", [each("1t–2k kg", "1T–2k kg")]) == "[1000, 2000]"
   expect choices_in("m", ["5M+"]) == ["0 reads M as a unit, and not as a multiplier"]
+}
+
+test "M is meters in a length, and otherwise a million unless letters are units" {
+  expect outcome(["5M"], Options { unit: "km", letters: each(Letters.inferred, :units) })
+    == "[0.005, 0.005]"
+  expect outcome(["5M"], Options { unit: "kg" }) == "[5000000, 5000000]"
+  expect refusal("5M", options: Options { unit: "kg", letters: :units })
+    == `"M" doesn't convert to "kg"`
 }
 
 test "other letters are read as they are without my unit" {

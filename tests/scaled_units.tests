@@ -21,6 +21,18 @@ test "labels are read if only they or only my unit have a multiplier" {
   expect outcome(["2700–3000K"], Options { unit: "K", letters: :units }) == "[2700, 3000]"
 }
 
+test "only \"per\" and \"/\" start a divisor in my unit" {
+  expect outcome(["1–5k"], Options { unit: "cases per million" }) == "[1000, 5000]"
+  expect_refused("1–5k", options: Options { unit: "cases a million" })
+}
+
+test "an M is found in my unit only after its currency" {
+  expect_refused("1–5M", options: Options { unit: "€M" })
+
+  // This is one of the README's known faults.
+  expect outcome(["1–5M"], Options { unit: "M€" }) == "[1000000, 5000000]"
+}
+
 const words = "hundred hundreds thousand thousands lakh lakhs lac lacs million millions mn mns mln "
   + "mio crore crores cr billion billions bn bns bln trillion trillions tn trn"
 

@@ -52,6 +52,23 @@ test "widths and stretches are in my unit" {
   expect choices_of(found, 1).has("converts 4 years to 48")
 }
 
+test "spaces are closed in a unit that counts back" {
+  labels: List<Text> = ["later than 1 year ago", "1–4 years ago", "5 years ago or earlier"]
+  found = closing("12", step: "1", labels, unit: "months")
+  expect summary(found) == "(-∞, 12) [12, 60) [60, ∞)" and found.unit == "months ago"
+  expect place(found, "59") == :band(1) and place(found, "60") == :band(2)
+}
+
+test "spaces are closed among converted numbers with decimal commas" {
+  labels: List<Text> = ["under 1,5 kg", "1,5–2,5 kg", "2.600 g or more"]
+  (widest, expected) = each(
+    (100, "(-∞, 1500) [1500, 2600) [2600, ∞)"),
+    (99, "(-∞, 1500) [1500, 2500] [2600, ∞) gap 2501..2599"),
+  )
+  options = Options { unit: "grams", decimal_mark: :comma, widest_space: Number(widest) }
+  expect summary(Bands.read(labels, Number(1), options)) == expected
+}
+
 test "a band takes the upper edge of a space only if no other holds it" {
   found = closing("1", step: "0.5", ["up to 9", "10–19", "over 20"])
   expect summary(found) == "(-∞, 10) [10, 20] (20, ∞)"
