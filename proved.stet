@@ -81,7 +81,8 @@ pub proof fn only_finer_steps_leave_a_gap(found: Bands) {
     lower = Number { units: Number(24).units - Number(24).units.floor_mod(step.units) }
     between = Number { units: lower.units + step.units }
     higher = Number { units: Number(34).units - Number(34).units.floor_mod(step.units) }
-    prove coverage.is_held(found.bands, step, lower) and coverage.is_held(found.bands, step, higher)
+    prove coverage.is_held_on_step(found.bands, step, lower)
+      and coverage.is_held_on_step(found.bands, step, higher)
     prove coverage.falls_between(found.bands, step, between)
   }
 

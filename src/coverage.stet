@@ -5,7 +5,7 @@ part proofs/coverage
 import ./band { Band }
 import ./grid { Span, Step, is_on_step, is_within_grid, last_position, position_of, value_at }
 import ./number { Number }
-import ./stretches { Stretch }
+import ./number_line { Piece }
 
 // A run of values between two bands that no band holds. `first` and `last` are both in it.
 pub data Gap { first: Number, last: Number }
@@ -29,7 +29,7 @@ pub fn survey(bands: [Band], step: Step) -> Coverage {
   claim overlaps_are_whole(result.overlaps, step)
 
   spans = bands.map(band => grid.span_of(band, step))
-  pieces = stretches.cut(spans)
+  pieces = number_line.cut(spans)
   proof no_cut_is_needless(pieces, spans)
   gaps = gaps_among(pieces, step)
   overlaps = overlaps_among(pieces, step)
@@ -39,7 +39,7 @@ pub fn survey(bands: [Band], step: Step) -> Coverage {
   Coverage { gaps, overlaps }
 }
 
-fn gaps_among(pieces: [Stretch], step: Step) -> List<Gap> {
+fn gaps_among(pieces: [Piece], step: Step) -> List<Gap> {
   proved require every piece in pieces { is_within_grid(piece.span, step) }
   proved require are_distinct(pieces)
 
@@ -54,7 +54,7 @@ fn gaps_among(pieces: [Stretch], step: Step) -> List<Gap> {
   unheld.map(piece => gap_over(piece, step))
 }
 
-fn overlaps_among(pieces: [Stretch], step: Step) -> List<Overlap> {
+fn overlaps_among(pieces: [Piece], step: Step) -> List<Overlap> {
   proved require every piece in pieces { is_within_grid(piece.span, step) }
   proved require are_distinct(pieces)
 
@@ -69,37 +69,37 @@ fn overlaps_among(pieces: [Stretch], step: Step) -> List<Overlap> {
   overlaps
 }
 
-fn gap_over(stretch: Stretch, step: Step) -> Gap {
-  proved require is_within_grid(stretch.span, step)
+fn gap_over(piece: Piece, step: Step) -> Gap {
+  proved require is_within_grid(piece.span, step)
 
-  claim result.first.units == stretch.span.start * step.units
-  claim result.last.units + step.units == stretch.span.stop * step.units
+  claim result.first.units == piece.span.start * step.units
+  claim result.last.units + step.units == piece.span.stop * step.units
   claim every value: Number {
     if is_on_step(value, step) {
-      result.holds(value) == stretch.span.has(position_of(value, step))
+      result.holds(value) == piece.span.has(position_of(value, step))
     }
   }
 
-  Span { start, stop } = stretch.span
+  Span { start, stop } = piece.span
   Gap { first: value_at(start, step), last: value_at(stop - 1, step) }
 }
 
-fn overlap_over(stretch: Stretch, step: Step) -> Overlap {
-  proved require is_within_grid(stretch.span, step)
+fn overlap_over(piece: Piece, step: Step) -> Overlap {
+  proved require is_within_grid(piece.span, step)
 
-  claim result.bands == stretch.holders
-  claim has_ends_of(result, stretch, step)
+  claim result.bands == piece.holders
+  claim has_ends_of(result, piece, step)
   claim every value: Number {
     if is_on_step(value, step) {
-      result.holds(value) == stretch.span.has(position_of(value, step))
+      result.holds(value) == piece.span.has(position_of(value, step))
     }
   }
 
-  Span { start, stop } = stretch.span
+  Span { start, stop } = piece.span
   Overlap {
     first: if start > -last_position(step) { value_at(start, step) } else { none },
     last: if stop <= last_position(step) { value_at(stop - 1, step) } else { none },
-    bands: stretch.holders,
+    bands: piece.holders,
   }
 }
 
@@ -155,12 +155,12 @@ pub spec fn are_the_gaps(gaps: [Gap], bands: [Band], step: Step) -> Bool {
 
 // No band holds the value, though the bands hold an allowed value on each side of it.
 pub spec fn falls_between(bands: [Band], step: Step, value: Number) -> Bool {
-  not is_held(bands, step, value)
-    and (any lower: Number { lower < value and is_held(bands, step, lower) })
-    and any higher: Number { value < higher and is_held(bands, step, higher) }
+  not is_held_on_step(bands, step, value)
+    and (any lower: Number { lower < value and is_held_on_step(bands, step, lower) })
+    and any higher: Number { value < higher and is_held_on_step(bands, step, higher) }
 }
 
-pub spec fn is_held(bands: [Band], step: Step, value: Number) -> Bool {
+pub spec fn is_held_on_step(bands: [Band], step: Step, value: Number) -> Bool {
   is_on_step(value, step) and any band in bands { band.holds(value) }
 }
 

@@ -1,4 +1,4 @@
-// Carries what's proved about positions and stretches over to values and bands.
+// Carries what's proved about positions and pieces over to values and bands.
 
 part of coverage
 
@@ -10,7 +10,7 @@ spec fn spans_match(spans: [Span], bands: [Band], step: Step) -> Bool {
   }
 }
 
-spec fn gaps_match(gaps: [Gap], pieces: [Stretch], step: Step) -> Bool {
+spec fn gaps_match(gaps: [Gap], pieces: [Piece], step: Step) -> Bool {
   every value: Number {
     if is_on_step(value, step) {
       gaps.any(gap => gap.holds(value)) == any piece in pieces {
@@ -20,7 +20,7 @@ spec fn gaps_match(gaps: [Gap], pieces: [Stretch], step: Step) -> Bool {
   }
 }
 
-spec fn overlaps_match(overlaps: [Overlap], pieces: [Stretch], step: Step) -> Bool {
+spec fn overlaps_match(overlaps: [Overlap], pieces: [Piece], step: Step) -> Bool {
   (every overlap in overlaps {
     any piece in pieces { piece.holders.size > 1 and stands_for(overlap, piece, step) }
   })
@@ -31,7 +31,7 @@ spec fn overlaps_match(overlaps: [Overlap], pieces: [Stretch], step: Step) -> Bo
     }
 }
 
-spec fn stands_for(overlap: Overlap, piece: Stretch, step: Step) -> Bool {
+spec fn stands_for(overlap: Overlap, piece: Piece, step: Step) -> Bool {
   overlap.bands == piece.holders and every value: Number {
     if is_on_step(value, step) {
       overlap.holds(value) == piece.span.has(position_of(value, step))
@@ -39,8 +39,8 @@ spec fn stands_for(overlap: Overlap, piece: Stretch, step: Step) -> Bool {
   }
 }
 
-proof fn gaps_are_exact(gaps: [Gap], pieces: [Stretch], spans: [Span], bands: [Band], step: Step) {
-  require spans_match(spans, bands, step), stretches.is_cut_of(pieces, spans)
+proof fn gaps_are_exact(gaps: [Gap], pieces: [Piece], spans: [Span], bands: [Band], step: Step) {
+  require spans_match(spans, bands, step), number_line.is_cut_of(pieces, spans)
   require gaps_match(gaps, pieces, step)
 
   claim are_the_gaps(gaps, bands, step)
@@ -51,9 +51,9 @@ proof fn gaps_are_exact(gaps: [Gap], pieces: [Stretch], spans: [Span], bands: [B
     }
   } by {
     position = position_of(value, step)
-    prove is_held(bands, step, value) == any span in spans { span.has(position) }
+    prove is_held_on_step(bands, step, value) == any span in spans { span.has(position) }
     prove gaps.any(gap => gap.holds(value))
-      == (stretches.is_enclosed(spans, position) and not any span in spans { span.has(position) })
+      == (number_line.is_enclosed(spans, position) and not any span in spans { span.has(position) })
     enclosed_is_between(spans, bands, step, value)
   }
 }
@@ -61,44 +61,44 @@ proof fn gaps_are_exact(gaps: [Gap], pieces: [Stretch], spans: [Span], bands: [B
 proof fn enclosed_is_between(spans: [Span], bands: [Band], step: Step, value: Number) {
   require spans_match(spans, bands, step), is_on_step(value, step)
 
-  claim if not is_held(bands, step, value) {
-    stretches.is_enclosed(spans, position_of(value, step)) == falls_between(bands, step, value)
+  claim if not is_held_on_step(bands, step, value) {
+    number_line.is_enclosed(spans, position_of(value, step)) == falls_between(bands, step, value)
   }
 
   position = position_of(value, step)
   if spans.first_where(span => not span.is_empty() and span.start <= position) is some(below) {
     lower = value_at(below.start, step)
-    prove is_held(bands, step, lower)
+    prove is_held_on_step(bands, step, lower)
     held_value_is_witness(bands, step, value, lower)
   }
 
   if spans.first_where(span => not span.is_empty() and position < span.stop) is some(above) {
     higher = value_at(above.stop - 1, step)
-    prove is_held(bands, step, higher)
+    prove is_held_on_step(bands, step, higher)
     held_value_is_witness(bands, step, value, higher)
   }
 }
 
 proof fn held_value_is_witness(bands: [Band], step: Step, value: Number, held: Number) {
-  require is_held(bands, step, held)
+  require is_held_on_step(bands, step, held)
 
   claim if held < value {
-    any lower: Number { lower < value and is_held(bands, step, lower) }
+    any lower: Number { lower < value and is_held_on_step(bands, step, lower) }
   }
 
   claim if value < held {
-    any higher: Number { value < higher and is_held(bands, step, higher) }
+    any higher: Number { value < higher and is_held_on_step(bands, step, higher) }
   }
 }
 
 proof fn overlaps_are_exact(
   overlaps: [Overlap],
-  pieces: [Stretch],
+  pieces: [Piece],
   spans: [Span],
   bands: [Band],
   step: Step,
 ) {
-  require spans_match(spans, bands, step), stretches.is_cut_of(pieces, spans)
+  require spans_match(spans, bands, step), number_line.is_cut_of(pieces, spans)
   require overlaps_match(overlaps, pieces, step)
 
   claim are_the_overlaps(overlaps, bands, step)
@@ -119,7 +119,7 @@ proof fn overlaps_are_exact(
           and (piece.holders.size > 1) == is_held_twice(bands, value)
       }
     } by {
-      prove stretches.are_holders(piece.holders, spans, position_of(value, step))
+      prove number_line.are_holders(piece.holders, spans, position_of(value, step))
       two_holders(piece.holders, bands, value)
     }
   }
@@ -129,7 +129,7 @@ proof fn overlaps_are_exact(
       overlaps.any(overlap => overlap.holds(value))
     }
   } by {
-    prove stretches.is_enclosed(spans, position_of(value, step))
+    prove number_line.is_enclosed(spans, position_of(value, step))
   }
 }
 
@@ -139,32 +139,32 @@ proof fn two_holders(holders: [Int], bands: [Band], value: Number) {
   claim (holders.size > 1) == is_held_twice(bands, value)
 }
 
-spec fn are_distinct(pieces: [Stretch]) -> Bool {
+spec fn are_distinct(pieces: [Piece]) -> Bool {
   every later in 0..pieces.size {
     every earlier in 0..later { is_before(pieces[earlier], pieces[later]) }
   }
 }
 
-spec fn is_before(earlier: Stretch, later: Stretch) -> Bool {
+spec fn is_before(earlier: Piece, later: Piece) -> Bool {
   earlier.span.stop < later.span.start
     or (earlier.span.stop == later.span.start and earlier.holders != later.holders)
 }
 
 // A span starts or stops at each cut, so it holds the piece on just one side of it.
-proof fn no_cut_is_needless(pieces: [Stretch], spans: [Span]) {
-  require stretches.is_cut_of(pieces, spans), stretches.are_in_order(pieces)
-  require every piece in pieces { stretches.is_edge(spans, piece.span.start) }
+proof fn no_cut_is_needless(pieces: [Piece], spans: [Span]) {
+  require number_line.is_cut_of(pieces, spans), number_line.are_in_order(pieces)
+  require every piece in pieces { number_line.is_edge(spans, piece.span.start) }
 
   claim are_distinct(pieces)
 
   prove every piece in pieces {
-    stretches.are_holders(piece.holders, spans, piece.span.start)
-      and stretches.are_holders(piece.holders, spans, piece.span.stop - 1)
+    number_line.are_holders(piece.holders, spans, piece.span.start)
+      and number_line.are_holders(piece.holders, spans, piece.span.stop - 1)
   }
 }
 
 // An overlap lacks an end only where there are no more Numbers on the step.
-spec fn has_ends_of(overlap: Overlap, piece: Stretch, step: Step) -> Bool {
+spec fn has_ends_of(overlap: Overlap, piece: Piece, step: Step) -> Bool {
   Span { start, stop } = piece.span
   (overlap.first is none) == (start == -last_position(step))
     and (overlap.last is none) == (stop == last_position(step) + 1)
@@ -172,7 +172,7 @@ spec fn has_ends_of(overlap: Overlap, piece: Stretch, step: Step) -> Bool {
     and if overlap.last is some(end) { end.units + step.units == stop * step.units }
 }
 
-proof fn overlaps_keep_order(overlaps: [Overlap], pieces: [Stretch], step: Step) {
+proof fn overlaps_keep_order(overlaps: [Overlap], pieces: [Piece], step: Step) {
   require overlaps.size == pieces.size, are_distinct(pieces)
   require every at, piece in pieces {
     is_within_grid(piece.span, step)

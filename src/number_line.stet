@@ -2,35 +2,35 @@
 
 import ./grid { Span }
 
-// `holders` has the index of each span that covers the stretch.
-internal data Stretch { span: Span, holders: List<Int> } where span.start < span.stop
+// `holders` has the index of each span that covers the piece.
+internal data Piece { span: Span, holders: List<Int> } where span.start < span.stop
 
-// Returns the stretches from the lowest position that any span has to the highest, in order.
-internal fn cut(spans: [Span]) -> List<Stretch> {
-  claim every stretch in result {
-    is_edge(spans, stretch.span.start) and is_edge(spans, stretch.span.stop)
+// Returns the pieces from the lowest position that any span has to the highest, in order.
+internal fn cut(spans: [Span]) -> List<Piece> {
+  claim every piece in result {
+    is_edge(spans, piece.span.start) and is_edge(spans, piece.span.stop)
   }
 
   claim is_cut_of(result, spans)
   claim are_in_order(result)
 
   edges = sorted_edges(spans)
-  var stretches = List<Stretch>()
+  var pieces = List<Piece>()
   for at in 1..edges.size {
-    invariant every stretch in stretches {
+    invariant every piece in pieces {
       every position: i128 {
-        if stretch.span.has(position) { are_holders(stretch.holders, spans, position) }
+        if piece.span.has(position) { are_holders(piece.holders, spans, position) }
       }
     }
 
     invariant every position: i128 {
       if edges.size > 0 and edges[0] <= position < edges[at - 1] {
-        any stretch in stretches { stretch.span.has(position) }
+        any piece in pieces { piece.span.has(position) }
       }
     }
 
-    invariant are_in_order(stretches)
-    invariant every stretch in stretches { edges.size > 0 and stretch.span.stop <= edges[at - 1] }
+    invariant are_in_order(pieces)
+    invariant every piece in pieces { edges.size > 0 and piece.span.stop <= edges[at - 1] }
 
     span = Span { start: edges[at - 1], stop: edges[at] }
     if not span.is_empty() {
@@ -40,11 +40,11 @@ internal fn cut(spans: [Span]) -> List<Stretch> {
         }
       }
 
-      stretches.push(Stretch { span, holders: holders_at(spans, span.start) })
+      pieces.push(Piece { span, holders: holders_at(spans, span.start) })
     }
   }
 
-  stretches
+  pieces
 }
 
 fn sorted_edges(spans: [Span]) -> List<i128> {
@@ -74,19 +74,19 @@ fn holders_at(spans: [Span], position: i128) -> List<Int> {
   holders
 }
 
-// Each stretch names the holders of all its positions, and the stretches leave nothing out.
-internal spec fn is_cut_of(stretches: [Stretch], spans: [Span]) -> Bool {
+// Each piece names the holders of all its positions, and the pieces leave nothing out.
+internal spec fn is_cut_of(pieces: [Piece], spans: [Span]) -> Bool {
   every position: i128 {
-    is_enclosed(spans, position) == stretches.any(stretch => stretch.span.has(position))
-      and every stretch in stretches {
-        if stretch.span.has(position) { are_holders(stretch.holders, spans, position) }
+    is_enclosed(spans, position) == pieces.any(piece => piece.span.has(position))
+      and every piece in pieces {
+        if piece.span.has(position) { are_holders(piece.holders, spans, position) }
       }
   }
 }
 
-internal spec fn are_in_order(stretches: [Stretch]) -> Bool {
-  every later in 0..stretches.size {
-    every earlier in 0..later { stretches[earlier].span.stop <= stretches[later].span.start }
+internal spec fn are_in_order(pieces: [Piece]) -> Bool {
+  every later in 0..pieces.size {
+    every earlier in 0..later { pieces[earlier].span.stop <= pieces[later].span.start }
   }
 }
 
