@@ -251,7 +251,7 @@ spec fn is_converted(
       and bound.is_included == (wording == :included)
       and (theirs.measure == mine or inferences.has(Inference {
         band,
-        choice: :converted(amount.number, theirs.name, bound.value),
+        choice: :converted(amount.number, theirs.text, bound.value),
       }))
   }
 }

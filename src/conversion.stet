@@ -6,9 +6,14 @@ import ./number { Number, Units }
 
 pub type DaysInYear = Number where it.units > 0
 
-// `name` is the source as it was written. Without the days in a year, the two measures have to be
-// of one dimension.
-pub data Conversion { name: Text, source: Measure, target: Measure, days_in_year: DaysInYear? }
+// `source_text` is the source as it was written. Without the days in a year, the two measures have
+// to be of one dimension.
+pub data Conversion {
+  source_text: Text,
+  source: Measure,
+  target: Measure,
+  days_in_year: DaysInYear?,
+}
 
 // Returns none if the result would have to be rounded, or is too large.
 pub fn Conversion.apply(self, written: Number) -> Number? {

@@ -1,6 +1,6 @@
 fn converted(written: Str, source: Measure, target: Measure, days: Str = "0") -> Text {
   conversion = Conversion {
-    name: "",
+    source_text: "",
     source,
     target,
     days_in_year: DaysInYear.of(Number.parse(days)),

@@ -42,40 +42,40 @@ const by_spelling: Map<Text, Measure> = Map.of_pairs(Measure.all.flat_map(measur
 }))
 
 // A measure as it's written, in one word or two.
-pub data Named { measure: Measure, name: Text, word_count: Size }
+pub data Named { measure: Measure, text: Text, word_count: Size }
 
-// Returns the measure that a unit's words name. Any words after the name have to leave its size
+// Returns the measure that a unit's words name. Any words after it have to leave its size
 // alone, as "a day" does and "squared" doesn't.
 pub fn named_by(words: [Token]) -> Named? {
   claim if result is some(named) { named.word_count <= words.size }
 
-  named = try leading_name(words)
+  named = try leading_measure(words)
   next = words.get(named.word_count) else return named
   if next.key is "per" | "a" | "an" | "/" | "of" | "ago" { named } else { none }
 }
 
-// Returns the first measure in a name such as "age in years". A lone letter more often stands for
-// the value, as in "h < 160", so it only counts after "in".
+// Returns the first measure in a label's name, such as "age in years". A lone letter more often
+// stands for the value, as in "h < 160", so it only counts after "in".
 pub fn in_name(words: [Token]) -> Named? {
   for at, word in words {
     if word.key == "in" or (word.key.size == 1 and words.get(at - 1)?.key != "in") { continue }
-    if leading_name(words[at..]) is some(named) { return named }
+    if leading_measure(words[at..]) is some(named) { return named }
   }
 
   none
 }
 
-fn leading_name(words: [Token]) -> Named? {
+fn leading_measure(words: [Token]) -> Named? {
   claim if result is some(named) { named.word_count <= words.size }
 
   first = try words.first()
   if first.key == "metric"
       and words.get(1) is some(ton)
       and ton.key.trim_suffix("s") is "ton" | "tonne" {
-    return Named { measure: :tonne, name: "metric tons", word_count: 2 }
+    return Named { measure: :tonne, text: "metric tons", word_count: 2 }
   }
 
   measure = try by_spelling.get(first.key)
   if units.may_be_mega(first) and measure is :milligram | :milliliter | :millisecond { return none }
-  Named { measure, name: first.text, word_count: 1 }
+  Named { measure, text: first.text, word_count: 1 }
 }

@@ -52,8 +52,8 @@ fn multiplier_named(key: Str) -> Multiplier? {
 
 // Whether the caller's unit has a multiplier, as "millions" and "$m" do and "per million" doesn't.
 pub fn is_in_unit(target: Target) -> Bool {
-  end = target.written.find_where(token => token.key is "per" | "/") else target.written.size
-  words = target.written[..end].filter(token => token.kind != :symbol)
+  end = target.tokens.find_where(token => token.key is "per" | "/") else target.tokens.size
+  words = target.tokens[..end].filter(token => token.kind != :symbol)
   any at, word in words {
     (before, after) = tokens.around_currency_code(word.key)
     scales_unit(word.key, follows_currency: words.get(at - 1)?.kind == :currency)

@@ -127,7 +127,7 @@ fn read_together(texts: [Text], labels: [Label], scales: Scales) -> Reading {
 
   check_names(texts, labels, scales)
   if labels.any(label => not label.time_words.is_empty())
-      and past.of_set(labels, scales.target.written) is some(way) {
+      and past.of_set(labels, scales.target.tokens) is some(way) {
     for at, label in labels {
       way.check(label) catch problem { fail blame(texts, at, problem) }
     }
@@ -172,7 +172,7 @@ fn check_names(texts: [Text], labels: [Label], scales: Scales) {
   first = labels.filter_map(label => measures.in_name(label.name)).first() else return
   for at, label in labels {
     if measures.in_name(label.name) is some(other) and other.measure != first.measure {
-      fail blame(texts, at, :mixed_units(first.name, other.name))
+      fail blame(texts, at, :mixed_units(first.text, other.text))
     }
   }
 }
@@ -219,7 +219,7 @@ fn end_of(limit: Limit?, needed: Conversion?, target: Target, edit choices: List
   Limit { amount, wording } = try limit
   change = needed else return End { value: amount.number, wording }
   value = target.convert(amount.number, change)
-  choices.push_unique(:converted(amount.number, change.name, value))
+  choices.push_unique(:converted(amount.number, change.source_text, value))
   End { value, wording }
 }
 
@@ -320,9 +320,9 @@ pub spec fn Reading.is_true_to(self, labels: [Label], scales: Scales) -> Bool {
     is_read_as(label, @scaled[at], @ranges[at], @choices[at].has(:reversed), scales)
       and lists_scaling(@choices[at], label, @scaled[at], scales)
       and lists_conversions(@choices[at], label, @scaled[at], scales)
-      and every name: Text {
-        @choices[at].has(:unit(name))
-          == (name == scales.target.as_written(@unit, scales.source_of(label))
+      and every text: Text {
+        @choices[at].has(:unit(text))
+          == (text == scales.target.as_written(@unit, scales.source_of(label))
             and (lacks_unit(label.low, @unit, scales) or lacks_unit(label.high, @unit, scales)))
       }
   }
@@ -404,9 +404,9 @@ pub spec fn lists_conversions(
 
 // Whether the choice has this number, the unit that it's converted from, and what it becomes.
 spec fn reports(choice: Choice, scaled: Number?, needed: Conversion?) -> Bool {
-  choice is :converted(written, name, value)
+  choice is :converted(written, source, value)
     and scaled == written
-    and needed?.name == name
+    and needed?.source_text == source
     and excess(needed, written, value) == 0
 }
 

@@ -35,13 +35,17 @@ pub fn Scales.check_name(self, label: Label) fails Problem {
 
 fn Scales.check_taken_in(self, named: Named, written: Named?) {
   if (written?.measure else @target.measure) is some(taken) and taken != named.measure {
-    fail Problem.unit_in_name(named.name, written?.name else @target.unit.text)
+    fail Problem.unit_in_name(named.text, written?.text else @target.unit.text)
   }
 }
 
 // Returns the name of the unit that a label is converted from, if there's just one.
 pub fn Scales.source_of(self, label: Label) -> Text? {
-  if @mixes_units(label) { none } else { @conversion(label, label.high else label.low)?.name }
+  if @mixes_units(label) {
+    none
+  } else {
+    @conversion(label, label.high else label.low)?.source_text
+  }
 }
 
 // Returns a number in the caller's unit, or none if that can't hold it.

@@ -9,14 +9,16 @@ import ./syntax { Amount, Label }
 import ./tokens { Token }
 import ./units { Unit }
 
-// `unit` is empty if the caller names none. If it's a listed one, `name` has the words that name
-// its measure, as "minutes" does in "minutes a day". Otherwise nothing is converted. `written` has
-// all its words and symbols, even if no label could have such a unit.
 pub data Target {
+  // What the labels' units have to agree with. It's empty if the caller names none.
   unit: Unit = Unit {},
-  written: List<Token> = [],
+  // Every word and symbol that the caller wrote, even if no label could have such a unit. They're
+  // searched for a multiplier, and for words such as "ago".
+  tokens: List<Token> = [],
+  // The listed unit that numbers are converted to. Without one, nothing is converted.
   measure: Measure? = none,
-  name: List<Token> = [],
+  // The words that spell that measure, as "minutes" does in "minutes a day".
+  measure_words: List<Token> = [],
   days_in_year: DaysInYear? = none,
 }
 
@@ -29,17 +31,17 @@ pub fn Target.new(named: Text?, days_in_year: DaysInYear?, mark: DecimalMark) ->
 
   // No label can be in "kg (net)", but labels that have no unit can still take it.
   words = syntax.parse_unit(text, mark) catch _ {
-    return Target { unit: Unit { text, keys: [text] }, written }
+    return Target { unit: Unit { text, keys: [text] }, tokens: written }
   }
 
   listed = measures.named_by(words)
-    else return Target { unit: units.of_words(none, words), written }
+    else return Target { unit: units.of_words(none, words), tokens: written }
   unit = units.of_words(none, as_plain_words(words))
   Target {
     unit,
-    written,
+    tokens: written,
     measure: listed.measure,
-    name: words.first_items(listed.word_count),
+    measure_words: words.first_items(listed.word_count),
     days_in_year,
   }
 }
@@ -80,7 +82,7 @@ pub fn Target.check_matches(self, written: Unit) fails Problem {
 
 // A measure alone, such as "years", leaves any further words, such as "ago", to the labels.
 pub fn Target.unit_to_match(self) -> Unit {
-  if @unit.keys.size > @name.size { @unit } else { Unit {} }
+  if @unit.keys.size > @measure_words.size { @unit } else { Unit {} }
 }
 
 // Returns the unit that a label is in once it's converted. Its multipliers have been applied.
@@ -104,26 +106,31 @@ pub fn Target.unit_of_words(self, currency: Token?, words: [Token]) -> Unit {
 // For a caller in minutes, "hours a day" becomes "minutes a day".
 fn Target.renamed(self, words: [Token]) -> List<Token> {
   named = measures.named_by(words) else return words
-  @name + as_plain_words(words[named.word_count..])
+  @measure_words + as_plain_words(words[named.word_count..])
 }
 
 // Undoes that, since the 1 of "1–2 hours a day" is taken as hours a day for any caller.
 pub fn Target.as_written(self, unit: Unit, source: Text?) -> Text {
   claim if source is none { result == unit.text }
 
-  name = source else return unit.text
-  name + unit.text.trim_prefix(units.of_words(none, @name).text)
+  spelling = source else return unit.text
+  spelling + unit.text.trim_prefix(units.of_words(none, @measure_words).text)
 }
 
 // Returns none if there's nothing to convert.
 pub fn Target.conversion_from(self, source: Named) -> Conversion? {
   target = try @measure
   if source.measure == target { return none }
-  Conversion { name: source.name, source: source.measure, target, days_in_year: @days_in_year }
+  Conversion {
+    source_text: source.text,
+    source: source.measure,
+    target,
+    days_in_year: @days_in_year,
+  }
 }
 
 pub fn Target.convert(self, written: Number, change: Conversion) -> Number fails Problem {
-  change.apply(written) else fail :inexact(written, change.name, @unit.text)
+  change.apply(written) else fail :inexact(written, change.source_text, @unit.text)
 }
 
 // A currency would be moved to the front of its unit, and that of "miles per $" has to stay.
