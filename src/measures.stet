@@ -2,6 +2,7 @@
 
 import ./tokens { Token }
 import ./units
+import ./vocabulary
 
 pub type Dimension = mass | length | volume | time | calendar
 
@@ -45,13 +46,13 @@ const by_spelling: Map<Text, Measure> = Map.of_pairs(Measure.all.flat_map(measur
 pub data Named { measure: Measure, text: Text, word_count: Size }
 
 // Returns the measure that a unit's words name. Any words after it have to leave its size
-// alone, as "a day" does and "squared" doesn't.
+// alone, as "a day", "of flour" and "ago" do, and "squared" doesn't.
 pub fn named_by(words: [Token]) -> Named? {
   claim if result is some(named) { named.word_count <= words.size }
 
   named = try leading_measure(words)
   next = words.get(named.word_count) else return named
-  if next.key is "per" | "a" | "an" | "/" | "of" | "ago" { named } else { none }
+  if vocabulary.may_be_per(next.key) or next.key is "of" | "ago" { named } else { none }
 }
 
 // Returns the first measure in a label's name, such as "age in years". A lone letter more often

@@ -12,6 +12,7 @@ import ./syntax { Amount, Label, Limit }
 import ./target { Target }
 import ./tokens { Token }
 import ./units
+import ./vocabulary
 
 // What a letter after a number stands for, as m may be million or meters.
 pub type Letters = inferred | multipliers | units
@@ -51,8 +52,9 @@ fn multiplier_named(key: Str) -> Multiplier? {
 }
 
 // Whether the caller's unit has a multiplier, as "millions" and "$m" do and "per million" doesn't.
+// An article doesn't count as "per" here, since "a million" is a number.
 pub fn is_in_unit(target: Target) -> Bool {
-  end = target.tokens.find_where(token => token.key is "per" | "/") else target.tokens.size
+  end = target.tokens.find_where(token => vocabulary.is_per(token.key)) else target.tokens.size
   words = target.tokens[..end].filter(token => token.kind != :symbol)
   any at, word in words {
     (before, after) = tokens.around_currency_code(word.key)

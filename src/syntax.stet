@@ -272,7 +272,7 @@ fn Parser.next_words(self) -> List<Token> {
 fn Parser.comparison_to_variable(edit self) -> Comparison? {
   [symbol, name, ..] = @tokens[@at..] else return none
   written = try inequality(symbol)
-  if not is_plain_word(name) or name.key is "a" | "an" { return none }
+  if not is_plain_word(name) or vocabulary.is_article(name.key) { return none }
 
   @at += 1
   Comparison { ..written, edge: written.edge.opposite() }
@@ -356,7 +356,8 @@ fn Parser.next_number(self) -> Number? {
   if token.kind is :number(value) { return value }
 
   noun = try @tokens.get(@at + 1)
-  if token.key is "a" | "an" and vocabulary.is_counted(noun.key) { Number(1) } else { none }
+  is_one = vocabulary.is_article(token.key) and vocabulary.is_counted(noun.key)
+  if is_one { Number(1) } else { none }
 }
 
 fn Parser.starts_amount(self) -> Bool {
@@ -414,8 +415,16 @@ fn continues_unit(words: [Token], token: Token) -> Bool {
     :word => is_plain_word(token)
     :currency => true
     :symbol => token.key == "/" or (token.key is "²" | "³" and not words.is_empty())
-    :number(_) =>
-      words.last_items(2).map(word => word.key) is ["per"] | [_, "per" | "/"] | ["/", "m"]
+    :number(_) => takes_number(words)
+  }
+}
+
+// An article doesn't count as "per" here, since it comes before a word and not before digits.
+fn takes_number(words: [Token]) -> Bool {
+  match words.last_items(2) {
+    [only] => only.key == "per"  // A "/" with no word before it is a fraction's, as in "1/2".
+    [before, last] => vocabulary.is_per(last.key) or (before.key == "/" and last.key == "m")
+    else => false
   }
 }
 

@@ -3,6 +3,7 @@
 import ./problem { Problem }
 import ./syntax { Amount, Label }
 import ./tokens { Token }
+import ./vocabulary
 
 // `keys` has a standard spelling of each word, with the currency first. It's empty for no unit.
 // A familiar unit has only currencies and words that are known to be units.
@@ -43,7 +44,9 @@ pub fn of_words(before: Token?, after: [Token]) -> Unit {
   for at, word in words {
     if at > 0 and not word.is_attached { unit.text.push(' ') }
     unit.text.add(word.text)
-    is_per = word.key is "/" | "a" | "an" and at + 1 < words.size
+
+    // With nothing after it to divide by, the A of "V A" is only a letter.
+    is_per = vocabulary.may_be_per(word.key) and at + 1 < words.size
     unit.keys.push(if is_per { "per" } else { standard_spelling(word) })
   }
 

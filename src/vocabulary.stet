@@ -104,6 +104,15 @@ internal fn is_reserved(word: Str) -> Bool {
   grammar_words.has(word) and word is not "min" | "in" | "of"
 }
 
+// What follows one of these in a unit is a divisor, as in "per day" and "kg/m2".
+internal fn is_per(word: Str) -> Bool { word is "per" | "/" }
+
+// An article means "per" in "3 times a week", but 1 in "under a week" and "a million". So it's
+// taken for "per" only where no number could be meant.
+internal fn is_article(word: Str) -> Bool { word is "a" | "an" }
+
+internal fn may_be_per(word: Str) -> Bool { is_per(word) or is_article(word) }
+
 // "A" means 1 before these, as it doesn't in "a few" or "a quarter".
 internal fn is_counted(word: Str) -> Bool {
   word is "minute" | "hour" | "day" | "week" | "month" | "year" | "mile" or is_large_number(word)
