@@ -36,11 +36,13 @@ pub table Measure | dimension: Dimension | size: Int             | spellings: St
   year            | :calendar            | 12                    | "year* y yr*"
 }
 
-// A spelling with a star may also end in s.
-const by_spelling: Map<Text, Measure> = Map.of_pairs(Measure.all.flat_map(measure => {
-  both_forms = "{measure.spellings.replace("*", "")} {measure.spellings.replace("*", "s")}"
-  both_forms.words().map(word => ("{word}", measure))
-}))
+// Returns every spelling, with the standard one first. One with a star may also end in s.
+pub fn Measure.forms(self) -> List<Text> {
+  "{@spellings.replace("*", "")} {@spellings.replace("*", "s")}".words().map(word => "{word}")
+}
+
+const by_spelling: Map<Text, Measure> =
+  Map.of_pairs(Measure.all.flat_map(measure => measure.forms().map(form => (form, measure))))
 
 // A measure as it's written, in one word or two.
 pub data Named { measure: Measure, text: Text, word_count: Size }

@@ -1,5 +1,6 @@
 // Finds the one unit that a set of labels shares. Any that convert have been renamed by then.
 
+import ./measures { Measure }
 import ./problem { Problem }
 import ./syntax { Amount, Label }
 import ./tokens { Token }
@@ -37,17 +38,17 @@ pub fn of_words(before: Token?, after: [Token]) -> Unit {
   var words = after.sorted_by(word => word.kind != :currency)
   if before is some(currency) { words.insert(0, currency) }
 
-  var unit = Unit {
-    is_familiar: words.all(word => word.kind == :currency or synonym(word.key) is not none),
-  }
-
+  var unit = Unit {}
   for at, word in words {
     if at > 0 and not word.is_attached { unit.text.push(' ') }
     unit.text.add(word.text)
 
+    synonym = synonyms.get(word.key)
+    if word.kind != :currency and synonym is none { unit.is_familiar = false }
+
     // With nothing after it to divide by, the A of "V A" is only a letter.
     is_per = vocabulary.may_be_per(word.key) and at + 1 < words.size
-    unit.keys.push(if is_per { "per" } else { standard_spelling(word) })
+    unit.keys.push(if is_per { "per" } else { synonym else standard_spelling(word) })
   }
 
   unit
@@ -85,7 +86,6 @@ pub fn Unit.reaches_back_to(self, earlier: Unit) -> Bool {
 fn names_a_dollar(key: Str) -> Bool { key is "usd" | "cad" | "aud" | "nzd" | "hkd" | "sgd" | "mxn" }
 
 fn standard_spelling(word: Token) -> Text {
-  if synonym(word.key) is some(standard) { return standard }
   if may_be_mega(word) { return word.text }
   if word.key.size > 2 { stem(word.key) } else { word.key }
 }
@@ -105,22 +105,23 @@ fn stem(noun: Str) -> Text {
   (if may_add_e { base.trim_suffix("e") } else { base }).trim_suffix("ss").trim_suffix("s")
 }
 
-fn synonym(key: Str) -> Text? {
-  match key {
-    "y" | "yr" | "yrs" | "year" | "years" => "year"
-    "mo" | "mos" | "month" | "months" => "month"
-    "wk" | "wks" | "week" | "weeks" => "week"
-    "day" | "days" => "day"
-    "h" | "hr" | "hrs" | "hour" | "hours" => "hour"
-    "min" | "mins" | "minute" | "minutes" => "minute"
-    "sec" | "secs" | "second" | "seconds" => "second"
-    "mi" | "mile" | "miles" => "mile"
-    "ft" | "foot" | "feet" => "foot"
-    "in" | "inch" | "inches" => "inch"
-    "%" | "percent" | "pct" => "%"
-    "child" | "children" => "child"
-    "person" | "persons" | "people" => "person"
-    "time" | "times" => "time"
-    else => none
-  }
+// Each spelling that's known to be a unit, with the standard one that it matches.
+const synonyms: Map<Text, Text> =
+  Map.of_pairs(spelling_groups().flat_map(group => group.map(spelling => (spelling, group[0]))))
+
+// The table of measures has more units and spellings than are taken from it here. That's a limit,
+// which README.md gives: the rest match only if the caller names a listed unit, to which they're
+// all renamed.
+fn spelling_groups() -> List<List<Text>> {
+  matched = [Measure.second, :minute, :hour, :day, :week, :month, :year, :inch, :foot, :mile]
+  listed = matched.map(measure => {
+    measure.forms().filter(form => form is not "s" | "d" | "mth" | "mths" | "ins")
+  })
+
+  listed + [
+    ["%", "percent", "pct"],
+    ["child", "children"],
+    ["person", "persons", "people"],
+    ["time", "times"],
+  ]
 }

@@ -1,6 +1,6 @@
 // What a user gets for a set of labels, as text. The step is 1, unless the set is already read.
 
-import bands { Bands, Number, Options }
+import bands { Bands, LabelError, Number, Options }
 
 // Prints the bands, and fails if the labels are refused.
 pub fn intervals(labels: [Text], options: Options = Options {}) -> Text {
@@ -9,8 +9,10 @@ pub fn intervals(labels: [Text], options: Options = Options {}) -> Text {
 
 // Prints the bands, or else the label that's blamed.
 pub fn outcome(labels: [Text], options: Options = Options {}) -> Text {
-  intervals(labels, options) catch error { "refused {error.index}: {error.label}" }
+  intervals(labels, options) catch error { blamed(error) }
 }
+
+fn blamed(error: LabelError) -> Text { "refused {error.index}: {error.label}" }
 
 pub fn alone(label: Str) -> Text { outcome([label]) }
 
@@ -37,8 +39,12 @@ pub fn refusal(label: Str, others: [Text] = [], options: Options = Options {}) -
     for at in 0..=order.size {
       var labels = copy order
       labels.insert(at, label)
-      expect (labels, outcome(labels, options)) == (labels, "refused {at}: {label}")
-      reasons.push_unique(complaint(labels, options))
+      found = intervals(labels, options) catch error {
+        reasons.push_unique(error.problem.text())
+        blamed(error)
+      }
+
+      expect (labels, found) == (labels, "refused {at}: {label}")
     }
   }
 
