@@ -1,6 +1,8 @@
 // Parses one label into the bounds that it writes. Multipliers and units are left as words, since
 // their meaning can depend on the other labels.
 
+part doubts, intervals
+
 import ./endpoints { Wording }
 import ./grid { Step, is_on_step }
 import ./number { Number }
@@ -52,8 +54,7 @@ pub fn Label.written_last(self) -> Limit? {
 pub fn parse(text: Str, mark: DecimalMark) -> Label fails Problem {
   simplified = tokens.simplify(text)
   plain = simplified.trim()
-  is_interval = plain.get(0) is some('[' | '(' | ']')
-  label = if is_interval { interval(plain, mark) } else { worded(plain, mark) }
+  label = if is_interval(plain) { interval(plain, mark) } else { worded(plain, mark) }
   for amount in label.amounts() {
     if clock_word(amount) is some(word) { fail :unexpected(word) }
   }
@@ -69,24 +70,6 @@ pub fn parse_unit(text: Str, mark: DecimalMark) -> List<Token> fails Problem {
   words
 }
 
-const decade: Step = Number(10)
-
-// "20s" may be all of 20 to 29, or exactly 20 seconds.
-pub fn may_be_decade(label: Label) -> Bool {
-  label.low?.amount.number == label.high?.amount.number and label.amounts().any(amount => {
-    is_on_step(amount.number, decade)
-      and amount.words.first() is some(Token { key: "s", is_attached: true, .. })
-  })
-}
-
-// Returns the word that makes an amount a time of day, which isn't a plain number: 12 pm comes
-// before 3 pm, and 9.30 isn't 9.3. After money, "pm" means per month.
-fn clock_word(amount: Amount) -> Text? {
-  keys = amount.words.first_items(2).map(word => word.key)
-  is_time = keys is ["am" | "pm" | "noon" | "midday" | "midnight", ..] | ["a" | "p", "m"]
-  if is_time and amount.currency is none { amount.words.first()?.text } else { none }
-}
-
 fn worded(text: Str, mark: DecimalMark) -> Label fails Problem {
   written = tokens.split(text, mark)
   var parser = Parser { says_ago: vocabulary.says_ago(written), tokens: written }
@@ -99,55 +82,6 @@ fn worded(text: Str, mark: DecimalMark) -> Label fails Problem {
   is_money = label.amounts().any(amount => amount.is_money())
   if may_end_at_one_unit(parser.tokens, is_money) { fail :range_or_rate }
   label
-}
-
-// "30 minutes and under an hour" may end at one hour, or be at most 30 minutes per hour. A sum of
-// money can only end at another, as in "50¢ and under a dollar".
-fn may_end_at_one_unit(written: [Token], is_money: Bool) -> Bool {
-  words = written.filter(token => token.key != "-")
-  any at in 0..words.size {
-    words[at..] is [joint, comparison, article, noun, ..]
-      and (joint.key, comparison.key, article.key) is ("and", "under" | "below", "a" | "an")
-      and continues_unit([article], noun)
-      and not starts_large_number([article, noun])
-      and (not is_money or noun.key is "dollar" | "euro" | "grand")
-  }
-}
-
-// Reads "[10, 20)", or "]10; 20]" as the French write it. It's cut in two before its numbers are
-// read, since "(100,200]" would otherwise have just one.
-fn interval(text: Str, mark: DecimalMark) -> Label fails Problem {
-  opening = text.first_bytes(1)
-  body = text.trim_prefix(opening)
-  (inside, after) = body.cut_in(closing_brackets)
-  unit = parse_unit(after else fail :unexpected(opening), mark)
-
-  separator = if inside.has(';') { ";" } else if inside.contains(", ") { ", " } else { "," }
-  [low, high] = inside.split_text(separator) else fail :unexpected(opening)
-
-  is_closed = body.get(inside.size) == ']'
-  Label {
-    low: if is_infinity(low, "-") { none } else { interval_end(low, unit, opening == "[", mark) },
-    high: if is_infinity(high, "") or is_infinity(high, "+") {
-      none
-    } else {
-      interval_end(high, unit, is_closed, mark)
-    },
-  }
-}
-
-const closing_brackets = ascii_set(")][")
-
-fn is_infinity(text: Str, sign: Str) -> Bool {
-  text.trim().lower_ascii().strip_prefix(sign) is some("∞" | "inf" | "infinity")
-}
-
-fn interval_end(text: Str, unit: [Token], is_included: Bool, mark: DecimalMark) -> Limit {
-  var parser = Parser { tokens: tokens.split(text, mark) }
-  var amount = parser.amount()
-  parser.finish()
-  amount.words.extend(unit)
-  Limit { amount, wording: if is_included { :included } else { :excluded } }
 }
 
 // An amount with the comparison that's written beside it, as in "under 18" or "65+".
