@@ -164,7 +164,7 @@ pub fn Scales.check_second_bound(self, label: Label) fails Problem {
   if not @has_unit_words(first.amount) { return }
 
   has_unit = second.amount.currency is not none or @has_unit_words(second.amount)
-  if comparison == "within" or not has_unit { fail :bound_or_description }
+  if comparison == :time_frame or not has_unit { fail :bound_or_description }
 }
 
 fn Scales.has_unit_words(self, amount: Amount) -> Bool {

@@ -25,17 +25,20 @@ pub fn Amount.starts_with_compound(self) -> Bool {
 
 pub data Limit { amount: Amount, wording: Wording }
 
+// A comparison that comes straight after the first number's words, with nothing to join it on.
+pub type Unjoined =
+  | size        // the "under" of "3 children under 5"
+  | time_frame  // the "within" of "3 days within a week"
+
 // A single value, such as "3", is both limits. The high one is first in "under 9 but over 5".
 // `name` is the "BMI" of "BMI < 25", and `time_words` are those such as "before" and "until".
-// `unjoined` starts a comparison that comes straight after the first number's words, as "under"
-// does in "3 children under 5".
 pub data Label {
   low: Limit?,
   high: Limit?,
   is_high_first: Bool = false,
   name: List<Token> = [],
   time_words: List<Token> = [],
-  unjoined: Text? = none,
+  unjoined: Unjoined? = none,
 }
 
 pub fn Label.amounts(self) -> List<Amount> { [@low, @high].filter_map(limit => limit?.amount) }
@@ -90,7 +93,7 @@ fn worded(text: Str, mark: DecimalMark) -> Label fails Problem {
 data Clause {
   amount: Amount,
   comparison: Comparison?,
-  variable: List<Token>,
+  name: List<Token>,
   has_suffix: Bool = false,
   is_open_ended: Bool = false,
   remark: Wording? = none,
@@ -105,12 +108,10 @@ fn Parser.label(edit self) -> Label {
     every Parser.clause returned clause { carries(result, clause) }
   }
 
-  if @leading_variable().is_empty() { _ = @skip_any(vocabulary.fillers) }
+  if @leading_name().is_empty() { _ = @skip_any(vocabulary.fillers) }
   is_between = @skip("between")
   first = @clause()
-  if @next() is none and not is_between {
-    return Label { ..one_sided(first), name: first.variable }
-  }
+  if @next() is none and not is_between { return Label { ..one_sided(first), name: first.name } }
 
   unjoined = if first.ends_in_words { @unjoined_comparison() } else { none }
 
@@ -125,24 +126,25 @@ fn Parser.label(edit self) -> Label {
 
   second = @clause()
   if not is_range and second.comparison is none { fail refusal }
-  if other_variable(first, second) is some(name) { fail Problem.unexpected(name) }
-  name = if first.variable.is_empty() { second.variable } else { first.variable }
+  if other_name(first, second) is some(word) { fail Problem.unexpected(word) }
+  name = if first.name.is_empty() { second.name } else { first.name }
   Label { ..two_sided(first, second), name, unjoined }
 }
 
-// Returns the start of the comparison that comes next, unless a dash or its own "to" joins it on.
-fn Parser.unjoined_comparison(self) -> Text? {
+// Returns the kind of comparison that comes next, unless a dash or its own "to" joins it on.
+fn Parser.unjoined_comparison(self) -> Unjoined? {
   token = try @next()
   is_comparison = @starts_prefix() or token.key is "not" | "no"
-  if is_comparison and token.key != "to" and token.link != :hyphen { token.key } else { none }
+  if not is_comparison or token.key == "to" or token.link == :hyphen { return none }
+  if token.key == "within" { :time_frame } else { :size }
 }
 
 // Returns the "BMI" of "age > 18 and BMI < 25" or "18+ and BMI < 25", which bound two things. The
 // letter in "18+ and x < 25" only stands for the value.
-fn other_variable(first: Clause, second: Clause) -> Text? {
-  (named, renamed) = (first.variable.map(word => word.key), second.variable.map(word => word.key))
+fn other_name(first: Clause, second: Clause) -> Text? {
+  (named, renamed) = (first.name.map(word => word.key), second.name.map(word => word.key))
   is_placeholder = named.is_empty() and renamed is [letter] and letter.char_count() == 1
-  if named == renamed or is_placeholder { none } else { second.variable.first()?.text }
+  if named == renamed or is_placeholder { none } else { second.name.first()?.text }
 }
 
 fn Parser.clause(edit self) -> Clause {
@@ -150,25 +152,25 @@ fn Parser.clause(edit self) -> Clause {
   claim if succeeds {
     (every Parser.prefix returned said { is_kept(said, result.comparison) })
       and (every Parser.suffix returned said { is_kept(said, result.comparison) })
-      and (every Parser.comparison_to_variable returned said { is_kept(said, result.comparison) })
+      and (every Parser.comparison_to_name returned said { is_kept(said, result.comparison) })
       and every Parser.amount returned found { result.amount.number == found.number }
   }
 
-  variable = @leading_variable()
-  @at += variable.size
+  name = @leading_name()
+  @at += name.size
   prefix = @prefix()
   var amount = @amount()
-  if prefix is none and @comparison_to_variable() is some(comparison) {
-    trailing = @next_words()
-    @at += trailing.size
-    return Clause { amount, comparison, variable: trailing, has_suffix: true }
+  if prefix is none and @comparison_to_name() is some(comparison) {
+    trailing_name = @next_words()
+    @at += trailing_name.size
+    return Clause { amount, comparison, name: trailing_name, has_suffix: true }
   }
 
   is_open_ended = @next()?.key is some("or" | "and")
   suffix = @suffix() else {
     remark = @remark()
     ends_in_words = remark is none and not amount.words.is_empty()
-    return Clause { amount, comparison: prefix, variable, remark, ends_in_words }
+    return Clause { amount, comparison: prefix, name, remark, ends_in_words }
   }
 
   // "From 65 onward" says one thing twice, but "over 65 or more" says two.
@@ -180,11 +182,11 @@ fn Parser.clause(edit self) -> Clause {
   last_words = @unit_words()
   ends_in_words = not last_words.is_empty()
   amount.words.append(last_words)
-  Clause { amount, comparison: suffix, variable, has_suffix: true, is_open_ended, ends_in_words }
+  Clause { amount, comparison: suffix, name, has_suffix: true, is_open_ended, ends_in_words }
 }
 
 // Returns the "BMI" of "BMI < 25", if that comes next.
-fn Parser.leading_variable(self) -> List<Token> {
+fn Parser.leading_name(self) -> List<Token> {
   claim result.size <= @tokens.size - @at
 
   words = @next_words()
@@ -203,10 +205,10 @@ fn Parser.next_words(self) -> List<Token> {
 }
 
 // Reads the "≤" of "18 ≤ x", where the symbol faces the other way from that of "≤ 18".
-fn Parser.comparison_to_variable(edit self) -> Comparison? {
-  [symbol, name, ..] = @tokens[@at..] else return none
+fn Parser.comparison_to_name(edit self) -> Comparison? {
+  [symbol, word, ..] = @tokens[@at..] else return none
   written = try inequality(symbol)
-  if not is_plain_word(name) or vocabulary.is_article(name.key) { return none }
+  if not is_plain_word(word) or vocabulary.is_article(word.key) { return none }
 
   @at += 1
   Comparison { ..written, edge: written.edge.opposite() }

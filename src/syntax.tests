@@ -81,7 +81,7 @@ test "no part of a label is skipped" {
   expect sketch(text) fails :unexpected(_)
 }
 
-test "an inequality may name its variable, on either side" {
+test "an inequality may have a name, on either side" {
   expect sketch(each("18 ≤ age < 25", "25 > x >= 18", "BMI >= 18 and BMI < 25")) == "[18..25)"
   expect sketch(each("18 < x", "body mass > 18")) == "(18.."
 }

@@ -81,7 +81,7 @@ test "every number that's a word has its value" {
   for value, name in names { expect intervals(["over {name}"]) == "({value}, ∞)" }
 }
 
-test "a word that states or denies a bound isn't taken for a unit or a variable" {
+test "a word that states or denies a bound isn't taken for a unit or a name" {
   label = each(
     "1–5 {each("non-inclusive", "noninclusive", "excluded", "exclusively", "exc.")}",
     "up to 5 {each("included", "inclusively", "inc.")}",
