@@ -32,10 +32,10 @@ fn is_infinity(text: Str, sign: Str) -> Bool {
   text.trim().lower_ascii().strip_prefix(sign) is some("∞" | "inf" | "infinity")
 }
 
-fn interval_end(text: Str, unit: [Token], is_included: Bool, mark: DecimalMark) -> Limit {
+fn interval_end(text: Str, unit: WordRun, is_included: Bool, mark: DecimalMark) -> Limit {
   var parser = Parser { tokens: tokens.split(text, mark) }
   var amount = parser.amount()
   parser.finish()
-  amount.words.extend(unit)
+  amount.append(unit)
   Limit { amount, wording: if is_included { :included } else { :excluded } }
 }

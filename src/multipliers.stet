@@ -127,7 +127,7 @@ fn hints_at_multipliers(amounts: [Amount], wanted: Dimension?) -> Bool {
   is_money = amounts.any(amount => amount.is_money())
   scaled = amounts.filter(amount => match spelling_at(amount, 0, wanted) {
     some(:word) => true
-    some(:letter) => not amount.starts_with_compound()
+    some(:letter) => not amount.starts_with_compound
     some(:doubtful_letter) | none => false
   })
 
@@ -151,7 +151,7 @@ fn Scales.check_multiplier(self, amount: Amount) {
   word = amount.words.first() else return
   if @zeros(amount) == 0 { return }
   if @unit_has_multiplier { fail Problem.two_multipliers(word.text, @target.unit.text) }
-  if amount.starts_with_compound() and @accept(word)?.spelling != :word {
+  if amount.starts_with_compound and @accept(word)?.spelling != :word {
     fail Problem.multiplier_or_unit(word.text)
   }
 }

@@ -11,16 +11,27 @@ import ./problem { Problem }
 import ./tokens { Token }
 import ./vocabulary { Comparison, Phrase }
 
-// A number, with the currency before it and the words after it.
-pub data Amount { number: Number, has_exponent: Bool, currency: Token?, words: List<Token> }
+// A number, with the currency before it and the words after it. It starts with a compound if the
+// first of those was written as only the start of a longer word, as in "M.P.H." or "K-cups".
+pub data Amount {
+  number: Number,
+  has_exponent: Bool,
+  currency: Token?,
+  words: List<Token>,
+  starts_with_compound: Bool,
+}
+
+// A run of words that may be a multiplier and a unit.
+pub data WordRun { words: List<Token> = [], starts_with_compound: Bool = false }
 
 pub fn Amount.is_money(self) -> Bool {
   @currency is not none or @words.any(word => word.kind == :currency)
 }
 
-// Whether its first word is only the start of a longer one, as in "M.P.H." or "K-cups".
-pub fn Amount.starts_with_compound(self) -> Bool {
-  @words.get(1) is some(second) and second.kind != :symbol and second.link is not none
+// Adds words that come later in the label, as in "3 or more times" and "[1, 2) kg".
+fn Amount.append(edit self, take later: WordRun) {
+  if @words.is_empty() { @starts_with_compound = later.starts_with_compound }
+  @words.append(take later.words)
 }
 
 pub data Limit { amount: Amount, wording: Wording }
@@ -66,11 +77,11 @@ pub fn parse(text: Str, mark: DecimalMark) -> Label fails Problem {
 }
 
 // Returns the words of a unit that stands alone, as they'd be read after a number.
-pub fn parse_unit(text: Str, mark: DecimalMark) -> List<Token> fails Problem {
+pub fn parse_unit(text: Str, mark: DecimalMark) -> WordRun fails Problem {
   var parser = Parser { tokens: tokens.split(text, mark) }
-  words = parser.unit_words()
+  run = parser.word_run()
   parser.finish()
-  words
+  run
 }
 
 fn worded(text: Str, mark: DecimalMark) -> Label fails Problem {
@@ -179,9 +190,9 @@ fn Parser.clause(edit self) -> Clause {
     fail Problem.conflicting_bounds
   }
 
-  last_words = @unit_words()
-  ends_in_words = not last_words.is_empty()
-  amount.words.append(last_words)
+  later = @word_run()
+  ends_in_words = not later.words.is_empty()
+  amount.append(later)
   Clause { amount, comparison: suffix, name, has_suffix: true, is_open_ended, ends_in_words }
 }
 
@@ -284,7 +295,8 @@ fn Parser.amount(edit self) -> Amount {
   if @is_within_fraction() { fail @refusal() }
 
   number = if is_negative { Number { units: -magnitude.units } } else { magnitude }
-  Amount { number, has_exponent, currency, words: @unit_words() }
+  WordRun { words, starts_with_compound } = @word_run()
+  Amount { number, has_exponent, currency, words, starts_with_compound }
 }
 
 fn Parser.next_number(self) -> Number? {
@@ -315,9 +327,9 @@ fn Parser.is_within_fraction(self) -> Bool {
     and vocabulary.is_denominator(token.key)
 }
 
-fn Parser.unit_words(edit self) -> List<Token> {
+fn Parser.word_run(edit self) -> WordRun {
   // A word that states a bound is never lost in a unit.
-  claim every word in result {
+  claim every word in result.words {
     not (word.kind == :word and vocabulary.is_reserved(word.key))
   }
 
@@ -329,20 +341,28 @@ fn Parser.unit_words(edit self) -> List<Token> {
     _ = @skip("-")
   }
 
-  var words = List<Token>(), end_of_words: Size? = none
+  var words = List<Token>(), starts_with_compound = false, follows_filler = false
   while @next() is some(token) {
     decreases @tokens.size - @at
 
-    if @skip_any(vocabulary.fillers) { continue }
+    if @skip_any(vocabulary.fillers) {
+      follows_filler = true
+      continue
+    }
+
     if not continues_unit(words, token) or starts_large_number(@tokens[@at..]) { break }
 
-    // The "people" of "10k-plus-people" isn't linked to the k.
-    words.push(Token { ..token, link: if end_of_words == @at { token.link } else { none } })
+    // The "timers" of "2k old-timers" is linked to the filler, and not to the k.
+    if words.size == 1 and not follows_filler {
+      starts_with_compound = token.link is not none and token.kind != :symbol
+    }
+
+    words.push(token)
+    follows_filler = false
     @at += 1
-    end_of_words = @at
   }
 
-  words
+  WordRun { words, starts_with_compound }
 }
 
 // A unit has a number only as a divisor, as in "per 1,000" or "kg/m2", so "5 ft 6" is refused.

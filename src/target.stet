@@ -30,7 +30,7 @@ pub fn Target.new(named: Text?, days_in_year: DaysInYear?, mark: DecimalMark) ->
   written = tokens.split_without_digits(text)
 
   // No label can be in "kg (net)", but labels that have no unit can still take it.
-  words = syntax.parse_unit(text, mark) catch _ {
+  words = syntax.parse_unit(text, mark).words catch _ {
     return Target { unit: Unit { text, keys: [text] }, tokens: written }
   }
 

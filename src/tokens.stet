@@ -11,7 +11,10 @@ pub type Kind = number(Number) | word | currency | symbol
 // It has a link if nothing but a period or a hyphen is between it and the word before it.
 pub data Token { kind: Kind, text: Text, key: Text, is_attached: Bool, link: Link? }
 
-pub type Link = period | hyphen
+pub table Link | symbol: Str {
+  period       | "."
+  hyphen       | "-"
+}
 
 const small_numbers: List<Text> = [
   "zero", "one", "two", "three", "four", "five", "six", "seven", "eight", "nine", "ten", "eleven",
@@ -41,20 +44,17 @@ pub fn split(label: Str, mark: DecimalMark) -> List<Token> fails Problem {
     (kind, text) = leading_token(rest, mark)
     tokens.push(Token { kind, text, key: key_of(text), is_attached, link })
 
-    after = skip_punctuation(rest.trim_prefix(text), text)
-    next = after.trim_start()
+    after = rest.trim_prefix(text)
+    punctuation = punctuation_between(text, after)
+    beyond = if punctuation is some(found) { after.trim_prefix(found.symbol) } else { after }
+    next = beyond.trim_start()
 
     // No token is empty. If one ever were, its label would be refused, and not read forever.
     if next.size >= rest.size { fail :unexpected(rest) }
-    is_attached = next.size + text.size == rest.size
-    link = if is_attached or next.size < after.size {
-      none
-    } else if rest.get(text.size) == '-' {
-      :hyphen
-    } else {
-      :period
-    }
 
+    has_space = next.size < beyond.size
+    is_attached = punctuation is none and not has_space
+    link = if has_space { none } else { punctuation }
     rest = next
   }
 
@@ -139,18 +139,16 @@ pub fn around_currency_code(key: Str) -> (Text, Text) {
   (before, after)
 }
 
-// Skips the period of "max." or "Rs.500", and the hyphen of "year-olds" or "pack-a-day". The dash
-// of "500k–a million" stays.
-fn skip_punctuation(rest: Str, previous: Str) -> Str {
-  from rest
-
-  if not starts_with_letter(previous) or rest.starts_with("..") { return rest }
+// Finds the period of "max." or "Rs.500", and the hyphen of "year-olds" or "pack-a-day", which
+// aren't tokens of their own. The dash of "500k–a million" is one.
+fn punctuation_between(previous: Str, rest: Str) -> Link? {
+  if not starts_with_letter(previous) or rest.starts_with("..") { return none }
   if rest.strip_prefix("-") is some(after) and starts_with_letter(after) {
-    return if starts_with_article(after) { rest } else { after }
+    return if starts_with_article(after) { none } else { :hyphen }
   }
 
   // "No." is short for "number". Without its period, it would negate the "< 5" that follows it.
-  if key_of(previous) == "no" { rest } else { rest.trim_prefix(".") }
+  if rest.starts_with(".") and key_of(previous) != "no" { :period } else { none }
 }
 
 fn starts_with_article(text: Str) -> Bool {
