@@ -18,18 +18,32 @@ import ./vocabulary
 pub type Letters = inferred | multipliers | units
 
 // A word is always a multiplier, and a letter is one unless the caller says otherwise. A doubtful
-// letter is as often a unit, so it takes a hint from the labels.
-type Spelling = word | letter | doubtful_letter
+// letter is as often a unit, so it takes a hint from the labels. A unit's letter is a doubtful one
+// that could be converted to the caller's unit, so it's a multiplier only if the caller says so.
+pub table Spelling | is_doubtful: Bool {
+  word             | false
+  letter           | false
+  doubtful_letter  | true
+  unit_letter      | true
+}
 
 // The largest multiplier is a trillion.
 pub type Zeros = Int where 0 <= it <= 12
 
 data Multiplier { zeros: Zeros, spelling: Spelling }
 
-// `wanted` is the dimension of the caller's unit.
+// `wanted` is the dimension of the caller's unit. So M is meters in a length, and otherwise
+// million.
 fn multiplier_of(token: Token, wanted: Dimension?) -> Multiplier? {
-  if token.text == "M" and wanted != :length { return Multiplier { zeros: 6, spelling: :letter } }
-  multiplier_named(token.key)
+  named = try multiplier_named(token.key)
+  match (token.key, wanted) {
+    ("m" | "mm", some(:length)) | ("t", some(:mass)) => Multiplier {
+      ..named,
+      spelling: :unit_letter,
+    }
+    ("m", _) if token.text == "M" => Multiplier { ..named, spelling: :letter }
+    else => named
+  }
 }
 
 fn multiplier_named(key: Str) -> Multiplier? {
@@ -100,7 +114,8 @@ pub fn Scales.new(
   accepted: List<Spelling> = match letters {
     :units => [:word]
     :inferred if not hints_at_multipliers(amounts, target.dimension()) => [:word, :letter]
-    :inferred | :multipliers => [:word, :letter, :doubtful_letter]
+    :inferred => [:word, :letter, :doubtful_letter]
+    :multipliers => [:word, :letter, :doubtful_letter, :unit_letter]
   }
 
   unit_has_multiplier = is_in_unit(target)
@@ -128,11 +143,11 @@ fn hints_at_multipliers(amounts: [Amount], wanted: Dimension?) -> Bool {
   scaled = amounts.filter(amount => match spelling_at(amount, 0, wanted) {
     some(:word) => true
     some(:letter) => not amount.starts_with_compound
-    some(:doubtful_letter) | none => false
+    some(:doubtful_letter | :unit_letter) | none => false
   })
 
   (is_money or not scaled.is_empty())
-    and scaled.all(amount => spelling_at(amount, 1, wanted) != :doubtful_letter)
+    and scaled.all(amount => spelling_at(amount, 1, wanted)?.is_doubtful != true)
 }
 
 fn spelling_at(amount: Amount, at: Int, wanted: Dimension?) -> Spelling? {
@@ -244,7 +259,7 @@ fn Scales.rewrite(
   is_multiplied = @zeros(amount) > 0
   if @infers_letters
       and amount.words.first() is some(letter)
-      and spelling_at(amount, 0, @target.dimension()) == :doubtful_letter {
+      and spelling_at(amount, 0, @target.dimension())?.is_doubtful == true {
     choices.push_unique(
       if is_multiplied { :letter_as_multiplier(letter.text) } else { :letter_as_unit(letter.text) }
     )
@@ -265,11 +280,7 @@ fn Scales.rewrite(
 }
 
 fn Scales.accept(self, token: Token) -> Multiplier? {
-  wanted = @target.dimension()
-  is_unit = (token.key, wanted) is ("m" | "mm", some(:length)) | ("t", some(:mass))
-  if is_unit and @infers_letters { return none }
-
-  multiplier = try multiplier_of(token, wanted)
+  multiplier = try multiplier_of(token, @target.dimension())
   if @accepted.has(multiplier.spelling) { multiplier } else { none }
 }
 
@@ -512,7 +523,7 @@ spec fn Scales.is_in_doubt(self, amount: Amount, letter: Str) -> Bool {
     and amount.words.first() is some(word)
     and word.text == letter
     and word.key is "m" | "mm" | "b" | "t"
-    and (letter != "M" or @target.dimension() == :length)
+    and (word.key != "m" or letter != "M" or @target.dimension() == :length)
 }
 
 // Only the number has changed, and its multiplier is gone.
