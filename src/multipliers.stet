@@ -176,20 +176,16 @@ fn Scales.check_multiplier(self, amount: Amount) {
 pub fn Scales.check_second_bound(self, label: Label) fails Problem {
   comparison = label.unjoined else return
   (some(first), some(second)) = (label.written_first(), label.written_last()) else return
-  if not @has_unit_words(first.amount) { return }
+  if @unit_words(first.amount).is_empty() { return }
 
-  has_unit = second.amount.currency is not none or @has_unit_words(second.amount)
+  has_unit = second.amount.currency is not none or not @unit_words(second.amount).is_empty()
   if comparison == :time_frame or not has_unit { fail :bound_or_description }
-}
-
-fn Scales.has_unit_words(self, amount: Amount) -> Bool {
-  amount.words.size > min(@zeros(amount), 1)
 }
 
 // Fails if a word that would pass for the amount's unit may change what its number is, or if its
 // unit can't be converted.
 pub fn Scales.check_unit(self, label: Label, amount: Amount) fails Problem {
-  unit = amount.words[min(@zeros(amount), 1)..]
+  unit = @unit_words(amount)
 
   // "5e-10e" may be 5 to 10 euros.
   if amount.has_exponent and unit.first()?.key == "e" { fail :exponent_or_unit }
@@ -203,7 +199,7 @@ pub fn Scales.check_unit(self, label: Label, amount: Amount) fails Problem {
   }
 
   last = label.written_last()?.amount else amount
-  @target.check_converts(amount.currency, unit, last.words[min(@zeros(last), 1)..])
+  @target.check_converts(amount.currency, unit, @unit_words(last))
 }
 
 // These are never read as multipliers, since a mil or a thou is also a length.
@@ -290,6 +286,13 @@ pub fn Scales.zeros(self, amount: Amount) -> Zeros {
 
   word = amount.words.first() else return 0
   @accept(word)?.zeros else 0
+}
+
+// Returns the words after the amount's multiplier, or all of them if it has none.
+pub fn Scales.unit_words(self, amount: Amount) -> [Token] {
+  from amount
+
+  if @zeros(amount) > 0 { amount.words[1..] } else { amount.words[..] }
 }
 
 // This and the two below return none if there's no such number, or it's too large.

@@ -71,8 +71,8 @@ pub fn Scales.check_comparable(self, label: Label) fails Problem {
 }
 
 fn Scales.without_multipliers(self, take label: Label) -> Label {
-  if edit label.low is some(low) and @zeros(low.amount) > 0 { low.amount.words.remove(0) }
-  if edit label.high is some(high) and @zeros(high.amount) > 0 { high.amount.words.remove(0) }
+  if edit label.low is some(low) { low.amount.words = @unit_words(low.amount) }
+  if edit label.high is some(high) { high.amount.words = @unit_words(high.amount) }
   label
 }
 
@@ -116,9 +116,7 @@ fn Scales.distinct_measures(self, amounts: [Amount]) -> List<Named> {
 
 fn Scales.measure_at(self, limit: Limit?) -> Named? { @measure_of((try limit).amount) }
 
-fn Scales.measure_of(self, amount: Amount) -> Named? {
-  measures.named_by(amount.words[min(@zeros(amount), 1)..])
-}
+fn Scales.measure_of(self, amount: Amount) -> Named? { measures.named_by(@unit_words(amount)) }
 
 // If the label's name gives a listed unit, this limit isn't written in another, converted from
 // another, or left in the caller's if that's another.
