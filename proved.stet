@@ -2,6 +2,7 @@
 // that the code follows, so that a mistake in a rule can't hide in both.
 
 import ./bands { Band, Bands, Bound, Choice, Inference, Number, Options, Step, Width }
+import ./src/checks
 import ./src/conversion { Conversion, excess }
 import ./src/coverage
 import ./src/endpoints
@@ -173,7 +174,7 @@ pub proof fn stated_quantities_stand(labels: [Text], step: Step, options: Option
   claim if Bands.read(labels, step, options) returns found
       and options.target() returns target
       and target.measure is some(mine)
-      and reading.parse_all(labels, options.decimal_mark, target) returns parsed
+      and checks.parse_all(labels, options.decimal_mark, target) returns parsed
       and Scales(parsed, step, options.letters, target) returns scales
       and has_no_multiplier(parsed[at].low, scales)
       and has_no_multiplier(parsed[at].high, scales) {
@@ -184,7 +185,7 @@ pub proof fn stated_quantities_stand(labels: [Text], step: Step, options: Option
   if Bands.read(labels, step, options) returns found
       and options.target() returns target
       and target.measure is some(mine)
-      and reading.parse_all(labels, options.decimal_mark, target) returns parsed
+      and checks.parse_all(labels, options.decimal_mark, target) returns parsed
       and Scales(parsed, step, options.letters, target) returns scales
       and has_no_multiplier(parsed[at].low, scales)
       and has_no_multiplier(parsed[at].high, scales)

@@ -11,7 +11,6 @@ import ./problem { Problem }
 import ./syntax { Amount, Label, Limit }
 import ./target { Target }
 import ./tokens { Token }
-import ./units
 import ./vocabulary
 
 // What a letter after a number stands for, as m may be million or meters.
@@ -154,56 +153,8 @@ fn spelling_at(amount: Amount, at: Int, wanted: Dimension?) -> Spelling? {
   multiplier_of(try amount.words.get(at), wanted)?.spelling
 }
 
-// Fails if the label has a multiplier that it may be wrong to apply.
-pub fn Scales.check_multipliers(self, label: Label) fails Problem {
-  claim if succeeds and @unit_has_multiplier { not @is_multiplied(label) }
-
-  if label.low is some(low) { @check_multiplier(low.amount) }
-  if label.high is some(high) { @check_multiplier(high.amount) }
-}
-
-fn Scales.check_multiplier(self, amount: Amount) {
-  word = amount.words.first() else return
-  if @zeros(amount) == 0 { return }
-  if @unit_has_multiplier { fail Problem.two_multipliers(word.text, @target.unit.text) }
-  if amount.starts_with_compound and @accept(word)?.spelling != :word {
-    fail Problem.multiplier_or_unit(word.text)
-  }
-}
-
-// Fails if the second number may describe what the first counts, as in "3 children under 5" or
-// "3 days within a week".
-pub fn Scales.check_second_bound(self, label: Label) fails Problem {
-  comparison = label.unjoined else return
-  (some(first), some(second)) = (label.written_first(), label.written_last()) else return
-  if @unit_words(first.amount).is_empty() { return }
-
-  has_unit = second.amount.currency is not none or not @unit_words(second.amount).is_empty()
-  if comparison == :time_frame or not has_unit { fail :bound_or_description }
-}
-
-// Fails if a word that would pass for the amount's unit may change what its number is, or if its
-// unit can't be converted.
-pub fn Scales.check_unit(self, label: Label, amount: Amount) fails Problem {
-  unit = @unit_words(amount)
-
-  // "5e-10e" may be 5 to 10 euros.
-  if amount.has_exponent and unit.first()?.key == "e" { fail :exponent_or_unit }
-
-  uses_multipliers = @zeros_in_use.any(zeros => zeros > 0)
-  for at, word in unit {
-    follows_number = at == 0 or unit[at - 1].kind is :number(_)
-    if uses_multipliers and follows_number and is_slang(word.key) {
-      fail :multiplier_or_unit(word.text)
-    }
-  }
-
-  last = label.written_last()?.amount else amount
-  @target.check_converts(amount.currency, unit, @unit_words(last))
-}
-
 // These are never read as multipliers, since a mil or a thou is also a length.
-fn is_slang(key: Str) -> Bool { key is "mil" | "mill" | "bil" | "thou" | "grand" }
+pub fn is_slang(key: Str) -> Bool { key is "mil" | "mill" | "bil" | "thou" | "grand" }
 
 // Multiplies out the label's numbers, so that the words that are left are its unit.
 pub fn Scales.apply(self, edit label: Label) -> List<Choice> fails Problem {
@@ -270,7 +221,7 @@ fn Scales.rewrite(
 
   // A multiplier that's left over, as in "2 hundred thousand", would pass for a unit.
   if amount.words.first_where(word => word.kind != :currency) is some(word)
-      and @accept(word)?.spelling is some(:word | :letter) {
+      and @spelling_of(word) is some(:word | :letter) {
     fail Problem.unexpected(word.text)
   }
 }
@@ -279,6 +230,12 @@ fn Scales.accept(self, token: Token) -> Multiplier? {
   multiplier = try multiplier_of(token, @target.dimension())
   if @accepted.has(multiplier.spelling) { multiplier } else { none }
 }
+
+// Returns none if the word isn't a multiplier in this set.
+pub fn Scales.spelling_of(self, word: Token) -> Spelling? { @accept(word)?.spelling }
+
+// Whether any label in the set has a multiplier.
+pub fn Scales.are_in_use(self) -> Bool { @zeros_in_use.any(zeros => zeros > 0) }
 
 // Returns the zeros that the amount's own multiplier adds.
 pub fn Scales.zeros(self, amount: Amount) -> Zeros {
@@ -299,7 +256,7 @@ pub fn Scales.unit_words(self, amount: Amount) -> [Token] {
 fn Scales.own_value(self, amount: Amount) -> Number? { amount.number.times_ten_to(@zeros(amount)) }
 
 // A multiplier spreads forward only to put a range in order, as in "10k–20" but not "10k–19,999".
-fn Scales.upper_end(self, label: Label) -> Number? {
+pub fn Scales.upper_end(self, label: Label) -> Number? {
   claim if result is some(value) {
     label.high is some(high) and @may_read(label, high.amount, value)
   }

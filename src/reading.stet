@@ -2,14 +2,13 @@
 
 part proofs/reading
 
+import ./checks { blame, parse_all }
 import ./conversion { Conversion, excess }
 import ./endpoints { End, Range }
 import ./grid { Step }
 import ./inference { Choice }
-import ./measures
 import ./multipliers { Letters, Scales }
 import ./numerals { DecimalMark }
-import ./past
 import ./problem { LabelError, Problem }
 import ./syntax { Label, Limit }
 import ./target { Target }
@@ -45,7 +44,7 @@ pub fn read_all(
   }
 
   claim if succeeds and parse_all(texts, mark, target) returns parsed {
-    agree_with_names(parsed, Scales(parsed, step, letters, target))
+    checks.agree_with_names(parsed, Scales(parsed, step, letters, target))
   }
 
   // If the caller's unit has a multiplier, no number is multiplied.
@@ -63,37 +62,12 @@ pub fn read_all(
   }
 
   labels = parse_all(texts, mark, target)
-  read_together(texts, labels, Scales(labels, step, letters, target))
+  scales = Scales(labels, step, letters, target)
+  checks.check_together(texts, labels, scales)
+  read_together(texts, labels, scales)
 }
 
-pub fn parse_all(texts: [Text], mark: DecimalMark, target: Target) -> List<Label> fails LabelError {
-  claim if succeeds { result.size == texts.size }
-  claim if succeeds {
-    every at, text in texts {
-      syntax.parse(text, mark) returns label and label == result[at]
-    }
-  }
-
-  var labels = List<Label>()
-  for at, text in texts {
-    label = syntax.parse(text, mark) catch problem { fail blame(texts, at, problem) }
-    if syntax.may_be_decade(label) and not spans_two_times(label, target) {
-      fail blame(texts, at, :decade_or_seconds)
-    }
-
-    labels.push(label)
-  }
-
-  labels
-}
-
-// Once it's converted, "30s–30 min" isn't a single value.
-fn spans_two_times(label: Label, target: Target) -> Bool {
-  target.measure is not none and label.amounts().any(amount => {
-    measures.named_by(amount.words) is some(named) and named.measure != :second
-  })
-}
-
+// What this refuses makes up the last two rounds of those in checks.stet.
 fn read_together(texts: [Text], labels: [Label], scales: Scales) -> Reading {
   require labels.size == texts.size
 
@@ -101,36 +75,6 @@ fn read_together(texts: [Text], labels: [Label], scales: Scales) -> Reading {
   claim if succeeds { result.is_true_to(labels, scales) }
   claim if succeeds {
     every at, label in labels { keeps_stated_limits(result.ranges[at], label, scales.target) }
-  }
-
-  claim if succeeds { agree_with_names(labels, scales) }
-  claim if succeeds and scales.unit_has_multiplier {
-    every label in labels { not scales.is_multiplied(label) }
-  }
-
-  // These checks come first, since a number that's misread or left out could change which band is
-  // below another label, and get that one refused.
-  for at, label in labels {
-    scales.check_multipliers(label) catch problem { fail blame(texts, at, problem) }
-    scales.check_second_bound(label) catch problem { fail blame(texts, at, problem) }
-  }
-
-  for at, label in labels {
-    for amount in label.amounts() {
-      scales.check_unit(label, amount) catch problem { fail blame(texts, at, problem) }
-    }
-  }
-
-  for at, label in labels {
-    scales.check_comparable(label) catch problem { fail blame(texts, at, problem) }
-  }
-
-  check_names(texts, labels, scales)
-  if labels.any(label => not label.time_words.is_empty())
-      and past.of_set(labels, scales.target.tokens) is some(way) {
-    for at, label in labels {
-      way.check(label) catch problem { fail blame(texts, at, problem) }
-    }
   }
 
   var drafts = List<Draft>(), unit = scales.target.unit_to_match()
@@ -156,31 +100,6 @@ fn read_together(texts: [Text], labels: [Label], scales: Scales) -> Reading {
     unit,
     scaled: proof_only(drafts.map(draft => draft.scaled())),
   }
-}
-
-fn check_names(texts: [Text], labels: [Label], scales: Scales) {
-  require labels.size == texts.size
-
-  claim if succeeds { agree_with_names(labels, scales) }
-
-  for at, label in labels {
-    scales.check_name(label) catch problem { fail blame(texts, at, problem) }
-  }
-
-  if scales.target.is_named() { return }
-
-  first = labels.filter_map(label => measures.in_name(label.name)).first() else return
-  for at, label in labels {
-    if measures.in_name(label.name) is some(other) and other.measure != first.measure {
-      fail blame(texts, at, :mixed_units(first.text, other.text))
-    }
-  }
-}
-
-fn blame(texts: [Text], index: Int, take problem: Problem) -> LabelError {
-  require 0 <= index < texts.size
-
-  LabelError { index, label: texts[index], problem }
 }
 
 fn draft_of(written: Label, scales: Scales) -> Draft fails Problem {
@@ -280,12 +199,6 @@ fn Draft.choices_under(self, unit: Unit, target: Target) -> List<Choice> {
   is_written_out = @label.amounts()
     .all(amount => target.unit_of_words(amount.currency, amount.words).keys == unit.keys)
   if is_written_out { @choices } else { @choices + [:unit(target.as_written(unit, @source))] }
-}
-
-spec fn agree_with_names(labels: [Label], scales: Scales) -> Bool {
-  every label in labels {
-    scales.agrees_with_name(label, label.low) and scales.agrees_with_name(label, label.high)
-  }
 }
 
 pub spec fn unscaled(label: Label) -> Scaled {

@@ -17,26 +17,9 @@ pub fn Scales.conversion(self, label: Label, limit: Limit?) -> Conversion? {
 }
 
 // Returns the listed unit that the labels give a number. Failing that, it's in the caller's.
-fn Scales.written_measure(self, label: Label, limit: Limit) -> Named? {
+pub fn Scales.written_measure(self, label: Label, limit: Limit) -> Named? {
   of_the_set = if @measures_in_use is [only] { some(only) } else { none }
   @measure_at(limit) else @measure_at(label.low) else @measure_at(label.high) else of_the_set
-}
-
-// Fails if the label's name gives a listed unit, and one of its numbers would be taken in another.
-pub fn Scales.check_name(self, label: Label) fails Problem {
-  claim if succeeds {
-    @agrees_with_name(label, label.low) and @agrees_with_name(label, label.high)
-  }
-
-  named = measures.in_name(label.name) else return
-  if label.low is some(low) { @check_taken_in(named, @written_measure(label, low)) }
-  if label.high is some(high) { @check_taken_in(named, @written_measure(label, high)) }
-}
-
-fn Scales.check_taken_in(self, named: Named, written: Named?) {
-  if (written?.measure else @target.measure) is some(taken) and taken != named.measure {
-    fail Problem.unit_in_name(named.text, written?.text else @target.unit.text)
-  }
 }
 
 // Returns the name of the unit that a label is converted from, if there's just one.
@@ -55,27 +38,6 @@ fn converted(written: Number, needed: Conversion?) -> Number? {
   if needed is some(change) { change.apply(written) } else { written }
 }
 
-// Fails unless the label's upper end can be put in the caller's unit, and so be compared with
-// others.
-pub fn Scales.check_comparable(self, label: Label) fails Problem {
-  if @target.is_named() and @target.measure is none {
-    @target.check_matches(units.of_label(@without_multipliers(label)))
-  }
-
-  if @is_missing_unit(label) { fail :missing_unit }
-  if @conversion(label, label.high) is some(change) and @upper_end(label) is some(end) {
-    // It's no help to be told that a number is inexact in a unit that it was never meant to have.
-    @check_name(label)
-    _ = @target.convert(end, change)
-  }
-}
-
-fn Scales.without_multipliers(self, take label: Label) -> Label {
-  if edit label.low is some(low) { low.amount.words = @unit_words(low.amount) }
-  if edit label.high is some(high) { high.amount.words = @unit_words(high.amount) }
-  label
-}
-
 // Whether the label's two numbers are written in different units.
 pub fn Scales.mixes_units(self, label: Label) -> Bool {
   claim if @target.measure is none { not result }
@@ -87,7 +49,7 @@ pub fn Scales.mixes_units(self, label: Label) -> Bool {
 }
 
 // Whether the label could be in any of several units. Zero is the same in all of them.
-fn Scales.is_missing_unit(self, label: Label) -> Bool {
+pub fn Scales.is_missing_unit(self, label: Label) -> Bool {
   @converts_several()
     and label.amounts().all(amount => @measure_of(amount) is none)
     and label.amounts().any(amount => amount.number != Number(0))
@@ -117,15 +79,3 @@ fn Scales.distinct_measures(self, amounts: [Amount]) -> List<Named> {
 fn Scales.measure_at(self, limit: Limit?) -> Named? { @measure_of((try limit).amount) }
 
 fn Scales.measure_of(self, amount: Amount) -> Named? { measures.named_by(@unit_words(amount)) }
-
-// If the label's name gives a listed unit, this limit isn't written in another, converted from
-// another, or left in the caller's if that's another.
-pub spec fn Scales.agrees_with_name(self, label: Label, limit: Limit?) -> Bool {
-  (some(named), some(amount)) = (measures.in_name(label.name), limit?.amount) else return true
-  (if measures.named_by(amount.words[min(@zeros(amount), 1)..]) is some(own) {
-    own.measure == named.measure
-  })
-    and if @target.measure is some(mine) {
-      (@conversion(label, limit)?.source else mine) == named.measure
-    }
-}
