@@ -23,6 +23,7 @@ import ./src/number
 import ./src/numerals
 import ./src/problem
 import ./src/reading
+import ./src/scales
 import ./src/spaces
 import ./src/syntax
 import ./src/target { Target }
@@ -201,8 +202,6 @@ spec fn stands(written: syntax.Limit?, settled: Bound?, options: Options) -> Boo
       and bound.reason == :stated
       and bound.is_included == (limit.wording == :included)
       and reading.may_become(limit.amount.number, bound.value, options.target())
-      and if options.unit is none {
-        multipliers.has_zeros_added(limit.amount.number, bound.value)
-      }
+      and if options.unit is none { scales.has_zeros_added(limit.amount.number, bound.value) }
   }
 }

@@ -8,8 +8,8 @@ import ./src/coverage
 import ./src/endpoints
 import ./src/grid { is_on_step }
 import ./src/measures { Measure }
-import ./src/multipliers { Scales }
 import ./src/reading { unscaled }
+import ./src/scales { Scales }
 import ./src/spaces
 import ./src/syntax { Label, Limit }
 
@@ -232,7 +232,7 @@ proof fn one_quantity_stands(
 }
 
 spec fn has_no_multiplier(written: Limit?, scales: Scales) -> Bool {
-  if written is some(limit) { scales.zeros(limit.amount) == 0 }
+  if written is some(limit) { scales.multipliers.zeros(limit.amount) == 0 }
 }
 
 // It's as much as was written, it's included or excluded as stated, and a change of unit is listed.

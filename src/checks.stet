@@ -6,10 +6,11 @@
 // each round comes before those that its faults could mislead.
 
 import ./measures { Named }
-import ./multipliers { Scales }
+import ./multipliers { Multipliers, is_slang }
 import ./numerals { DecimalMark }
 import ./past
 import ./problem { LabelError, Problem }
+import ./scales { Scales }
 import ./syntax { Amount, Label, Limit }
 import ./target { Target }
 import ./units
@@ -41,35 +42,38 @@ pub fn check_together(texts: [Text], labels: [Label], scales: Scales) fails Labe
   require labels.size == texts.size
 
   claim if succeeds { agree_with_names(labels, scales) }
-  claim if succeeds and scales.unit_has_multiplier {
-    every label in labels { not scales.is_multiplied(label) }
+  claim if succeeds and scales.multipliers.unit_has_multiplier {
+    every label in labels { not scales.multipliers.is_multiplied(label) }
   }
+
+  multipliers = scales.multipliers
+  target = scales.target
 
   // 2. Words that may not be a multiplier or a bound at all. The K of "K-cups" would make the "mil"
   // of another label doubtful, and the "week" of "3 days within a week" would pass for a unit.
   check_each(texts, labels, label => {
-    check_multipliers(label, scales)
-    check_second_bound(label, scales)
+    check_multipliers(label, multipliers, target)
+    check_second_bound(label, multipliers)
   })
 
   // 3. The unit beside each number. One that doesn't convert would still count among the set's
   // units, and so get a label that has none refused.
   check_each(texts, labels, label => {
-    if label.low is some(low) { check_unit(low.amount, label, scales) }
-    if label.high is some(high) { check_unit(high.amount, label, scales) }
+    if label.low is some(low) { check_unit(low.amount, label, multipliers, target) }
+    if label.high is some(high) { check_unit(high.amount, label, multipliers, target) }
   })
 
   // 4. Upper ends that can't be put in the caller's unit, since a label's multiplier may depend on
   // where the band below it ends.
   check_each(texts, labels, label => {
-    check_unlisted_unit(label, scales)
+    check_unlisted_unit(label, multipliers, target)
     if scales.is_missing_unit(label) { fail Problem.missing_unit }
     if scales.conversion(label, label.high) is some(change)
         and scales.upper_end(label) is some(end) {
       // Such a label has its name checked now, and not in the next round. It's no help to be told
       // that a number is inexact in a unit that it was never meant to have.
       check_name(label, scales)
-      _ = scales.target.convert(end, change)
+      _ = target.convert(end, change)
     }
   })
 
@@ -78,7 +82,7 @@ pub fn check_together(texts: [Text], labels: [Label], scales: Scales) fails Labe
 
   // 6. Names that disagree with each other, if the caller names no unit. Either of the two may be
   // the wrong one, so this waits until no name is wrong by itself.
-  if not scales.target.is_named()
+  if not target.is_named()
       and labels.filter_map(label => measures.in_name(label.name)).first() is some(first) {
     check_each(texts, labels, label => check_same_name(label, first))
   }
@@ -86,7 +90,7 @@ pub fn check_together(texts: [Text], labels: [Label], scales: Scales) fails Labe
   // 7. Words about time in a set that counts back. Any label's unit or name can make it count back,
   // so those are checked first. Looking for the words before `of_set` is only for speed.
   if labels.any(label => not label.time_words.is_empty())
-      and past.of_set(labels, scales.target.tokens) is some(way) {
+      and past.of_set(labels, target.tokens) is some(way) {
     check_each(texts, labels, label => way.check(label))
   }
 
@@ -123,60 +127,62 @@ fn spans_two_times(label: Label, target: Target) -> Bool {
 }
 
 // Fails if the label has a multiplier that it may be wrong to apply.
-fn check_multipliers(label: Label, scales: Scales) fails Problem {
-  claim if succeeds and scales.unit_has_multiplier { not scales.is_multiplied(label) }
+fn check_multipliers(label: Label, multipliers: Multipliers, target: Target) fails Problem {
+  claim if succeeds and multipliers.unit_has_multiplier { not multipliers.is_multiplied(label) }
 
-  if label.low is some(low) { check_multiplier(low.amount, scales) }
-  if label.high is some(high) { check_multiplier(high.amount, scales) }
+  if label.low is some(low) { check_multiplier(low.amount, multipliers, target) }
+  if label.high is some(high) { check_multiplier(high.amount, multipliers, target) }
 }
 
-fn check_multiplier(amount: Amount, scales: Scales) fails Problem {
+fn check_multiplier(amount: Amount, multipliers: Multipliers, target: Target) fails Problem {
   word = amount.words.first() else return
-  if scales.zeros(amount) == 0 { return }
-  if scales.unit_has_multiplier { fail :two_multipliers(word.text, scales.target.unit.text) }
-  if amount.starts_with_compound and scales.spelling_of(word) != :word {
+  if multipliers.zeros(amount) == 0 { return }
+  if multipliers.unit_has_multiplier { fail :two_multipliers(word.text, target.unit.text) }
+  if amount.starts_with_compound and multipliers.spelling_of(word) != :word {
     fail :multiplier_or_unit(word.text)
   }
 }
 
 // Fails if the second number may describe what the first counts, as in "3 children under 5" or
 // "3 days within a week".
-fn check_second_bound(label: Label, scales: Scales) fails Problem {
+fn check_second_bound(label: Label, multipliers: Multipliers) fails Problem {
   comparison = label.unjoined else return
   (some(first), some(second)) = (label.written_first(), label.written_last()) else return
-  if scales.unit_words(first.amount).is_empty() { return }
+  if multipliers.unit_words(first.amount).is_empty() { return }
 
-  has_unit = second.amount.currency is not none or not scales.unit_words(second.amount).is_empty()
+  has_unit =
+    second.amount.currency is not none or not multipliers.unit_words(second.amount).is_empty()
   if comparison == :time_frame or not has_unit { fail :bound_or_description }
 }
 
 // Fails if a word that would pass for the amount's unit may change what its number is, or if its
 // unit can't be converted.
-fn check_unit(amount: Amount, label: Label, scales: Scales) fails Problem {
-  unit = scales.unit_words(amount)
+fn check_unit(amount: Amount, label: Label, multipliers: Multipliers, target: Target)
+    fails Problem {
+  unit = multipliers.unit_words(amount)
 
   // "5e-10e" may be 5 to 10 euros.
   if amount.has_exponent and unit.first()?.key == "e" { fail :exponent_or_unit }
 
   for at, word in unit {
     follows_number = at == 0 or unit[at - 1].kind is :number(_)
-    if follows_number and scales.are_in_use() and multipliers.is_slang(word.key) {
+    if follows_number and multipliers.are_in_use() and is_slang(word.key) {
       fail :multiplier_or_unit(word.text)
     }
   }
 
   last = label.written_last()?.amount else amount
-  scales.target.check_converts(amount.currency, unit, scales.unit_words(last))
+  target.check_converts(amount.currency, unit, multipliers.unit_words(last))
 }
 
 // Fails if the caller's unit isn't a listed one, and the label's doesn't match it.
-fn check_unlisted_unit(written: Label, scales: Scales) fails Problem {
-  if not scales.target.is_named() or scales.target.measure is not none { return }
+fn check_unlisted_unit(written: Label, multipliers: Multipliers, target: Target) fails Problem {
+  if not target.is_named() or target.measure is not none { return }
 
   var label = copy written
-  if edit label.low is some(low) { low.amount.words = scales.unit_words(low.amount) }
-  if edit label.high is some(high) { high.amount.words = scales.unit_words(high.amount) }
-  scales.target.check_matches(units.of_label(label))
+  if edit label.low is some(low) { low.amount.words = multipliers.unit_words(low.amount) }
+  if edit label.high is some(high) { high.amount.words = multipliers.unit_words(high.amount) }
+  target.check_matches(units.of_label(label))
 }
 
 // Fails if the label's name gives a listed unit, and one of its numbers would be taken in another.
@@ -218,7 +224,7 @@ pub spec fn agree_with_names(labels: [Label], scales: Scales) -> Bool {
 // another, or left in the caller's if that's another.
 spec fn agrees_with_name(label: Label, limit: Limit?, scales: Scales) -> Bool {
   (some(named), some(amount)) = (measures.in_name(label.name), limit?.amount) else return true
-  (if measures.named_by(amount.words[min(scales.zeros(amount), 1)..]) is some(own) {
+  (if measures.named_by(amount.words[min(scales.multipliers.zeros(amount), 1)..]) is some(own) {
     own.measure == named.measure
   })
     and if scales.target.measure is some(mine) {

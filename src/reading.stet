@@ -7,9 +7,10 @@ import ./conversion { Conversion, excess }
 import ./endpoints { End, Range }
 import ./grid { Step }
 import ./inference { Choice }
-import ./multipliers { Letters, Scales }
+import ./multipliers { Letters }
 import ./numerals { DecimalMark }
 import ./problem { LabelError, Problem }
+import ./scales { Scales, has_zeros_added }
 import ./syntax { Label, Limit }
 import ./target { Target }
 import ./units { Unit }
@@ -221,7 +222,7 @@ spec fn keeps_if_stated(found: End?, written: Limit?, target: Target) -> Bool {
 // unit.
 pub spec fn may_become(written: Number, value: Number, target: Target) -> Bool {
   any scaled: Number {
-    multipliers.has_zeros_added(written, scaled) and any needed: Conversion? {
+    has_zeros_added(written, scaled) and any needed: Conversion? {
       target.may_use(needed) and excess(needed, scaled, value) == 0
     }
   }
@@ -267,7 +268,9 @@ pub spec fn is_read_as(
 spec fn may_end_higher(label: Label, scales: Scales) -> Bool {
   (some(first), some(second)) = (label.low?.amount, label.high?.amount) else return false
   if scales.mixes_units(label) { return false }
-  scales.zeros(first) > 0 and scales.zeros(second) == 0 and second.number.units != 0
+  scales.multipliers.zeros(first) > 0
+    and scales.multipliers.zeros(second) == 0
+    and second.number.units != 0
 }
 
 // A limit keeps its wording, except that both ends of a single value, such as "5–5", are included.
@@ -326,6 +329,6 @@ spec fn reports(choice: Choice, scaled: Number?, needed: Conversion?) -> Bool {
 // Whether what's written beside a number, apart from its multiplier, is less than the whole unit.
 spec fn lacks_unit(limit: Limit?, unit: Unit, scales: Scales) -> Bool {
   amount = limit?.amount else return false
-  words = amount.words[min(scales.zeros(amount), 1)..]
+  words = amount.words[min(scales.multipliers.zeros(amount), 1)..]
   scales.target.unit_of_words(amount.currency, words).keys != unit.keys
 }

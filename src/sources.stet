@@ -1,7 +1,7 @@
 // Decides which unit each number is converted from. It's named after the multiplier, if there's
 // one.
 
-part of multipliers
+part of scales
 
 // Returns the conversion that one of a label's limits takes, or none if it's in the caller's unit.
 pub fn Scales.conversion(self, label: Label, limit: Limit?) -> Conversion? {
@@ -9,7 +9,7 @@ pub fn Scales.conversion(self, label: Label, limit: Limit?) -> Conversion? {
 
   // A unit that's written with a number is never overridden.
   claim if limit?.amount is some(amount)
-      and measures.named_by(amount.words[min(@zeros(amount), 1)..]) is some(named) {
+      and measures.named_by(amount.words[min(@multipliers.zeros(amount), 1)..]) is some(named) {
     result == @target.conversion_from(named)
   }
 
@@ -78,4 +78,6 @@ fn Scales.distinct_measures(self, amounts: [Amount]) -> List<Named> {
 
 fn Scales.measure_at(self, limit: Limit?) -> Named? { @measure_of((try limit).amount) }
 
-fn Scales.measure_of(self, amount: Amount) -> Named? { measures.named_by(@unit_words(amount)) }
+fn Scales.measure_of(self, amount: Amount) -> Named? {
+  measures.named_by(@multipliers.unit_words(amount))
+}
