@@ -211,7 +211,7 @@ proof fn one_quantity_stands(
   inferences: [Inference],
   band: Int,
 ) {
-  spec needed = scales.conversion(label, written)
+  spec needed = scales.sources.conversion(label, written)
 
   require written == label.low or written == label.high, has_no_multiplier(written, scales)
   require reading.lists_conversions(choices, label, unscaled(label), scales)
@@ -222,7 +222,7 @@ proof fn one_quantity_stands(
       and excess(needed, limit.amount.number, bound.value) == 0
   }
 
-  claim if scales.target.measure is some(mine) {
+  claim if scales.target().measure is some(mine) {
     is_converted(written, settled, mine, inferences, band)
   }
 
@@ -232,7 +232,7 @@ proof fn one_quantity_stands(
 }
 
 spec fn has_no_multiplier(written: Limit?, scales: Scales) -> Bool {
-  if written is some(limit) { scales.multipliers.zeros(limit.amount) == 0 }
+  if written is some(limit) { scales.multipliers().zeros(limit.amount) == 0 }
 }
 
 // It's as much as was written, it's included or excluded as stated, and a change of unit is listed.

@@ -11,6 +11,7 @@ import ./numerals { DecimalMark }
 import ./past
 import ./problem { LabelError, Problem }
 import ./scales { Scales }
+import ./sources { Sources }
 import ./syntax { Amount, Label, Limit }
 import ./target { Target }
 import ./units
@@ -41,13 +42,14 @@ pub fn parse_all(texts: [Text], mark: DecimalMark, target: Target) -> List<Label
 pub fn check_together(texts: [Text], labels: [Label], scales: Scales) fails LabelError {
   require labels.size == texts.size
 
-  claim if succeeds { agree_with_names(labels, scales) }
-  claim if succeeds and scales.multipliers.unit_has_multiplier {
-    every label in labels { not scales.multipliers.is_multiplied(label) }
+  claim if succeeds { agree_with_names(labels, scales.sources) }
+  claim if succeeds and scales.multipliers().unit_has_multiplier {
+    every label in labels { not scales.multipliers().is_multiplied(label) }
   }
 
-  multipliers = scales.multipliers
-  target = scales.target
+  sources = scales.sources
+  multipliers = sources.multipliers
+  target = sources.target
 
   // 2. Words that may not be a multiplier or a bound at all. The K of "K-cups" would make the "mil"
   // of another label doubtful, and the "week" of "3 days within a week" would pass for a unit.
@@ -67,18 +69,18 @@ pub fn check_together(texts: [Text], labels: [Label], scales: Scales) fails Labe
   // where the band below it ends.
   check_each(texts, labels, label => {
     check_unlisted_unit(label, multipliers, target)
-    if scales.is_missing_unit(label) { fail Problem.missing_unit }
-    if scales.conversion(label, label.high) is some(change)
+    if sources.is_missing_unit(label) { fail Problem.missing_unit }
+    if sources.conversion(label, label.high) is some(change)
         and scales.upper_end(label) is some(end) {
       // Such a label has its name checked now, and not in the next round. It's no help to be told
       // that a number is inexact in a unit that it was never meant to have.
-      check_name(label, scales)
+      check_name(label, sources)
       _ = target.convert(end, change)
     }
   })
 
   // 5. A name that disagrees with the unit of its numbers, which the last two rounds have settled.
-  check_each(texts, labels, label => check_name(label, scales))
+  check_each(texts, labels, label => check_name(label, sources))
 
   // 6. Names that disagree with each other, if the caller names no unit. Either of the two may be
   // the wrong one, so this waits until no name is wrong by itself.
@@ -186,18 +188,18 @@ fn check_unlisted_unit(written: Label, multipliers: Multipliers, target: Target)
 }
 
 // Fails if the label's name gives a listed unit, and one of its numbers would be taken in another.
-fn check_name(label: Label, scales: Scales) fails Problem {
+fn check_name(label: Label, sources: Sources) fails Problem {
   claim if succeeds {
-    agrees_with_name(label, label.low, scales) and agrees_with_name(label, label.high, scales)
+    agrees_with_name(label, label.low, sources) and agrees_with_name(label, label.high, sources)
   }
 
   named = measures.in_name(label.name) else return
   if label.low is some(low) {
-    check_taken_in(named, scales.written_measure(label, low), scales.target)
+    check_taken_in(named, sources.written_measure(label, low), sources.target)
   }
 
   if label.high is some(high) {
-    check_taken_in(named, scales.written_measure(label, high), scales.target)
+    check_taken_in(named, sources.written_measure(label, high), sources.target)
   }
 }
 
@@ -214,20 +216,20 @@ fn check_same_name(label: Label, first: Named) fails Problem {
   }
 }
 
-pub spec fn agree_with_names(labels: [Label], scales: Scales) -> Bool {
+pub spec fn agree_with_names(labels: [Label], sources: Sources) -> Bool {
   every label in labels {
-    agrees_with_name(label, label.low, scales) and agrees_with_name(label, label.high, scales)
+    agrees_with_name(label, label.low, sources) and agrees_with_name(label, label.high, sources)
   }
 }
 
 // If the label's name gives a listed unit, this limit isn't written in another, converted from
 // another, or left in the caller's if that's another.
-spec fn agrees_with_name(label: Label, limit: Limit?, scales: Scales) -> Bool {
+spec fn agrees_with_name(label: Label, limit: Limit?, sources: Sources) -> Bool {
   (some(named), some(amount)) = (measures.in_name(label.name), limit?.amount) else return true
-  (if measures.named_by(amount.words[min(scales.multipliers.zeros(amount), 1)..]) is some(own) {
+  (if measures.named_by(amount.words[min(sources.multipliers.zeros(amount), 1)..]) is some(own) {
     own.measure == named.measure
   })
-    and if scales.target.measure is some(mine) {
-      (scales.conversion(label, limit)?.source else mine) == named.measure
+    and if sources.target.measure is some(mine) {
+      (sources.conversion(label, limit)?.source else mine) == named.measure
     }
 }

@@ -45,7 +45,7 @@ pub fn read_all(
   }
 
   claim if succeeds and parse_all(texts, mark, target) returns parsed {
-    checks.agree_with_names(parsed, Scales(parsed, step, letters, target))
+    checks.agree_with_names(parsed, Scales(parsed, step, letters, target).sources)
   }
 
   // If the caller's unit has a multiplier, no number is multiplied.
@@ -75,10 +75,12 @@ fn read_together(texts: [Text], labels: [Label], scales: Scales) -> Reading {
   claim if succeeds { result.ranges.size == texts.size }
   claim if succeeds { result.is_true_to(labels, scales) }
   claim if succeeds {
-    every at, label in labels { keeps_stated_limits(result.ranges[at], label, scales.target) }
+    every at, label in labels {
+      keeps_stated_limits(result.ranges[at], label, scales.target())
+    }
   }
 
-  var drafts = List<Draft>(), unit = scales.target.unit_to_match()
+  var drafts = List<Draft>(), unit = scales.target().unit_to_match()
   for at, label in labels {
     invariant drafts.size == at
     invariant every done, draft in drafts { draft.is_true_to(labels[done], scales) }
@@ -89,15 +91,15 @@ fn read_together(texts: [Text], labels: [Label], scales: Scales) -> Reading {
   }
 
   // Words that agree with the caller's unit aren't in doubt.
-  if not scales.target.is_named() and find_doubtful_unit(drafts) is some(at) {
+  if not scales.target().is_named() and find_doubtful_unit(drafts) is some(at) {
     fail blame(texts, at, :doubtful_unit(unit.text))
   }
 
-  if unit.keys.is_empty() { unit = scales.target.unit }
+  if unit.keys.is_empty() { unit = scales.target().unit }
 
   Reading {
     ranges: drafts.map(draft => draft.range),
-    choices: drafts.map(draft => draft.choices_under(unit, scales.target)),
+    choices: drafts.map(draft => draft.choices_under(unit, scales.target())),
     unit,
     scaled: proof_only(drafts.map(draft => draft.scaled())),
   }
@@ -112,13 +114,23 @@ fn draft_of(written: Label, scales: Scales) -> Draft fails Problem {
     if choice is :converted(_, _, _) | :unit(_) | :reversed { not choices.has(choice) }
   }
 
-  unit = scales.target.unit_of(label)
+  unit = scales.target().unit_of(label)
   doubt = doubt_of_turning(written, label, choices, scales)
   prove if may_end_higher(written, scales) { doubt is not none }
-  low = end_of(label.low, scales.conversion(written, written.low), scales.target, edit choices)
-  high = end_of(label.high, scales.conversion(written, written.high), scales.target, edit choices)
+  low = end_of(
+    label.low,
+    scales.sources.conversion(written, written.low),
+    scales.target(),
+    edit choices,
+  )
+  high = end_of(
+    label.high,
+    scales.sources.conversion(written, written.high),
+    scales.target(),
+    edit choices,
+  )
   range = in_order(Range { low, high }, doubt, edit choices)
-  Draft { label, range, unit, source: scales.source_of(written), choices }
+  Draft { label, range, unit, source: scales.sources.source_of(written), choices }
 }
 
 // Returns a limit in the caller's unit, and lists its conversion if it takes one.
@@ -166,8 +178,8 @@ fn in_order(range: Range, doubt: Problem?, edit choices: List<Choice>) -> Range 
 // Returns why a range that seems to descend may not. `scaled` has its multipliers applied, but is
 // still in its own unit, so that the answer doesn't depend on the caller's.
 fn doubt_of_turning(written: Label, scaled: Label, choices: [Choice], scales: Scales) -> Problem? {
-  if scales.mixes_units(written) { return none }
-  if scales.may_mix_units(written) { return :doubtful_direction }
+  if scales.sources.mixes_units(written) { return none }
+  if scales.sources.may_mix_units(written) { return :doubtful_direction }
 
   // The 1 of "500k–1 mil" only looks smaller because it got no multiplier.
   (first, second) = (try scaled.low?.amount.number, try scaled.high?.amount.number)
@@ -236,7 +248,7 @@ pub spec fn Reading.is_true_to(self, labels: [Label], scales: Scales) -> Bool {
       and lists_conversions(@choices[at], label, @scaled[at], scales)
       and every text: Text {
         @choices[at].has(:unit(text))
-          == (text == scales.target.as_written(@unit, scales.source_of(label))
+          == (text == scales.target().as_written(@unit, scales.sources.source_of(label))
             and (lacks_unit(label.low, @unit, scales) or lacks_unit(label.high, @unit, scales)))
       }
   }
@@ -267,9 +279,9 @@ pub spec fn is_read_as(
 // Whether the second number may stand for a larger one, since only the first has a multiplier.
 spec fn may_end_higher(label: Label, scales: Scales) -> Bool {
   (some(first), some(second)) = (label.low?.amount, label.high?.amount) else return false
-  if scales.mixes_units(label) { return false }
-  scales.multipliers.zeros(first) > 0
-    and scales.multipliers.zeros(second) == 0
+  if scales.sources.mixes_units(label) { return false }
+  scales.multipliers().zeros(first) > 0
+    and scales.multipliers().zeros(second) == 0
     and second.number.units != 0
 }
 
@@ -285,7 +297,7 @@ spec fn becomes(
   limit = written else return found is none and scaled is none
   (some(value), some(end)) = (scaled, found) else return false
   scales.may_read(label, limit.amount, value)
-    and excess(scales.conversion(label, written), value, end.value) == 0
+    and excess(scales.sources.conversion(label, written), value, end.value) == 0
     and if is_single {
       end.wording == :included and limit.wording != :excluded
     } else {
@@ -312,8 +324,8 @@ pub spec fn lists_conversions(
   every choice: Choice {
     if choice is :converted(_, _, _) {
       choices.has(choice)
-        == (reports(choice, scaled.low, scales.conversion(label, label.low))
-          or reports(choice, scaled.high, scales.conversion(label, label.high)))
+        == (reports(choice, scaled.low, scales.sources.conversion(label, label.low))
+          or reports(choice, scaled.high, scales.sources.conversion(label, label.high)))
     }
   }
 }
@@ -329,6 +341,6 @@ spec fn reports(choice: Choice, scaled: Number?, needed: Conversion?) -> Bool {
 // Whether what's written beside a number, apart from its multiplier, is less than the whole unit.
 spec fn lacks_unit(limit: Limit?, unit: Unit, scales: Scales) -> Bool {
   amount = limit?.amount else return false
-  words = amount.words[min(scales.multipliers.zeros(amount), 1)..]
-  scales.target.unit_of_words(amount.currency, words).keys != unit.keys
+  words = amount.words[min(scales.multipliers().zeros(amount), 1)..]
+  scales.target().unit_of_words(amount.currency, words).keys != unit.keys
 }

@@ -1,23 +1,19 @@
 // Multiplies out a label's numbers, and spreads a multiplier across a range, as in "10–20k".
 
-part sources
-
 import ./conversion { Conversion, excess, source_size, target_size }
 import ./grid { Step, is_on_step }
 import ./inference { Choice }
-import ./measures { Named }
 import ./multipliers { Letters, Multipliers, Zeros }
 import ./number { Number }
 import ./problem { Problem }
+import ./sources { Sources }
 import ./syntax { Amount, Label, Limit }
 import ./target { Target }
 
 // What it takes to tell which multiplier a number has, if it's written without one.
 pub type Scales {
   step: Step,
-  pub readonly target: Target,
-  pub readonly multipliers: Multipliers,
-  measures_in_use: List<Named> = [],
+  pub readonly sources: Sources,
   upper_ends: List<Number> = [],  // in the caller's unit
 }
 
@@ -27,17 +23,28 @@ pub fn Scales.new(
   letters: Letters,
   take target: Target = Target {},
 ) -> Scales {
-  claim result.target == old target
-  claim result.multipliers.is_for(letters, old target)
+  claim result.target() == old target
+  claim result.multipliers().is_for(letters, old target)
 
   amounts = labels.flat_map(label => label.amounts())
-  var scales = Scales { step, multipliers: Multipliers(amounts, letters, target), target }
-  scales.measures_in_use = scales.distinct_measures(amounts)
+  multipliers = Multipliers(amounts, letters, target)
+  var scales = Scales { step, sources: Sources(amounts, multipliers, target) }
   scales.upper_ends = labels.filter_map(label => {
-    converted(try scales.upper_end(label), scales.conversion(label, label.high))
+    converted(try scales.upper_end(label), scales.sources.conversion(label, label.high))
   })
 
   scales
+}
+
+pub fn Scales.target(self) -> read Target { @sources.target }
+
+pub fn Scales.multipliers(self) -> read Multipliers { @sources.multipliers }
+
+// Returns a number in the caller's unit, or none if that can't hold it.
+fn converted(written: Number, needed: Conversion?) -> Number? {
+  claim if result is some(value) { excess(needed, written, value) == 0 }
+
+  if needed is some(change) { change.apply(written) } else { written }
 }
 
 // Multiplies out the label's numbers, so that the words that are left are its unit.
@@ -64,8 +71,8 @@ pub fn Scales.apply(self, edit label: Label) -> List<Choice> fails Problem {
 
   low_value = @lower_end(label)
   high_value = @upper_end(label)
-  has_multiplier = label.amounts().any(amount => @multipliers.zeros(amount) > 0)
-  prove has_multiplier == @multipliers.is_multiplied(label)
+  has_multiplier = label.amounts().any(amount => @multipliers().zeros(amount) > 0)
+  prove has_multiplier == @multipliers().is_multiplied(label)
 
   var choices = List<Choice>()
   if edit label.low is some(low) {
@@ -87,8 +94,8 @@ fn Scales.rewrite(
   edit choices: List<Choice>,
 ) {
   value = scaled else fail Problem.too_many_digits
-  is_multiplied = @multipliers.zeros(amount) > 0
-  if @multipliers.letter_in_doubt(amount) is some(letter) {
+  is_multiplied = @multipliers().zeros(amount) > 0
+  if @multipliers().letter_in_doubt(amount) is some(letter) {
     choices.push_unique(
       if is_multiplied { :letter_as_multiplier(letter) } else { :letter_as_unit(letter) }
     )
@@ -103,14 +110,14 @@ fn Scales.rewrite(
 
   // A multiplier that's left over, as in "2 hundred thousand", would pass for a unit.
   if amount.words.first_where(word => word.kind != :currency) is some(word)
-      and @multipliers.spelling_of(word) is some(:word | :letter) {
+      and @multipliers().spelling_of(word) is some(:word | :letter) {
     fail Problem.unexpected(word.text)
   }
 }
 
 // This and the two below return none if there's no such number, or it's too large.
 fn Scales.own_value(self, amount: Amount) -> Number? {
-  amount.number.times_ten_to(@multipliers.zeros(amount))
+  amount.number.times_ten_to(@multipliers().zeros(amount))
 }
 
 // A multiplier spreads forward only to put a range in order, as in "10k–20" but not "10k–19,999".
@@ -122,10 +129,10 @@ pub fn Scales.upper_end(self, label: Label) -> Number? {
   high = (try label.high).amount
   own = try @own_value(high)
   if label.low is some(low)
-      and @multipliers.zeros(high) == 0
-      and not @mixes_units(label)
+      and @multipliers().zeros(high) == 0
+      and not @sources.mixes_units(label)
       and @own_value(low.amount) is some(start)
-      and high.number.times_ten_to(@multipliers.zeros(low.amount)) is some(spread)
+      and high.number.times_ten_to(@multipliers().zeros(low.amount)) is some(spread)
       and own < start < spread {
     return spread
   }
@@ -143,13 +150,13 @@ fn Scales.lower_end(self, label: Label) -> Number? {
   claim if succeeds and result is not none { @keeps_stated_start(label, result, @upper_end(label)) }
 
   Limit { amount: low, wording } = try label.low
-  shared_zeros = label.high.map(high => @multipliers.zeros(high.amount)) else 0
-  if @multipliers.zeros(low) > 0 or shared_zeros == 0 or @mixes_units(label) {
+  shared_zeros = label.high.map(high => @multipliers().zeros(high.amount)) else 0
+  if @multipliers().zeros(low) > 0 or shared_zeros == 0 or @sources.mixes_units(label) {
     return @own_value(low)
   }
 
   end = try @upper_end(label)
-  needed = @conversion(label, label.high)
+  needed = @sources.conversion(label, label.high)
   if @reading_that_meets_neighbor(low.number, end, needed) is some(start) { return start }
 
   // "At least 1 but under 10k" ascends from 1 and from 1,000, and a wrong guess would override it.
@@ -182,7 +189,7 @@ fn Scales.reading_that_meets_neighbor(
   previous = try @upper_ends.filter(other => other < top).max()
   prove every other in @upper_ends { other <= previous or excess(needed, end, other) <= 0 }
 
-  readings = @multipliers.zeros_in_use.filter_map(zeros => {
+  readings = @multipliers().zeros_in_use.filter_map(zeros => {
     start = try written.times_ten_to(zeros)
     if start < end and @follows_on(previous, start, zeros, needed) { some(start) } else { none }
   })
@@ -243,11 +250,11 @@ fn is_next(previous: Number, start: Number, stride: Step, needed: Conversion?) -
 pub spec fn Scales.may_read(self, label: Label, amount: Amount, value: Number) -> Bool {
   claim if result { has_zeros_added(amount.number, value) }
 
-  if @multipliers.zeros(amount) > 0 {
-    return value.units == amount.number.units * 10.power(@multipliers.zeros(amount))
+  if @multipliers().zeros(amount) > 0 {
+    return value.units == amount.number.units * 10.power(@multipliers().zeros(amount))
   }
 
-  if @multipliers.is_multiplied(label) and not @mixes_units(label) {
+  if @multipliers().is_multiplied(label) and not @sources.mixes_units(label) {
     has_zeros_added(amount.number, value)
   } else {
     value == amount.number
@@ -264,13 +271,13 @@ pub spec fn Scales.keeps_stated_start(self, label: Label, low: Number?, high: Nu
   limit = label.low else return true
   written = limit.amount.number
   if limit.wording is :included | :excluded
-      and @multipliers.zeros(limit.amount) == 0
+      and @multipliers().zeros(limit.amount) == 0
       and low != written {
     low is some(start)
       and high is some(end)
       and start < end
       and (written >= end
-        or @is_shown_by_band_below(written, start, end, @conversion(label, label.high)))
+        or @is_shown_by_band_below(written, start, end, @sources.conversion(label, label.high)))
   }
 }
 
@@ -322,15 +329,15 @@ pub spec fn Scales.chose(
   value: Number?,
 ) -> Bool {
   amount = limit?.amount else return false
-  has_own = @multipliers.zeros(amount) > 0
+  has_own = @multipliers().zeros(amount) > 0
   match choice {
     :scale(written, scaled) => written == amount.number
       and value == scaled
       and scaled.units != 0
-      and @multipliers.is_multiplied(label)
+      and @multipliers().is_multiplied(label)
       and not has_own
-    :letter_as_multiplier(letter) => @multipliers.is_in_doubt(amount, letter) and has_own
-    :letter_as_unit(letter) => @multipliers.is_in_doubt(amount, letter) and not has_own
+    :letter_as_multiplier(letter) => @multipliers().is_in_doubt(amount, letter) and has_own
+    :letter_as_unit(letter) => @multipliers().is_in_doubt(amount, letter) and not has_own
     :low(_) | :high(_) | :unit(_) | :reversed | :converted(_, _, _) | :stretched(_, _) => false
   }
 }
@@ -342,5 +349,5 @@ pub spec fn Scales.is_rewritten(self, label: Label, written: Limit?, rewritten: 
   after.wording == before.wording
     and @may_read(label, before.amount, after.amount.number)
     and after.amount.currency == before.amount.currency
-    and after.amount.words == before.amount.words[min(@multipliers.zeros(before.amount), 1)..]
+    and after.amount.words == before.amount.words[min(@multipliers().zeros(before.amount), 1)..]
 }

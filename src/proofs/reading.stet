@@ -15,10 +15,10 @@ spec fn Draft.scaled(self) -> Scaled {
 
 spec fn Draft.is_true_to(self, written: Label, scales: Scales) -> Bool {
   is_read_as(written, @scaled(), @range, @choices.has(:reversed), scales)
-    and keeps_stated_limits(@range, written, scales.target)
+    and keeps_stated_limits(@range, written, scales.target())
     and lists_scaling(@choices, written, @scaled(), scales)
     and lists_conversions(@choices, written, @scaled(), scales)
-    and @source == scales.source_of(written)
+    and @source == scales.sources.source_of(written)
     and (every choice in @choices { choice is not :unit(_) })
     and scales.is_rewritten(written, written.low, @label.low)
     and scales.is_rewritten(written, written.high, @label.high)
