@@ -98,7 +98,8 @@ pub fn check_together(texts: [Text], labels: [Label], scales: Scales) fails Labe
 
   // The last two rounds need the numbers to be read, so `reading.read_together` runs them.
   // 8. A number that's in doubt or doesn't fit, a range that holds nothing, and a unit that differs
-  // from those before it. This round looks at the band below, so it follows those that check that.
+  // from those before it. Only this round looks at the band below, so it follows all those above.
+  // It finds "2 hundred thousand" too late to spare another label, which is a known fault.
   // 9. Unknown words that only one label has, which takes every label's unit to tell.
 }
 

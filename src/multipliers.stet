@@ -24,18 +24,16 @@ pub type Zeros = Int where 0 <= it <= 12
 
 data Multiplier { zeros: Zeros, spelling: Spelling }
 
-// `wanted` is the dimension of the caller's unit. So M is meters in a length, and otherwise
-// million.
+// `wanted` is the dimension of the caller's unit. M is meters in a length, and otherwise million.
 fn multiplier_of(token: Token, wanted: Dimension?) -> Multiplier? {
   named = try multiplier_named(token.key)
-  match (token.key, wanted) {
-    ("m" | "mm", some(:length)) | ("t", some(:mass)) => Multiplier {
-      ..named,
-      spelling: :unit_letter,
-    }
-    ("m", _) if token.text == "M" => Multiplier { ..named, spelling: :letter }
-    else => named
+  spelling: Spelling = match (token.key, wanted) {
+    ("m" | "mm", some(:length)) | ("t", some(:mass)) => :unit_letter
+    ("m", _) if token.text == "M" => :letter
+    else => named.spelling
   }
+
+  Multiplier { ..named, spelling }
 }
 
 fn multiplier_named(key: Str) -> Multiplier? {

@@ -114,23 +114,15 @@ fn draft_of(written: Label, scales: Scales) -> Draft fails Problem {
     if choice is :converted(_, _, _) | :unit(_) | :reversed { not choices.has(choice) }
   }
 
-  unit = scales.target().unit_of(label)
+  sources = scales.sources
+  target = sources.target
+  unit = target.unit_of(label)
   doubt = doubt_of_turning(written, label, choices, scales)
   prove if may_end_higher(written, scales) { doubt is not none }
-  low = end_of(
-    label.low,
-    scales.sources.conversion(written, written.low),
-    scales.target(),
-    edit choices,
-  )
-  high = end_of(
-    label.high,
-    scales.sources.conversion(written, written.high),
-    scales.target(),
-    edit choices,
-  )
+  low = end_of(label.low, sources.conversion(written, written.low), target, edit choices)
+  high = end_of(label.high, sources.conversion(written, written.high), target, edit choices)
   range = in_order(Range { low, high }, doubt, edit choices)
-  Draft { label, range, unit, source: scales.sources.source_of(written), choices }
+  Draft { label, range, unit, source: sources.source_of(written), choices }
 }
 
 // Returns a limit in the caller's unit, and lists its conversion if it takes one.

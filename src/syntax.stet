@@ -21,12 +21,12 @@ pub data Amount {
   starts_with_compound: Bool,
 }
 
-// A run of words that may be a multiplier and a unit.
-pub data WordRun { words: List<Token> = [], starts_with_compound: Bool = false }
-
 pub fn Amount.is_money(self) -> Bool {
   @currency is not none or @words.any(word => word.kind == :currency)
 }
+
+// A run of words that may be a multiplier and a unit.
+pub data WordRun { words: List<Token>, starts_with_compound: Bool }
 
 // Adds words that come later in the label, as in "3 or more times" and "[1, 2) kg".
 fn Amount.append(edit self, take later: WordRun) {
