@@ -100,28 +100,6 @@ It also refuses these, since they could be misread:
 | `age in years < 5`, if the 5 would be taken in another listed unit, such as your "months" | `age < 5 years` |
 | `minutes < 30` beside `hours ≥ 2`, if you name no unit | `< 30 minutes` and `≥ 2 hours`, and name your unit |
 
-### Limits
-These are accepted, and may not be read as you meant them.
-
-| Label | Reads as |
-|-|-|
-| `100–90k` | 100 to 90,000 |
-| `1k–500` | 1,000 to 500,000 |
-| `-500 to 1k` | -500,000 to 1,000 |
-| `at least $1 but less than $10k`, after `under $5` | From 1,000, since 1k is the next round number after 5 |
-| `600–2M`, after `100–500k` | From 600, and not 600,000 |
-| `at least 2–3 times` | 2 to 3, so 4 is outside |
-| `20s–30s` | 20 to 30 in the unit "s", so 35 is outside |
-| `1–2 100ml glasses` | 1 to 2,100 in the unit "ml glasses" |
-| `5 ft-6 in`, if you name a length | 6 inches to 5 feet |
-| Any other unknown word, as in `1–5 dozen` | A unit, so that's 1 to 5 in the unit "dozen" |
-
-Look at `inferences` and `unit` if your labels are unusual.
-
-These are known faults, since each breaks a rule in NOTES.md:
-- `1–5M` in the unit "M€" is 1,000,000 to 5,000,000, because the M comes before the currency.
-- `3 children or more under 5` is 3 to under 5, because "under" doesn't come straight after the unit.
-
 ## Labels that mix units
 Name the unit of your values and your step, and every bound, gap and overlap is in it.
 
@@ -199,9 +177,69 @@ incomes = Bands.read(labels, Number.parse("0.01"), Options { widest_space: Numbe
 - A stretch is listed as `:stretched(old_end, new_bound)`, in place of the `:high` choice for the old end.
   The new bound's reason is `:stretched`.
 
+## Limits
+Look at `inferences` and `unit` if your labels are unusual. A **known fault** breaks a rule of this page or
+of NOTES.md, whose numbered rules are cited here. The rule stands, and the package falls short of it.
+
+### Labels that are silently misread
+These known faults put values in the wrong band.
+
+| Kind | Labels | How they're read | Breaks |
+|-|-|-|-|
+| Bounds | `3 children or more under 5` | It's 3 to under 5. | Rule 1 |
+| | `₹50 lakh and under a crore`, and so too "a lakh" or "a trillion" | It's at most ₹50 lakh. | Rule 1 |
+| | `over−5°C`, with a true minus and no space | It's over 5. | Rule 2 |
+| | `₹50,000–a lakh`, `$500–a grand` | Each is just its first number. | Rule 8 |
+| | `up to 17 and from 65` | It's 17 to 65. | Rule 8 |
+| False ranges | `>0.5 mg L−1`, `≥ 1 W m−2`, `5 mg kg-1` | The exponent becomes an end, so the first stops at 1. | Rule 8 |
+| | `more than 1-in-100`, `1 per 1,000–10,000` | They run from 1 to 100, and from 1 to 10,000. | Rule 8 |
+| | `1h30 max`, `5 ft 6 max`, `1m80 max` | The two parts become ends, so the first is 1 to 30 hours. | Rule 8 |
+| Multipliers | `1–5M`, in the unit "M€" or "m USD" | It's multiplied, since your M comes before its currency. | Rule 13 |
+| | `1–5 tn` in tonnes, `under 30 mn` in minutes, `under 5k` in km | The unit is taken for a multiplier, and that isn't listed. | Rule 6 |
+| | `500–1M`, beside `500k–250k`, or beside both `250–500k` and `750–900k` | It starts at 500, since the band below is missed. | NOTES.md's rule on the band below |
+| Units | `5–10 MΩ`, in "mΩ" or beside it | Megohms and milliohms are one unit. | NOTES.md's rule on letter case |
+
+These follow the rules, but may not be read as you meant them.
+
+| Kind | Labels | How they're read |
+|-|-|-|
+| Multipliers | `100–90k`, `-5 to -10k` | The k isn't spread, so they're 100 to 90,000, and -10,000 to -5. |
+| | `1k–500`, `1M–500,000`, `-500 to 1k`, `$0.01–$10k` | It's spread, so the first ends at 500,000, and the last starts at $10. |
+| | `at least $1 but less than $10k`, after `under $5` | It starts at 1,000, since 1k is the next round number after 5. |
+| | `600–2M`, after `100–500k` | It starts at 600, and not 600,000. |
+| | `£10–20,000`, even after `under £10,000` | It starts at £10. |
+| | `500–999 m²`, beside `1k+` | The m is a million, and the unit is "²". |
+| Units | `1–5 Mg` in kg, or `5–10 GB` beside `under 5 Gb` | Case is ignored, so Mg is milligrams, and bytes are bits. So too MBps and Mbps. |
+| | `18 min`, even beside `17 max` | It's exactly 18 minutes. |
+| | `20s–30s`, `20-something` | They're 20 to 30 in the unit "s", and exactly 20. |
+| | `1–5 dozen`, or any other unknown word | The word is a unit, so that's 1 to 5. |
+| Bounds | `at least 2–3 times` | It's 2 to 3, so 4 is outside. |
+| | `£10 plus VAT`, `up to $100 GST exclusive` | They're £10 or more, and under $100. |
+| | `+65`, `-17`, `65-None` | They're exactly 65, exactly -17, and 0 to 65. |
+| Numbers | `1–2 100ml glasses`, or 18 and 24 with a soft hyphen between them | The digits run together, as 2,100 and 1,824. |
+| | `5 ft-6 in`, if you name a length | It's 6 inches to 5 feet. |
+| Spaces | `$9,999 or less` before `$10,000 to $14,999`, or `1 year` before `2–4 years` | The end is stated, so `widest_space` leaves $9,999.50 or 18 months in a gap. |
+
+### Answers that are reported wrongly
+- A unit that ends in a currency comes back scrambled, so "points per $" is "$ points per". The bounds are
+  right. This is a known fault, since `unit` should be yours or the labels'.
+- A refusal can name a good label. If `at least 0.2 but under 1 million` comes before the faulty `under 2
+  hundred thousand`, it's blamed instead. This is a known fault, which breaks rule 8.
+
+### Labels that are needlessly refused
+- A range is refused if its dash has a letter on both sides, as in `US$10k–US$20k`, `Rs 5 lakh–Rs 10 lakh`
+  and `one–two years`. Put spaces around the dash.
+- A range of money is refused if it ends in a word for its rate, as in `$50,000–$74,999 annually`,
+  `$10 to $20 each`, `£500–600 pcm` and `£500–600 pm`. Write "a year" or "per month" instead.
+- Unless you name a listed unit, two spellings of one may be refused as a mix, as `1 kg` and `2–3 kilos`
+  are. Most regular plurals match. So do the listed spellings of inches, feet, miles and each unit of time
+  from seconds to years, apart from "ins", "s", "d", "mth" and "mths".
+- The unit "cases a million" counts as having a multiplier, so `1–5k` is refused in it. Write "cases per
+  million".
+
 ## What's proved
 These hold for any labels, step and options. They start from what the parser finds in a label, so they
-don't show that it's read as you meant it. REVIEWS.md has some labels that aren't.
+don't show that it's read as you meant it. "Limits" has some labels that aren't.
 - **No label crashes or hangs the caller,** short of running out of memory. A program that says
   `must not panic` and `must terminate` can use the package.
 - **A stated bound stands.** Once the parser has found that a label states one, no neighbor,

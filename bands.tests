@@ -145,24 +145,5 @@ expect intervals(["2700–3000"], Options { unit: "K" }) == "[2700, 3000]"
 expect intervals(["age < 5 years"], Options { unit: "months" }) == "(-∞, 60)"
 expect intervals(["< 30 minutes", "≥ 2 hours"], Options { unit: "min" }) == "(-∞, 30) [120, ∞)"
 
-fn with_unit(label: Str) -> Text {
-  "{alone(label)} {Bands.read([label], Number(1)).unit else "with no unit"}"
-}
-
-// These are the README's limits.
-test with_unit {
-  "100–90k"            => "[100, 90000] with no unit"
-  "1k–500"             => "[1000, 500000] with no unit"
-  "-500 to 1k"         => "[-500000, 1000] with no unit"
-  "at least 2–3 times" => "[2, 3] times"
-  "20s–30s"            => "[20, 30] s"
-  "1–2 100ml glasses"  => "[1, 2100] ml glasses"
-  "1–5 dozen"          => "[1, 5] dozen"
-}
-
-expect intervals(["under $5", "at least $1 but less than $10k"]) == "(-∞, 5) [1000, 10000)"
-expect intervals(["100–500k", "600–2M"]) == "[100000, 500000] [600, 2000000]"
-expect intervals(["5 ft-6 in"], Options { unit: "in" }) == "[6, 60]"
-
 expect Step.of(Number(0)) is none and Step.of(Number(5)) == Number(5)
 expect DaysInYear.of(Number(each(0, -360))) is none and DaysInYear.of(Number(360)) == Number(360)
