@@ -1,8 +1,13 @@
 # bands
-A Stet package that reads labels such as `under 18`, `18–24`, `25 to <40` and `65+` as one set of
-bands. It gives you a classifier for exact numbers, and lists every gap, overlap and inferred choice.
+Surveys, rate cards and grading tables describe their brackets in words, such as `under 18`, `18–24`,
+`25 to <40` and `65+`. This Stet package reads such labels as one set of bands with exact bounds, and tells
+you which band a value is in. It also lists each gap and overlap, and the choices that it made where a
+label left something unsaid, such as whether `10–20` or `20–30` gets 20.
 
-Add it to your project with `stet add PATH/TO/THIS/FOLDER local/bands`.
+## Reading labels and classifying a value
+Add the package to your project with `stet add PATH/TO/THIS/FOLDER local/bands`. Then give `Bands.read` your
+labels and the smallest step that your values can take, and give `classify` a value. If you save this as
+src/main.stet, `stet run src/main.stet` prints the lines below it.
 
 ```stet
 import local/bands { Bands, Number }
@@ -30,12 +35,13 @@ no band has 40 to 64
 25 to <40 includes 25, because no other label meets it there
 24 is in 18–24
 ```
-demo/main.stet is a longer example, which checks a rate card.
+demo/main.stet is a longer example, which checks a rate card. Before you rely on labels that you didn't
+write, read "Limits" below, since a few kinds are silently misread.
 
 ## What you get
 Labels may come in any order, and a band is named by the index of its label. `Bands.read` fails with
 a `LabelError` if it can't understand one, so leave out answers such as "Prefer not to say". It
-doesn't fail for a gap or an overlap.
+doesn't fail for a gap or an overlap. The `Bands` that it returns has these members.
 
 | On `Bands` | |
 |-|-|
@@ -152,10 +158,11 @@ twelfth of a year. Any other unit, such as `$`, `°C` or `m²`, has to match you
 3. Where labels meet, their wording decides. `10–20` takes 10 from `under 10`, and leaves it to
    `10 or less` or `up to 10`.
 4. Where they're worded alike, the endpoint goes the way that all those under rule 3 went. So
-   beside `over 20`, both `0–10` and `10–20` keep their upper ends.
+   beside `over 20`, both `0–10` and `10–20` keep their upper ends. The exception is that an endpoint
+   that a single value wins sets no pattern. So among `0`, `0–10` and `10–20`, rule 5 decides who gets 10.
 5. If there are none of those, or they went both ways, `tie_break` decides.
 
-Ranges that share more than an endpoint are left as an overlap.
+Ranges that share more than an endpoint are left as an overlap, as `up to 1 kg` and `up to 2 kg` are.
 
 ## Closing small spaces
 A table that goes from `$10,000 to $14,999` to `$15,000 to $24,999` has no band for $14,999.50. Give
@@ -178,26 +185,26 @@ incomes = Bands.read(labels, Number.parse("0.01"), Options { widest_space: Numbe
   The new bound's reason is `:stretched`.
 
 ## Limits
-Look at `inferences` and `unit` if your labels are unusual. A **known fault** breaks a rule of this page or
-of NOTES.md, whose numbered rules are cited here. The rule stands, and the package falls short of it.
+Look at `inferences` and `unit` if your labels are unusual. A **known fault** breaks a rule that this page or
+NOTES.md gives. The rule stands, and the package falls short of it.
 
 ### Labels that are silently misread
 These known faults put values in the wrong band.
 
-| Kind | Labels | How they're read | Breaks |
+| Kind | Labels | How they're read | Rule in NOTES.md |
 |-|-|-|-|
-| Bounds | `3 children or more under 5` | It's 3 to under 5. | Rule 1 |
-| | `₹50 lakh and under a crore`, and so too "a lakh" or "a trillion" | It's at most ₹50 lakh. | Rule 1 |
-| | `over−5°C`, with a true minus and no space | It's over 5. | Rule 2 |
-| | `₹50,000–a lakh`, `$500–a grand` | Each is just its first number. | Rule 8 |
-| | `up to 17 and from 65` | It's 17 to 65. | Rule 8 |
-| False ranges | `>0.5 mg L−1`, `≥ 1 W m−2`, `5 mg kg-1` | The exponent becomes an end, so the first stops at 1. | Rule 8 |
-| | `more than 1-in-100`, `1 per 1,000–10,000` | They run from 1 to 100, and from 1 to 10,000. | Rule 8 |
-| | `1h30 max`, `5 ft 6 max`, `1m80 max` | The two parts become ends, so the first is 1 to 30 hours. | Rule 8 |
-| Multipliers | `1–5M`, in the unit "M€" or "m USD" | It's multiplied, since your M comes before its currency. | Rule 13 |
-| | `1–5 tn` in tonnes, `under 30 mn` in minutes, `under 5k` in km | The unit is taken for a multiplier, and that isn't listed. | Rule 6 |
-| | `500–1M`, beside `500k–250k`, or beside both `250–500k` and `750–900k` | It starts at 500, since the band below is missed. | NOTES.md's rule on the band below |
-| Units | `5–10 MΩ`, in "mΩ" or beside it | Megohms and milliohms are one unit. | NOTES.md's rule on letter case |
+| Bounds | `3 children or more under 5` | It's 3 to under 5. | 1 |
+| | `₹50 lakh and under a crore`, and so too "a lakh" or "a trillion" | It's at most ₹50 lakh. | 1 |
+| | `over−5°C`, with a true minus and no space | It's over 5. | 2 |
+| | `₹50,000–a lakh`, `$500–a grand` | Each is just its first number. | 8 |
+| | `up to 17 and from 65` | It's 17 to 65. | 8 |
+| False ranges | `>0.5 mg L−1`, `≥ 1 W m−2`, `5 mg kg-1` | The exponent becomes an end, so the first stops at 1. | 8 |
+| | `more than 1-in-100`, `1 per 1,000–10,000` | They run from 1 to 100, and from 1 to 10,000. | 8 |
+| | `1h30 max`, `5 ft 6 max`, `1m80 max` | The two parts become ends, so the first is 1 to 30 hours. | 8 |
+| Multipliers | `1–5M`, in the unit "M€" or "m USD" | It's multiplied, since your M comes before its currency. | 13 |
+| | `1–5 tn` in tonnes, `under 30 mn` in minutes, `under 5k` in km | The unit is taken for a multiplier, and that isn't listed. | 6 |
+| | `500–1M`, beside `500k–250k`, or beside both `250–500k` and `750–900k` | It starts at 500, since the band below is missed. | The one on the band below |
+| Units | `5–10 MΩ`, in "mΩ" or beside it | Megohms and milliohms are one unit. | The one on letter case |
 
 These follow the rules, but may not be read as you meant them.
 
@@ -224,7 +231,7 @@ These follow the rules, but may not be read as you meant them.
 - A unit that ends in a currency comes back scrambled, so "points per $" is "$ points per". The bounds are
   right. This is a known fault, since `unit` should be yours or the labels'.
 - A refusal can name a good label. If `at least 0.2 but under 1 million` comes before the faulty `under 2
-  hundred thousand`, it's blamed instead. This is a known fault, which breaks rule 8.
+  hundred thousand`, it's blamed instead. This is a known fault, which breaks NOTES.md's rule 8.
 
 ### Labels that are needlessly refused
 - A range is refused if its dash has a letter on both sides, as in `US$10k–US$20k`, `Rs 5 lakh–Rs 10 lakh`
@@ -237,9 +244,23 @@ These follow the rules, but may not be read as you meant them.
 - The unit "cases a million" counts as having a multiplier, so `1–5k` is refused in it. Write "cases per
   million".
 
-## What's proved
-These hold for any labels, step and options. They start from what the parser finds in a label, so they
-don't show that it's read as you meant it. "Limits" has some labels that aren't.
+## What's proved, and what's only tested
+Stet's compiler proves some of the package's promises for every possible input. The rest are tested, on
+examples and on generated labels.
+
+In short, **the arithmetic of the bands is proved, and the reading of the English is only tested.** It's
+proved that no label crashes or hangs your program, and that no number in a label is rounded. It's proved
+that a bound which is found to be stated, such as "at least 5", stays included or excluded whatever the
+other labels say, and that shared endpoints go by the rules above. It's proved that the gaps and overlaps
+are exactly those of the bands, and that a value in two bands is never given to just one.
+
+It's only tested that each phrase, unit and multiplier is recognized and given its usual meaning, that a
+number without a unit or a multiplier takes the right one, and that the right labels are refused.
+"Limits" has some cases where those go wrong.
+
+### What's proved
+These hold for any labels, step and options. They start from the numbers, comparisons and words that are
+found in a label, and finding those is the parser's job.
 - **No label crashes or hangs the caller,** short of running out of memory. A program that says
   `must not panic` and `must terminate` can use the package.
 - **A stated bound stands.** Once the parser has found that a label states one, no neighbor,
@@ -262,9 +283,7 @@ don't show that it's read as you meant it. "Limits" has some labels that aren't.
   number that takes its unit from a neighbor when you name none.
 - **Converting keeps the order.** Whether a quantity is below, at or above one bound doesn't depend on
   which unit they're both converted to.
-- **Endpoints go by the five rules above,** and each gives the right reason, with one exception. Rule 4
-  doesn't count an endpoint that went to a single value, so among `0`, `0–10` and `10–20`, `tie_break`
-  decides who gets 10.
+- **Endpoints go by the five rules above,** and each gives the right reason.
 - **Two bands that meet don't both keep the endpoint, and some band does,** unless both ends are stated.
   This and the five rules apply before any stretch.
 - **A band is stretched exactly when** it includes an upper end that isn't stated, and a space no wider
@@ -286,7 +305,7 @@ don't show that it's read as you meant it. "Limits" has some labels that aren't.
   `[18, 24]` and `[25, 34]` leave no gap at a step of 1, and leave one at every finer step.
 - **`empty_bands` and `is_seamless()`** mean exactly what "What you get" says.
 
-### Where the proofs stop
+### What's only tested
 The way from a label's text to its bounds is proved in pieces, and not as a whole. The parser takes the
 longest phrase that fits, negates it exactly, and gives each stated comparison that it finds to the
 end that its list of phrases names. Each number comes from one of the label's words or numerals. No word
@@ -301,7 +320,8 @@ These are only tested:
 - Splitting a label into words and numerals, minus signs, interval notation, and telling a comparison
   after one number from one before the next.
 - That a label with two readings, a fraction or a time of day is refused, and that the error names
-  the label at fault. That includes `20–30 M.P.H.` and `3 or more children under 5`.
+  the label at fault. That includes `20–30 M.P.H.` and `3 or more children under 5`, and which label is
+  blamed when several are at fault.
 - Whether m, mm, b or t is a multiplier, where the band below ends, and which multiplier a number
   without one takes.
 - Which spellings are the same unit, how large each is, and that a mix of units is refused unless they
@@ -317,7 +337,9 @@ That a step, a width and the days in a year are above zero is checked at run tim
 panics if they aren't. `Step.of`, `Width.of` and `DaysInYear.of` return none instead.
 
 ## Speed
-Classifying looks at every band, and reading compares every pair of labels. With 10 labels, a value
-takes about 20 ns. Reading 1,000 labels takes about 10 ms, and 10,000 take about a second. One label of
-a megabyte takes up to about two seconds. Each overlap names all its bands, so 10,000 labels that all overlap
-take over a gigabyte. If the list comes from outside, limit its size.
+Classifying looks at every band, and reading compares every pair of labels. These times are from a shared
+machine with four cores, and vary from run to run. With 10 labels, a value takes about 40 ns. Reading 1,000
+labels takes about 25 ms. 10,000 take 1.3 to 2 seconds, or up to 2.4 if they have multipliers and units.
+One label of a megabyte takes up to about two seconds. Each overlap names all its bands, so 10,000 labels that
+all overlap take over a gigabyte. The package sets no limit on the number of labels, so set your own if the
+list comes from outside.
